@@ -1,0 +1,38 @@
+// Small timetables for the tests of the rules.
+import ./lesson { Lesson }
+import ./school { Class, Room, Subject, Teacher }
+import ./week { Period }
+
+pub const monday_1: Period = 0
+pub const tuesday_1: Period = 5
+pub const friday_1: Period = 20
+
+pub fn taught(
+  subject: Subject,
+  class: Class,
+  teacher: Teacher,
+  room: Room,
+  period: Period,
+) -> Lesson {
+  Lesson { subject, class, teacher, room, period }
+}
+
+// Moving the first lesson to Tuesday displaces the second, which displaces the third. The last
+// three are bystanders.
+pub const short_chain: List<Lesson> = [
+  taught(:chemistry, :y10a, :okafor, :lab_1, friday_1),
+  taught(:french, :y10a, :dubois, :room_5, tuesday_1),
+  taught(:french, :y8b, :dubois, :room_6, friday_1),
+  taught(:maths, :y7a, :chen, :room_4, friday_1),
+  taught(:art, :y7a, :kowalski, :art_room, tuesday_1),
+  taught(:french, :y8b, :dubois, :room_5, monday_1),
+]
+
+// The first two are electives. The third needs the second's room, and the fourth needs their
+// pupils.
+pub const with_electives: List<Lesson> = [
+  Lesson { ..taught(:history, :y10, :haddad, :room_6, friday_1), block: 1 },
+  Lesson { ..taught(:geography, :y10, :gill, :room_7, friday_1), block: 1 },
+  taught(:french, :y7b, :laurent, :room_7, tuesday_1),
+  taught(:maths, :y10b, :chen, :room_4, tuesday_1),
+]
