@@ -12,6 +12,13 @@ pub fn Chain.opposite(self, period: Period) -> Period {
   if period == @from { @to } else { @from }
 }
 
+pub fn Chain.applied_to(self, lessons: [Lesson]) -> List<Lesson> {
+  List.filled_by(lessons.size, id => {
+    was = lessons[id]
+    if @members.has(id) { Lesson { ..was, period: @opposite(was.period) } } else { was }
+  })
+}
+
 // Whether `other` has to swap sides too, if `mover` does.
 pub fn forces(mover: Lesson, other: Lesson, from: Period, to: Period) -> Bool {
   if other.period == mover.period { return are_side_by_side(mover, other) }

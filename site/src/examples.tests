@@ -1,6 +1,7 @@
 // Small timetables for the tests of the rules.
 import ./lesson { Lesson }
 import ./school { Class, Room, Subject, Teacher }
+import ./timetable { TimeOff, Timetable }
 import ./week { Period }
 
 pub const monday_1: Period = 0
@@ -36,3 +37,7 @@ pub const with_electives: List<Lesson> = [
   taught(:french, :y7b, :laurent, :room_7, tuesday_1),
   taught(:maths, :y10b, :chen, :room_4, tuesday_1),
 ]
+
+pub fn week_of(lessons: [Lesson], time_off: [TimeOff] = []) -> Timetable {
+  Timetable.of(lessons, time_off) else panic("the example's blocks are together")
+}
