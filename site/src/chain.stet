@@ -27,6 +27,8 @@ pub fn forces(mover: Lesson, other: Lesson, from: Period, to: Period) -> Bool {
 
 pub fn follow(lessons: [Lesson], start: LessonId, to: Period) -> Chain {
   require start < lessons.size
+  claim terminates
+  claim never panics
   spec from = lessons[start].period
   claim result.from == from and result.to == to and result.members.first() == start
   claim every id in result.members {
@@ -41,9 +43,7 @@ pub fn follow(lessons: [Lesson], start: LessonId, to: Period) -> Chain {
   }
 
   // No lesson is in it twice, or without being forced by an earlier one.
-  claim every later in 1..result.members.size {
-    not result.members[..later].has(result.members[later])
-  }
+  claim result.members.all_distinct(id => id)
 
   claim every later in 1..result.members.size {
     any earlier in 0..later {
@@ -55,6 +55,10 @@ pub fn follow(lessons: [Lesson], start: LessonId, to: Period) -> Chain {
   var members: List<LessonId> = [start]
   var followed = 0
   while followed < members.size {
+    decreases lessons.size - followed
+
+    // No lesson joins twice, so there can't be more members than lessons.
+    proof pigeonhole_in_range(members, id => id, 0, lessons.size)
     mover = lessons[members[followed]]
     for id, other in lessons {
       if forces(mover, other, origin, to) and not members.has(id) { members.push(id) }
