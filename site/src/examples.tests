@@ -1,5 +1,6 @@
 // Small timetables for the tests of the rules.
-import ./lesson { Lesson }
+import ./lesson { Lesson, LessonId }
+import ./sample { sample_week }
 import ./school { Class, Room, Subject, Teacher }
 import ./timetable { TimeOff, Timetable }
 import ./week { Period }
@@ -41,3 +42,8 @@ pub const with_electives: List<Lesson> = [
 pub fn week_of(lessons: [Lesson], time_off: [TimeOff] = []) -> Timetable {
   Timetable.of(lessons, time_off) else panic("the example's blocks are together")
 }
+
+// 11A's chemistry lesson in Friday's second period, which is the first that has to move.
+pub const stranded_chemistry: LessonId = sample_week.lessons.find_where(
+  it => it.teacher == :okafor and it.period == 21
+) else panic("the sample has that lesson")

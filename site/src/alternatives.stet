@@ -1,0 +1,37 @@
+// Every other period that a lesson could go to, and what that would take.
+import ./chain { Chain, follow }
+import ./lesson { LessonId }
+import ./timetable { Obstacle, Timetable }
+import ./week { periods_a_week }
+
+pub data Alternative { chain: Chain, obstacle: Obstacle? }
+
+pub fn Alternative.is_refused(self) -> Bool { @obstacle is not none }
+
+pub fn Alternative.length(self) -> Size { @chain.members.size }
+
+// Chains of the same length stay in the order of the week.
+pub fn alternatives_for(week: Timetable, id: LessonId) -> List<Alternative> {
+  require id < week.lessons.size
+  claim every period in 0..periods_a_week {
+    result.any(it => it.chain.to == period) == (period != week.lessons[id].period)
+  }
+
+  // Those that can be accepted come first, and the shortest of them leads.
+  claim every later in 1..result.size {
+    if not result[later].is_refused() {
+      not result[later - 1].is_refused()
+        and result[later - 1].chain.members.size <= result[later].chain.members.size
+    }
+  }
+
+  var found = List<Alternative>()
+  for period in 0..periods_a_week {
+    if period == week.lessons[id].period { continue }
+    chain = follow(week.lessons, id, period)
+    found.push(Alternative { obstacle: week.obstacle_to(chain), chain })
+  }
+
+  found.sort_by(it => (it.is_refused(), it.length()))
+  found
+}
