@@ -109,3 +109,22 @@ spec fn have_different_pupils(a: Lesson, b: Lesson) -> Bool {
     or (a.class != b.class and not a.class.is_mixed and not b.class.is_mixed)
     or (a.block is not none and a.block == b.block)
 }
+
+// Changes a lesson's subject, class, teacher, room or pin. It keeps its period and its block.
+pub fn Timetable.revise(edit self, id: LessonId, wanted: Lesson) {
+  require id < @lessons.size
+  claim @lessons.size == old @lessons.size
+  claim every other, was in old @lessons {
+    @lessons[other]
+      == if other == id { Lesson { ..wanted, period: was.period, block: was.block } } else { was }
+  }
+
+  @lessons[id] = Lesson { ..wanted, period: @lessons[id].period, block: @lessons[id].block }
+}
+
+pub fn Timetable.set_time_off(edit self, teacher: Teacher, periods: [Period], is_off: Bool) {
+  @time_off.retain(off => off.teacher != teacher or not periods.has(off.period))
+  if is_off {
+    @time_off.append(periods.map(period => TimeOff { teacher, period }))
+  }
+}

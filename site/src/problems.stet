@@ -1,0 +1,45 @@
+// What's wrong with a timetable. A change of teacher, room or class is never refused, since it may
+// be the first half of an exchange. Whatever it breaks is found here, and flagged.
+import ./lesson { LessonId, clash }
+import ./timetable { Timetable }
+
+// A lesson is stranded if it's in its teacher's time off.
+pub type Problem = stranded(LessonId) | clash(LessonId, LessonId)
+
+pub fn Problem.lessons(self) -> List<LessonId> {
+  match self {
+    :stranded(id) => [id]
+    :clash(first, second) => [first, second]
+  }
+}
+
+pub fn problems_in(week: Timetable) -> List<Problem> {
+  claim every problem in result { is_real(problem, week) }
+  claim every id, it in week.lessons {
+    if week.is_off(it.teacher, it.period) { result.has(:stranded(id)) }
+  }
+
+  claim every id, it in week.lessons {
+    every earlier in 0..id {
+      if clash(week.lessons[earlier], it) { result.has(:clash(earlier, id)) }
+    }
+  }
+
+  var found = List<Problem>()
+  for id, it in week.lessons {
+    if week.is_off(it.teacher, it.period) { found.push(:stranded(id)) }
+    for earlier in 0..id {
+      if clash(week.lessons[earlier], it) { found.push(:clash(earlier, id)) }
+    }
+  }
+
+  found
+}
+
+spec fn is_real(problem: Problem, week: Timetable) -> Bool {
+  match problem {
+    :stranded(id) =>
+      id < week.lessons.size and week.is_off(week.lessons[id].teacher, week.lessons[id].period)
+    :clash(a, b) => a < b < week.lessons.size and clash(week.lessons[a], week.lessons[b])
+  }
+}
