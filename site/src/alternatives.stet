@@ -2,7 +2,7 @@
 import ./chain { Chain, follow }
 import ./lesson { LessonId }
 import ./timetable { Obstacle, Timetable }
-import ./week { periods_a_week }
+import ./week { Period }
 
 pub data Alternative { chain: Chain, obstacle: Obstacle? }
 
@@ -13,7 +13,7 @@ pub fn Alternative.length(self) -> Size { @chain.members.size }
 // Chains of the same length stay in the order of the week.
 pub fn alternatives_for(week: Timetable, id: LessonId) -> List<Alternative> {
   require id < week.lessons.size
-  claim every period in 0..periods_a_week {
+  claim every period in Period.all {
     result.any(it => it.chain.to == period) == (period != week.lessons[id].period)
   }
 
@@ -26,7 +26,7 @@ pub fn alternatives_for(week: Timetable, id: LessonId) -> List<Alternative> {
   }
 
   var found = List<Alternative>()
-  for period in 0..periods_a_week {
+  for period in Period.all {
     if period == week.lessons[id].period { continue }
     chain = follow(week.lessons, id, period)
     found.push(Alternative { obstacle: week.obstacle_to(chain), chain })

@@ -5,10 +5,6 @@ import ./school { Class, Room, Subject, Teacher }
 import ./timetable { TimeOff, Timetable }
 import ./week { Period }
 
-pub const monday_1: Period = 0
-pub const tuesday_1: Period = 5
-pub const friday_1: Period = 20
-
 pub fn taught(
   subject: Subject,
   class: Class,
@@ -22,21 +18,21 @@ pub fn taught(
 // Moving the first lesson to Tuesday displaces the second, which displaces the third. The last
 // three are bystanders.
 pub const short_chain: List<Lesson> = [
-  taught(:chemistry, :y10a, :okafor, :lab_1, friday_1),
-  taught(:french, :y10a, :dubois, :room_5, tuesday_1),
-  taught(:french, :y8b, :dubois, :room_6, friday_1),
-  taught(:maths, :y7a, :chen, :room_4, friday_1),
-  taught(:art, :y7a, :kowalski, :art_room, tuesday_1),
-  taught(:french, :y8b, :dubois, :room_5, monday_1),
+  taught(:chemistry, :y10a, :okafor, :lab_1, :fri1),
+  taught(:french, :y10a, :dubois, :room_5, :tue1),
+  taught(:french, :y8b, :dubois, :room_6, :fri1),
+  taught(:maths, :y7a, :chen, :room_4, :fri1),
+  taught(:art, :y7a, :kowalski, :art_room, :tue1),
+  taught(:french, :y8b, :dubois, :room_5, :mon1),
 ]
 
 // The first two are electives. The third needs the second's room, and the fourth needs their
 // pupils.
 pub const with_electives: List<Lesson> = [
-  Lesson { ..taught(:history, :y10, :haddad, :room_6, friday_1), block: 1 },
-  Lesson { ..taught(:geography, :y10, :gill, :room_7, friday_1), block: 1 },
-  taught(:french, :y7b, :laurent, :room_7, tuesday_1),
-  taught(:maths, :y10b, :chen, :room_4, tuesday_1),
+  Lesson { ..taught(:history, :y10, :haddad, :room_6, :fri1), block: 1 },
+  Lesson { ..taught(:geography, :y10, :gill, :room_7, :fri1), block: 1 },
+  taught(:french, :y7b, :laurent, :room_7, :tue1),
+  taught(:maths, :y10b, :chen, :room_4, :tue1),
 ]
 
 pub fn week_of(lessons: [Lesson], time_off: [TimeOff] = []) -> Timetable {
@@ -45,5 +41,5 @@ pub fn week_of(lessons: [Lesson], time_off: [TimeOff] = []) -> Timetable {
 
 // 11A's chemistry lesson in Friday's second period, which is the first that has to move.
 pub const stranded_chemistry: LessonId = sample_week.lessons.find_where(
-  it => it.teacher == :okafor and it.period == 21
+  it => it.teacher == :okafor and it.period == :fri2
 ) else panic("the sample has that lesson")

@@ -3,17 +3,23 @@ const chemistry = Lesson {
   class: :y10a,
   teacher: :okafor,
   room: :lab_1,
-  period: 3,
+  period: :mon4,
 }
 
-const french = Lesson { subject: :french, class: :y10b, teacher: :dubois, room: :room_5, period: 3 }
+const french = Lesson {
+  subject: :french,
+  class: :y10b,
+  teacher: :dubois,
+  room: :room_5,
+  period: :mon4,
+}
 
 test "lessons clash over a teacher, a room or a class, but only in the same period" {
   expect not clash(chemistry, french)
   expect clash(chemistry, Lesson { ..french, teacher: :okafor })
   expect clash(chemistry, Lesson { ..french, room: :lab_1 })
   expect clash(chemistry, Lesson { ..french, class: :y10a })
-  expect not clash(chemistry, Lesson { ..chemistry, period: 4 })
+  expect not clash(chemistry, Lesson { ..chemistry, period: :mon5 })
 }
 
 test "an elective takes pupils from both forms of its year" {

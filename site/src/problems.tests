@@ -1,4 +1,4 @@
-import ./examples { friday_1, short_chain, week_of, with_electives }
+import ./examples { short_chain, week_of, with_electives }
 import ./lesson { Lesson }
 
 test "a timetable that fits has no problems" {
@@ -16,8 +16,8 @@ test "two rooms can be exchanged, by way of a clash" {
 
 test "time off strands the lessons in it, until it's taken back" {
   var week = week_of(short_chain)
-  week.set_time_off(:dubois, [friday_1], true)
+  week.set_time_off(:dubois, [:fri1], true)
   expect problems_in(week) == [:stranded(2)]
-  week.set_time_off(:dubois, [friday_1], false)
+  week.set_time_off(:dubois, [:fri1], false)
   expect problems_in(week).is_empty()
 }

@@ -2,7 +2,7 @@
 import ./lesson { Lesson }
 import ./school { Class, Room, Subject, Teacher }
 import ./timetable { TimeOff, Timetable }
-import ./week { Day, Period, all_periods, period_name, periods_a_week }
+import ./week { Day, Period }
 
 const courses: Str = embed "sample_week.txt"
 
@@ -14,9 +14,9 @@ fn agreed_time_off() -> List<TimeOff> {
     + time_off(:laurent, Day.monday.periods() + Day.thursday.periods())
     + time_off(:bell, Day.wednesday.periods())
     + time_off(:price, Day.monday.periods())
-    + time_off(:nakamura, ["Tue4", "Tue5", "Thu4", "Thu5"].map(word => read_period(word)))
-    + time_off(:moss, ["Mon1", "Tue1", "Wed1"].map(word => read_period(word)))
-    + time_off(:iqbal, ["Wed4", "Wed5"].map(word => read_period(word)))
+    + time_off(:nakamura, [:tue4, :tue5, :thu4, :thu5])
+    + time_off(:moss, [:mon1, :tue1, :wed1])
+    + time_off(:iqbal, [:wed4, :wed5])
 }
 
 fn time_off(teacher: Teacher, periods: [Period]) -> List<TimeOff> {
@@ -36,13 +36,8 @@ fn read_course(line: Str) -> List<Lesson> {
   teacher = Teacher.from_name(words[2]) else panic("a course has an unknown teacher")
   room = Room.from_name(words[3]) else panic("a course has an unknown room")
   words[4..].map(word => {
-    period = read_period(word.strip_suffix("*") else word)
-    block = if class.is_mixed { some(class.year * periods_a_week + period) } else { none }
+    period = Period.from_name(word.replace("*", "")) else panic("a course has an unknown period")
+    block = if class.is_mixed { some(class.year * Period.all.size + Int(period)) } else { none }
     Lesson { subject, class, teacher, room, period, block, is_pinned: word.ends_with("*") }
   })
-}
-
-fn read_period(word: Str) -> Period {
-  all_periods.first_where(period => period_name(period).replace(" ", "") == word)
-    else panic("a course has an unknown period")
 }

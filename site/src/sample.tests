@@ -2,7 +2,7 @@ import ./lesson { clash }
 
 test "every form has exactly one lesson or block in every period" {
   for form in Class.all.filter(class => not class.is_mixed) {
-    for period in all_periods {
+    for period in Period.all {
       found = sample_week.lessons.filter(it => it.period == period and it.class.overlaps(form))
       expect found.size == if found.all(it => it.block is none) { 1 } else { 3 }
     }
@@ -20,5 +20,5 @@ test "nothing clashes" {
 test "only Dr Okafor's four Friday lessons fall in time off" {
   stranded = sample_week.lessons.filter(it => sample_week.is_off(it.teacher, it.period))
   expect stranded.size == 4
-  expect stranded.all(it => it.teacher == :okafor and Day.friday.periods().has(it.period))
+  expect stranded.all(it => it.teacher == :okafor and it.period.day == :friday)
 }

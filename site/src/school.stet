@@ -1,21 +1,20 @@
 // The subjects, staff, rooms and classes of Larkfield School, which is invented. Each is listed in
 // the order that its column sorts by.
 
-// `hue` is an angle on the color wheel.
-pub table Subject | label: Str  | hue: Int {
-  art             | "Art"       | 350
-  biology         | "Biology"   | 145
-  chemistry       | "Chemistry" | 305
-  computing       | "Computing" | 205
-  drama           | "Drama"     | 328
-  english         | "English"   | 22
-  french          | "French"    | 272
-  geography       | "Geography" | 172
-  history         | "History"   | 55
-  maths           | "Maths"     | 245
-  music           | "Music"     | 80
-  pe              | "PE"        | 122
-  physics         | "Physics"   | 100
+pub table Subject | label: Str {
+  art             | "Art"
+  biology         | "Biology"
+  chemistry       | "Chemistry"
+  computing       | "Computing"
+  drama           | "Drama"
+  english         | "English"
+  french          | "French"
+  geography       | "Geography"
+  history         | "History"
+  maths           | "Maths"
+  music           | "Music"
+  pe              | "PE"
+  physics         | "Physics"
 }
 
 pub table Teacher | label: Str    | subject: Subject {
@@ -76,6 +75,12 @@ pub fn Class.overlaps(self, other: Class) -> Bool {
   self == other or (@year == other.year and (@is_mixed or other.is_mixed))
 }
 
+pub const all_forms: List<Class> = Class.all.filter(class => not class.is_mixed)
+
+// The forms that the class takes its pupils from.
+pub fn Class.forms(self) -> List<Class> { all_forms.filter(form => form.overlaps(self)) }
+
+expect Class.y10.forms() == [:y10a, :y10b] and Class.y10a.forms() == [:y10a]
 expect Class.all.filter(other => Class.y7a.overlaps(other)) == [:y7a]
 expect Class.all.filter(other => Class.y10b.overlaps(other)) == [:y10b, :y10]
 expect Class.all.filter(other => Class.y11.overlaps(other)) == [:y11a, :y11b, :y11]

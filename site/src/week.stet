@@ -1,8 +1,5 @@
 // The school week: five days of five periods.
 
-pub const periods_a_day = 5
-pub const periods_a_week = 25
-
 pub table Day | label: Str  | short: Str {
   monday      | "Monday"    | "Mon"
   tuesday     | "Tuesday"   | "Tue"
@@ -11,23 +8,37 @@ pub table Day | label: Str  | short: Str {
   friday      | "Friday"    | "Fri"
 }
 
-// Periods are counted through the whole week, so 0 is Monday's first and 24 is Friday's last.
-pub type Period = Int where 0 <= it < periods_a_week
-
-pub fn Day.periods(self) -> List<Period> {
-  var periods = List<Period>()
-  for offset in 0..periods_a_day { periods.push(Int(self) * periods_a_day + offset) }
-  periods
+pub table Period | day: Day   | number: Int {
+  mon1           | :monday    | 1
+  mon2           | :monday    | 2
+  mon3           | :monday    | 3
+  mon4           | :monday    | 4
+  mon5           | :monday    | 5
+  tue1           | :tuesday   | 1
+  tue2           | :tuesday   | 2
+  tue3           | :tuesday   | 3
+  tue4           | :tuesday   | 4
+  tue5           | :tuesday   | 5
+  wed1           | :wednesday | 1
+  wed2           | :wednesday | 2
+  wed3           | :wednesday | 3
+  wed4           | :wednesday | 4
+  wed5           | :wednesday | 5
+  thu1           | :thursday  | 1
+  thu2           | :thursday  | 2
+  thu3           | :thursday  | 3
+  thu4           | :thursday  | 4
+  thu5           | :thursday  | 5
+  fri1           | :friday    | 1
+  fri2           | :friday    | 2
+  fri3           | :friday    | 3
+  fri4           | :friday    | 4
+  fri5           | :friday    | 5
 }
 
-pub const all_periods: List<Period> = Day.all.flat_map(day => day.periods())
+pub fn Day.periods(self) -> List<Period> { Period.all.filter(period => period.day == self) }
 
-pub fn day_of(period: Period) -> Day { Day.all[period / periods_a_day] }
+pub fn Period.label(self) -> Text { "{@day.short} {@number}" }
 
-pub fn number_in_day(period: Period) -> Int { period % periods_a_day + 1 }
-
-pub fn period_name(period: Period) -> Text { "{day_of(period).short} {number_in_day(period)}" }
-
-expect period_name(0) == "Mon 1" and period_name(7) == "Tue 3" and period_name(24) == "Fri 5"
-expect Day.friday.periods() == [20, 21, 22, 23, 24]
-expect all_periods.size == periods_a_week
+expect Period.tue3.label() == "Tue 3"
+expect Day.friday.periods() == [:fri1, :fri2, :fri3, :fri4, :fri5]

@@ -1,0 +1,28 @@
+// The table's columns, and the labels of the values in each.
+import extra/data_table { Column, FilterOption, column }
+import ./rows { Status }
+import ./school { Class, Room, Subject, Teacher, all_forms }
+import ./week { Day, Period }
+
+fn option(value: Str, label: Str) -> FilterOption { FilterOption { value, label } }
+
+const subjects = Subject.all.map(it => option(it.name, it.label))
+const classes = Class.all.map(it => option(it.name, it.label))
+const forms = all_forms.map(it => option(it.name, it.label))
+const teachers = Teacher.all.map(it => option(it.name, it.label))
+const rooms = Room.all.map(it => option(it.name, it.label))
+const periods = Period.all.map(it => option(it.name, it.label()))
+const days = Day.all.map(it => option(it.name, it.label))
+const statuses = Status.all.map(it => option(it.name, it.label))
+
+pub const lesson_columns: List<Column> = [
+  column("subject", "Subject", options: subjects, width: 170),
+  column("period", "Period", options: periods, width: 120),
+  column("class", "Class", options: classes, width: 100),
+  column("teacher", "Teacher", options: teachers, width: 150),
+  column("room", "Room", options: rooms, width: 135),
+  column("is_pinned", "Pin", width: 70, searchable: false),
+  column("status", "Status", options: statuses, width: 190),
+  column("forms", "Class", options: forms, hidden: true),
+  column("day", "Day", options: days, hidden: true),
+]

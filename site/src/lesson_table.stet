@@ -1,0 +1,70 @@
+// The table of every lesson, with its toolbar.
+import icons { Icon }
+import extra/data_table
+import extra/data_table/grid
+import ./desk
+import ./rows { Row }
+import ./sheet { Grouping }
+import ./subject_tag { SubjectTag }
+
+pub view LessonTable() {
+  <section class="lessons sheet-of-paper" aria-label="All lessons">
+    <Toolbar/>
+    <grid.Grid
+      table={sheet.table}
+      cursor={sheet.cursor}
+      label="Lessons"
+      class="lesson-grid"
+      cell={Cell}
+    />
+  </section>
+}
+
+view Toolbar() {
+  <div class="toolbar">
+    <div class="row">
+      <data_table.Search table={sheet.table} label="Search lessons"/>
+      <span class="lesson-count muted">
+        if sheet.table.shown_query.is_filtered() { "{sheet.table.total else 0} of " }
+        {desk.rows.size.with_noun("lesson", "lessons")}
+      </span>
+      <GroupingChoice/>
+    </div>
+    <div class="row filters">
+      for field in ["subject", "day", "forms", "teacher", "room", "status"] {
+        <data_table.Filter table={sheet.table} field={field}/>
+      }
+      if sheet.table.shown_query.is_filtered() {
+        <button class="ghost" on.click={sheet.clear_filters()}>
+          <Icon name={icons.x}/>"Show all"
+        </button>
+      }
+    </div>
+  </div>
+}
+
+view GroupingChoice() {
+  <div class="row end">
+    <span class="muted" aria-hidden="true">"Group by"</span>
+    <div class="segmented" role="group" aria-label="Grouping">
+      for choice in Grouping.all {
+        <button
+          aria-label="Group by {choice.label}"
+          aria-pressed={sheet.grouping == choice}
+          on.click={sheet.group_by(choice)}
+        >
+          {choice.label}
+        </button>
+      }
+    </div>
+  </div>
+}
+
+view Cell(row: Row, field: Text) {
+  match field {
+    "subject" => <SubjectTag subject={row.subject}/>
+    "is_pinned" => if row.is_pinned { <Icon name={icons.pin}/> }
+    "status" => if row.status != :settled { <span class="badge">{row.status.label}</span> }
+    else => "{sheet.cell_text(row, field)}"
+  }
+}

@@ -1,0 +1,47 @@
+import test_tabs { css, open_tab }
+import ./reading { filter_by, lessons_shown, search }
+
+with test_tabs
+
+test "the table starts with every lesson, in the order of the week" {
+  tab = open_tab("/")
+  expect tab.texts(css(".lesson-count")) == ["262 lessons"]
+  expect lessons_shown(tab)[..2]
+    == ["PE, Mon 1, 7A, Mr Evans, Pool", "English, Mon 1, 7B, Mrs Fraser, Room 1"]
+}
+
+test "filters narrow the table, and a header sorts it" {
+  tab = open_tab("/")
+  filter_by(tab, "Teacher", "Dr Okafor")
+  filter_by(tab, "Day", "Friday")
+  tab.click("Class")
+  expect lessons_shown(tab) == [
+    "Chemistry, Fri 4, 7B, Dr Okafor, Lab 1",
+    "Chemistry, Fri 3, 8B, Dr Okafor, Lab 1",
+    "Chemistry, Fri 5, 10A, Dr Okafor, Lab 1",
+    "Chemistry, Fri 2, 11A, Dr Okafor, Lab 1",
+  ]
+  expect tab.texts(css(".lesson-count")) == ["4 of 262 lessons"]
+  tab.click("Show all")
+  expect tab.texts(css(".lesson-count")) == ["262 lessons"]
+}
+
+test "a form's lessons include its year's electives" {
+  tab = open_tab("/")
+  filter_by(tab, "Class", "10B")
+
+  // It has 19 lessons of its own, and six blocks of three.
+  expect tab.texts(css(".lesson-count")) == ["37 of 262 lessons"]
+}
+
+test "lessons are grouped by teacher, class or room" {
+  tab = open_tab("/")
+  search(tab, "french tuesday")
+  headings = css(".lesson-grid td[colspan]:has(button)")
+  tab.click("Group by Teacher")
+  expect tab.texts(headings) == ["Mme Dubois 4", "M. Laurent 3"]
+  tab.click("Group by Room")
+  expect tab.texts(headings) == ["Room 5 5", "Room 7 2"]
+  tab.click("Group by Class")
+  expect tab.texts(headings) == ["7A 1", "7B 1", "8A 1", "8B 1", "10A 1", "10B 1", "11A 1"]
+}

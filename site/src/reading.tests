@@ -1,0 +1,22 @@
+// Reading back what the page shows, for the page tests.
+import test_tabs { BrowserTab, css, role, wait }
+
+// The rows that are drawn, each as "subject, period, class, teacher, room".
+pub fn lessons_shown(tab: BrowserTab) -> List<Text> {
+  columns = List.filled_by(
+    5,
+    at => tab.texts(css(".lesson-grid tr:has(.subject-tag) td:nth-child({at + 1})")),
+  )
+  List.filled_by(columns[0].size, row => columns.map(cells => cells[row]).join(", "))
+}
+
+pub fn search(tab: BrowserTab, words: Str) {
+  tab.type("Search lessons", words)
+  wait(1s)
+}
+
+pub fn filter_by(tab: BrowserTab, column: Str, label: Str) {
+  tab.click("Filter by {column}")
+  tab.click(role(:checkbox, label))
+  tab.press("escape")
+}
