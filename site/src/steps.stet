@@ -1,0 +1,61 @@
+// A chain as a person would tell it: what displaces what, and over whom.
+import ./chain { Chain }
+import ./lesson { Lesson, LessonId, Resource, are_side_by_side, shared_resources }
+import ./school { Class, Subject }
+import ./week { Day }
+
+// One lesson, or one block of electives. Only the first step has no cause.
+pub data Step { members: List<LessonId>, cause: Cause? }
+
+// `step` is the position of the earlier step that needs the resource.
+pub data Cause { step: Size, resource: Resource }
+
+pub fn steps_of(chain: Chain, lessons: [Lesson]) -> List<Step> {
+  var steps = List<Step>()
+  for id in chain.members {
+    if steps.any(step => step.members.has(id)) { continue }
+    members =
+      chain.members.filter(other => other == id or are_side_by_side(lessons[id], lessons[other]))
+    cause = first_cause(members, steps, lessons)
+    steps.push(Step { members, cause })
+  }
+
+  steps
+}
+
+fn first_cause(members: [LessonId], earlier: [Step], lessons: [Lesson]) -> Cause? {
+  for position, step in earlier {
+    if lessons[step.members[0]].period == lessons[members[0]].period { continue }
+    wanted = step.members.flat_map(
+      mover => members.flat_map(id => shared_resources(lessons[mover], lessons[id]))
+    )
+    if wanted.first() is some(resource) { return Cause { step: position, resource } }
+  }
+
+  none
+}
+
+// A class has a subject more than once in a day. That's allowed, but worth knowing.
+pub data Repeat { class: Class, subject: Subject, day: Day, times: Int }
+
+// The repeats that the chain would bring about, leaving out those that the week already has.
+pub fn new_repeats(chain: Chain, lessons: [Lesson]) -> List<Repeat> {
+  after = chain.applied_to(lessons)
+  var repeats = List<Repeat>()
+  for id in chain.members {
+    moved = after[id]
+    times = times_that_day(moved, after)
+    repeat = Repeat { class: moved.class, subject: moved.subject, day: moved.period.day, times }
+    if times > max(1, times_that_day(moved, lessons)) and not repeats.has(repeat) {
+      repeats.push(repeat)
+    }
+  }
+
+  repeats
+}
+
+fn times_that_day(like: Lesson, lessons: [Lesson]) -> Int {
+  lessons.count(
+    it => it.class == like.class and it.subject == like.subject and it.period.day == like.period.day
+  )
+}

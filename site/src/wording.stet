@@ -1,0 +1,66 @@
+// The sentences that explain chains and problems.
+import ./chain { Chain }
+import ./lesson { Lesson, Resource, shared_resources }
+import ./problems { Problem }
+import ./steps { Repeat, Step, steps_of }
+import ./timetable { Obstacle }
+
+pub fn lesson_name(it: Lesson) -> Text { "{it.class.label} {it.subject.label}" }
+
+pub fn lesson_count(count: Int) -> Text { count.with_noun("lesson", "lessons") }
+
+pub fn resource_name(resource: Resource) -> Text {
+  match resource {
+    :class(class) => class.label
+    :teacher(teacher) => teacher.label
+    :room(room) => room.label
+  }
+}
+
+pub fn step_name(step: Step, lessons: [Lesson]) -> Text {
+  first = lessons[step.members[0]]
+  if step.members.size == 1 { lesson_name(first) } else { "the Year {first.class.year} electives" }
+}
+
+// Tells the chain's first two knock-on moves, and counts the rest.
+pub fn story_of(chain: Chain, lessons: [Lesson]) -> Text {
+  told = steps_of(chain, lessons)
+  second = told.get(1) else return "Nothing is in the way."
+  var story = "Sends {step_name(second, lessons)} back to {chain.from.label()}"
+  var untold = chain.members.size - told[0].members.size - second.members.size
+  if told.first_where(step => step.cause?.step == 1) is some(third) {
+    story += ", which displaces {step_name(third, lessons)}"
+    untold -= third.members.size
+  }
+
+  if untold == 0 { "{story}." } else { "{story}, and moves {untold} more." }
+}
+
+pub fn refusal(obstacle: Obstacle, chain: Chain, lessons: [Lesson]) -> Text {
+  match obstacle {
+    :pinned(id) => "{lesson_name(lessons[id])} is pinned to {lessons[id].period.label()}."
+    :time_off(id) => {
+      it = lessons[id]
+      destination = chain.opposite(it.period)
+      "{it.teacher.label} is off on {destination.label()}, where {lesson_name(it)} would go."
+    }
+    :carried_clash(a, b) =>
+      "{lesson_name(lessons[a])} and {lesson_name(lessons[b])} would take their clash with them."
+  }
+}
+
+pub fn repeat_warning(repeat: Repeat) -> Text {
+  times = if repeat.times == 2 { "twice" } else { "{repeat.times} times" }
+  "{repeat.class.label} would have {repeat.subject.label} {times} on {repeat.day.label}."
+}
+
+pub fn complaint(problem: Problem, lessons: [Lesson]) -> Text {
+  match problem {
+    :stranded(id) => "{lessons[id].teacher.label} is off"
+    :clash(a, b) => {
+      names = shared_resources(lessons[a], lessons[b]).map(resource_name)
+      verb = if names.size == 1 { "is" } else { "are" }
+      "{names.join(" and ")} {verb} double-booked"
+    }
+  }
+}

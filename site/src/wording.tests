@@ -1,0 +1,26 @@
+import ./chain { follow }
+import ./examples { short_chain, with_electives }
+
+test "a story tells a short chain in full, and counts what it leaves out" {
+  expect story_of(follow(short_chain, 0, :wed1), short_chain) == "Nothing is in the way."
+  expect story_of(follow(short_chain, 0, :tue1), short_chain)
+    == "Sends 10A French back to Fri 1, which displaces 8B French."
+  expect story_of(follow(short_chain, 1, :fri1), short_chain)
+    == "Sends 10A Chemistry back to Tue 1, and moves 1 more."
+  expect story_of(follow(with_electives, 2, :fri1), with_electives)
+    == "Sends the Year 10 electives back to Tue 1, which displaces 10B Maths."
+}
+
+test "a refusal names its culprit" {
+  refused = follow(short_chain, 0, :tue1)
+  expect refusal(:pinned(1), refused, short_chain) == "10A French is pinned to Tue 1."
+  expect refusal(:time_off(1), refused, short_chain)
+    == "Mme Dubois is off on Fri 1, where 10A French would go."
+  expect refusal(:carried_clash(0, 2), refused, short_chain)
+    == "10A Chemistry and 8B French would take their clash with them."
+}
+
+test "a clash names all that's double-booked" {
+  expect complaint(:clash(1, 2), short_chain) == "Mme Dubois is double-booked"
+  expect complaint(:clash(1, 5), short_chain) == "Mme Dubois and Room 5 are double-booked"
+}
