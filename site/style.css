@@ -2,6 +2,8 @@
 @import "./styles/frame.css";
 @import "./styles/subjects.css";
 @import "./styles/table.css";
+@import "./styles/panels.css";
+@import "./styles/alternatives.css";
 
 @palette { color: #5b45d6; gray: warm }
 

@@ -1,5 +1,9 @@
 import icons { Icon }
+import widgets/tooltips
+import ./alternatives_panel { AlternativesPanel }
+import ./desk
 import ./lesson_table { LessonTable }
+import ./planner
 
 view Page() {
   <div class="app">
@@ -7,6 +11,12 @@ view Page() {
       <span class="logo"><Icon name={icons.arrow_left_right}/></span>
       <hgroup><h1>"Timetable Swap Table"</h1><p>"Larkfield School · autumn term"</p></hgroup>
     </header>
-    <main class="workspace"><LessonTable/></main>
+    <main class="workspace">
+      <LessonTable/>
+      if planner.opened is some(id) {
+        <AlternativesPanel key={id} moving={desk.week.lessons[id]}/>
+      }
+    </main>
+    <tooltips.Tooltips/>
   </div>
 }

@@ -2,10 +2,9 @@
 import icons { Icon }
 import extra/data_table
 import extra/data_table/grid
+import ./cells { Cell }
 import ./desk
-import ./rows { Row }
 import ./sheet { Grouping }
-import ./subject_tag { SubjectTag }
 
 pub view LessonTable() {
   <section class="lessons sheet-of-paper" aria-label="All lessons">
@@ -58,13 +57,4 @@ view GroupingChoice() {
       }
     </div>
   </div>
-}
-
-view Cell(row: Row, field: Text) {
-  match field {
-    "subject" => <SubjectTag subject={row.subject}/>
-    "is_pinned" => if row.is_pinned { <Icon name={icons.pin}/> }
-    "status" => if row.status != :settled { <span class="badge">{row.status.label}</span> }
-    else => "{sheet.cell_text(row, field)}"
-  }
 }

@@ -1,5 +1,5 @@
-// Reading back what the page shows, for the page tests.
-import test_tabs { BrowserTab, css, role, wait }
+// Steps that the page tests share, and ways to read back what the page shows.
+import test_tabs { BrowserTab, css, open_tab, role, wait }
 
 // The rows that are drawn, each as "subject, period, class, teacher, room".
 pub fn lessons_shown(tab: BrowserTab) -> List<Text> {
@@ -19,4 +19,12 @@ pub fn filter_by(tab: BrowserTab, column: Str, label: Str) {
   tab.click("Filter by {column}")
   tab.click(role(:checkbox, label))
   tab.press("escape")
+}
+
+// Opens the page, filters it down to Dr Okafor's Friday, and opens the first lesson's period.
+pub fn open_chemistry() -> BrowserTab {
+  tab = open_tab("/")
+  search(tab, "okafor friday")
+  tab.click("Move 11A Chemistry on Fri 2")
+  tab
 }

@@ -3,6 +3,7 @@ import extra/data_table
 import extra/data_table/grid
 import ./columns { lesson_columns }
 import ./desk
+import ./planner
 import ./rows { Row }
 
 pub table Grouping | label: Str | field: Str {
@@ -22,10 +23,17 @@ pub live table = data_table.table(
   is_paged: false,
 )
 
-pub live cursor = grid.cursor(@table, can_edit: (_, _) => false, group_by: @grouping.field)
+pub live cursor = grid.cursor(
+  @table,
+  can_edit: (_, _) => false,
+  group_by: @grouping.field,
+  on.open: planner.open(value.id),
+)
 
 pub fn group_by(choice: Grouping) { @grouping = choice }
 
 pub fn clear_filters() { @table.show(@table.shown_query.unfiltered()) }
 
 pub fn cell_text(row: Row, field: Str) -> Text { @table.cell_text(row, field) }
+
+pub fn focus() { Window.focus(@cursor.id) }

@@ -1,0 +1,134 @@
+// What opens beside the table for a period cell: where else the lesson could go, and at what cost.
+import icons { Icon }
+import ./alternatives { Alternative }
+import ./desk
+import ./lesson { Lesson, are_side_by_side }
+import ./planner
+import ./subject_tag { SubjectIcon }
+import ./timetable { Obstacle }
+import ./week { Period }
+import ./week_grid { WeekGrid }
+import ./wording { lesson_count, lesson_name, refusal, story_of }
+
+pub view AlternativesPanel(moving: Lesson) {
+  live possible = planner.offered.filter(it => not it.is_refused())
+  live refused = planner.offered.filter(it => it.is_refused()).sorted_by(it => Int(it.chain.to))
+
+  <aside class="side-panel alternatives sheet-of-paper" aria-label="Alternatives">
+    <Heading moving={moving} takes_focus={@possible.is_empty()}/>
+    <div class="panel-body">
+      <Companions moving={moving}/>
+      <WeekGrid label="Lessons that would move" square={Square}/>
+      <p class="legend">
+        <span>"Numbers count the lessons that move"</span>
+        <span><Icon name={icons.coffee}/>"Time off"</span>
+        <span><Icon name={icons.pin}/>"Pin"</span>
+      </p>
+      <h3>"Shortest first"</h3>
+      if @possible.is_empty() { <p class="alert warning">{advice_when_stuck(moving)}</p> }
+      <ol class="offers possible">
+        for rank, offer in @possible key offer.chain.to {
+          <Offer offer={offer} takes_focus={rank == 0}/>
+        }
+      </ol>
+      if not @refused.is_empty() {
+        <h3>"Refused"</h3>
+        <ul class="offers refused">
+          for offer in @refused key offer.chain.to { <Offer offer={offer} takes_focus={false}/> }
+        </ul>
+      }
+    </div>
+  </aside>
+}
+
+fn advice_when_stuck(moving: Lesson) -> Text {
+  if moving.is_pinned { return "This lesson is pinned, so it stays where it is." }
+  "Every chain is refused. Choose one to see what stops it, or move another lesson first."
+}
+
+view Heading(moving: Lesson, takes_focus: Bool) {
+  <header class="panel-heading subject-{moving.subject.name}">
+    <SubjectIcon subject={moving.subject}/>
+    <hgroup>
+      <h2>"Move {lesson_name(moving)}"</h2>
+      <p>"{moving.period.label()} · {moving.teacher.label} · {moving.room.label}"</p>
+    </hgroup>
+    <button
+      class="ghost icon"
+      aria-label="Close alternatives"
+      autofocus={takes_focus}
+      on.click={planner.close()}
+    >
+      <Icon name={icons.x}/>
+    </button>
+  </header>
+}
+
+view Companions(moving: Lesson) {
+  others = desk.week.lessons.filter(it => it != moving and are_side_by_side(it, moving))
+
+  if not others.is_empty() {
+    names = others.map(it => it.subject.label).join(" and ")
+    <p class="companions muted">"It's taught beside {names}, and they move together."</p>
+  }
+}
+
+view Square(period: Period) {
+  if planner.offered.first_where(it => it.chain.to == period) is some(offer) {
+    summary = if offer.obstacle is some(obstacle) {
+      refusal(obstacle, offer.chain, desk.week.lessons)
+    } else {
+      "Moves {lesson_count(offer.length())}."
+    }
+    <button
+      class="square cost-{cost_of(offer).name}"
+      aria-label="{period.label()}: {summary}"
+      data-tip={summary}
+    >
+      if offer.obstacle is some(obstacle) {
+        <ObstacleIcon obstacle={obstacle}/>
+      } else {
+        "{offer.length()}"
+      }
+    </button>
+  } else {
+    <span class="square current">"Now"</span>
+  }
+}
+
+type Cost = low | medium | high | refused
+
+fn cost_of(offer: Alternative) -> Cost {
+  if offer.is_refused() { return :refused }
+  match offer.length() {
+    0..=4 => :low
+    5..=10 => :medium
+    else => :high
+  }
+}
+
+view Offer(offer: Alternative, takes_focus: Bool) {
+  <li>
+    <button class="plain offer" autofocus={takes_focus}>
+      <strong>{offer.chain.to.label()}</strong>
+      if offer.obstacle is some(obstacle) {
+        <ObstacleIcon obstacle={obstacle}/>
+        <span class="story">{refusal(obstacle, offer.chain, desk.week.lessons)}</span>
+      } else {
+        <span class="beads">
+          for id in offer.chain.members { <SubjectIcon subject={desk.week.lessons[id].subject}/> }
+        </span>
+        <span class="length cost-{cost_of(offer).name}">{lesson_count(offer.length())}</span>
+        <span class="story">{story_of(offer.chain, desk.week.lessons)}</span>
+      }
+    </button>
+  </li>
+}
+
+pub view ObstacleIcon(obstacle: Obstacle) {
+  match obstacle {
+    :pinned(_) => <Icon name={icons.pin}/>
+    :time_off(_) => <Icon name={icons.coffee}/>
+    :carried_clash(_, _) => <Icon name={icons.zap}/>
+  }
+}

@@ -1,0 +1,46 @@
+import test_tabs { css, open_tab }
+import ./reading { open_chemistry, search }
+
+with test_tabs
+
+test "a period cell offers the shortest chain first, and says what each disturbs" {
+  tab = open_chemistry()
+  expect tab.texts(css(".possible .length"))
+    == ["4 lessons", "6 lessons", "11 lessons", "14 lessons", "17 lessons"]
+  expect tab.texts(css(".possible strong"))[0] == "Tue 4"
+  expect tab.texts(css(".possible .story"))[0]
+    == "Sends 11A French back to Fri 2, which displaces 11B French, and moves 1 more."
+  squares = tab.texts(css(".alternatives .square"))
+  expect squares[Int(Period.tue4)] == "4" and squares[Int(Period.fri2)] == "Now"
+}
+
+test "each refused chain names its culprit" {
+  tab = open_chemistry()
+  reasons = tab.texts(css(".refused .story"))
+  expect reasons.size == 19
+  expect reasons.has("11A English is pinned to Mon 5.")
+  expect reasons.has("Dr Okafor is off on Fri 1, where 11A Chemistry would go.")
+}
+
+test "a pinned lesson has nowhere to go" {
+  tab = open_tab("/")
+  tab.click("Move 7A PE on Mon 1")
+  expect tab.is_visible("This lesson is pinned, so it stays where it is.")
+  expect tab.texts(css(".story")) == List.filled(24, "7A PE is pinned to Mon 1.")
+}
+
+test "an elective names the lessons that go with it" {
+  tab = open_tab("/")
+  tab.click("Move 10A+B Geography on Mon 1")
+  expect tab.is_visible("It's taught beside History and Computing, and they move together.")
+}
+
+test "the keys open a period cell, and closing it gives the table the focus back" {
+  tab = open_tab("/")
+  search(tab, "11a chemistry friday")
+  tab.press_in(css("[role=grid]"), "right")
+  tab.press("enter")
+  expect tab.is_focused(css(".offer", showing: "Tue 4"))
+  tab.click("Close alternatives")
+  expect tab.count(css(".offer")) == 0 and tab.is_focused(css("[role=grid]"))
+}
