@@ -4,6 +4,7 @@
 @import "./styles/table.css";
 @import "./styles/panels.css";
 @import "./styles/alternatives.css";
+@import "./styles/preview.css";
 
 @palette { color: #5b45d6; gray: warm }
 

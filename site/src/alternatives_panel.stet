@@ -84,6 +84,8 @@ view Square(period: Period) {
       class="square cost-{cost_of(offer).name}"
       aria-label="{period.label()}: {summary}"
       data-tip={summary}
+      aria-pressed={planner.destination == period}
+      on.click={planner.choose(period)}
     >
       if offer.obstacle is some(obstacle) {
         <ObstacleIcon obstacle={obstacle}/>
@@ -109,7 +111,12 @@ fn cost_of(offer: Alternative) -> Cost {
 
 view Offer(offer: Alternative, takes_focus: Bool) {
   <li>
-    <button class="plain offer" autofocus={takes_focus}>
+    <button
+      class="plain offer"
+      aria-pressed={planner.destination == offer.chain.to}
+      on.click={planner.choose(offer.chain.to)}
+      autofocus={takes_focus}
+    >
       <strong>{offer.chain.to.label()}</strong>
       if offer.obstacle is some(obstacle) {
         <ObstacleIcon obstacle={obstacle}/>

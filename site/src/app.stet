@@ -4,6 +4,7 @@ import ./alternatives_panel { AlternativesPanel }
 import ./desk
 import ./lesson_table { LessonTable }
 import ./planner
+import ./preview { Preview }
 
 view Page() {
   <div class="app">
@@ -16,6 +17,7 @@ view Page() {
       if planner.opened is some(id) {
         <AlternativesPanel key={id} moving={desk.week.lessons[id]}/>
       }
+      if planner.chosen is some(offer) { <Preview key={offer.chain.to} offer={offer}/> }
     </main>
     <tooltips.Tooltips/>
   </div>

@@ -24,7 +24,7 @@ view SubjectCell(row: Row) {
   <SubjectTag subject={row.subject}/>
   if row.is_elective {
     <span
-      class="elective"
+      class="row-mark"
       role="img"
       aria-label="Elective"
       data-tip="An elective, which moves with those beside it"

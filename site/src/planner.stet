@@ -1,11 +1,13 @@
-// The lesson whose period is open. Only its id is kept, and the rest follows the timetable, so
-// what's on offer is never out of date.
+// The lesson whose period is open, and the alternative that's being previewed. Only an id and a
+// period are kept, and the rest follows the timetable, so a preview is never out of date.
 import ./alternatives { Alternative, alternatives_for }
 import ./desk
 import ./lesson { LessonId }
 import ./sheet
+import ./week { Period }
 
 pub var opened: LessonId? = none
+pub var destination: Period? = none
 
 pub live offered: List<Alternative> = if @opened is some(id) {
   alternatives_for(desk.week, id)
@@ -13,9 +15,13 @@ pub live offered: List<Alternative> = if @opened is some(id) {
   []
 }
 
-pub fn open(id: LessonId) { @opened = id }
+pub live chosen: Alternative? = @offered.first_where(it => it.chain.to == @destination)
+
+pub fn open(id: LessonId) { (@opened, @destination) = (id, none) }
+
+pub fn choose(period: Period) { @destination = period }
 
 pub fn close() {
-  @opened = none
+  (@opened, @destination) = (none, none)
   sheet.focus()
 }

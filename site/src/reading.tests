@@ -2,13 +2,18 @@
 import test_tabs { BrowserTab, css, open_tab, role, wait }
 
 // The rows that are drawn, each as "subject, period, class, teacher, room".
-pub fn lessons_shown(tab: BrowserTab) -> List<Text> {
-  columns = List.filled_by(
-    5,
-    at => tab.texts(css(".lesson-grid tr:has(.subject-tag) td:nth-child({at + 1})")),
-  )
+pub fn lessons_shown(tab: BrowserTab) -> List<Text> { rows_shown(tab, ".lesson-grid", 5) }
+
+// The preview's rows, which also say why each lesson moves.
+pub fn chain_shown(tab: BrowserTab) -> List<Text> { rows_shown(tab, ".chain-table", 6) }
+
+fn rows_shown(tab: BrowserTab, selector: Str, width: Size) -> List<Text> {
+  cell = "{selector} tr:has(.subject-tag) td"
+  columns = List.filled_by(width, at => tab.texts(css("{cell}:nth-child({at + 1})")))
   List.filled_by(columns[0].size, row => columns.map(cells => cells[row]).join(", "))
 }
+
+pub fn choose(tab: BrowserTab, period: Str) { tab.click(css(".offer strong", text: period)) }
 
 pub fn search(tab: BrowserTab, words: Str) {
   tab.type("Search lessons", words)

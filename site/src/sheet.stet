@@ -3,6 +3,7 @@ import extra/data_table
 import extra/data_table/grid
 import ./columns { lesson_columns }
 import ./desk
+import ./lesson { LessonId }
 import ./planner
 import ./rows { Row }
 
@@ -37,3 +38,6 @@ pub fn clear_filters() { @table.show(@table.shown_query.unfiltered()) }
 pub fn cell_text(row: Row, field: Str) -> Text { @table.cell_text(row, field) }
 
 pub fn focus() { Window.focus(@cursor.id) }
+
+// Whether the search or the filters leave the lesson out. Its id is also its row's position.
+pub fn hides(id: LessonId) -> Bool { not @table.positions.has(id) }

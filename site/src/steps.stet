@@ -36,7 +36,7 @@ fn first_cause(members: [LessonId], earlier: [Step], lessons: [Lesson]) -> Cause
 }
 
 // A class has a subject more than once in a day. That's allowed, but worth knowing.
-pub data Repeat { class: Class, subject: Subject, day: Day, times: Int }
+pub data Repeat { class: Class, subject: Subject, day: Day }
 
 // The repeats that the chain would bring about, leaving out those that the week already has.
 pub fn new_repeats(chain: Chain, lessons: [Lesson]) -> List<Repeat> {
@@ -45,7 +45,7 @@ pub fn new_repeats(chain: Chain, lessons: [Lesson]) -> List<Repeat> {
   for id in chain.members {
     moved = after[id]
     times = times_that_day(moved, after)
-    repeat = Repeat { class: moved.class, subject: moved.subject, day: moved.period.day, times }
+    repeat = Repeat { class: moved.class, subject: moved.subject, day: moved.period.day }
     if times > max(1, times_that_day(moved, lessons)) and not repeats.has(repeat) {
       repeats.push(repeat)
     }

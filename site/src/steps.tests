@@ -20,7 +20,7 @@ test "a block of electives is one step" {
 test "a repeat is only mentioned if the chain brings it about" {
   to_monday = follow(short_chain, 2, :mon2)
   expect new_repeats(to_monday, short_chain)
-    == [Repeat { class: :y8b, subject: :french, day: :monday, times: 2 }]
+    == [Repeat { class: :y8b, subject: :french, day: :monday }]
   repeating = to_monday.applied_to(short_chain)
   expect new_repeats(follow(repeating, 2, :mon3), repeating).is_empty()
 }

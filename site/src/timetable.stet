@@ -36,14 +36,19 @@ pub fn Timetable.obstacle_to(self, chain: Chain) -> Obstacle? {
   claim if result is some(obstacle) { @is_culprit(obstacle, chain) }
 
   for id in chain.members {
-    member = @lessons[id]
-    if member.is_pinned { return :pinned(id) }
-    if @is_off(member.teacher, chain.opposite(member.period)) { return :time_off(id) }
-    rival = chain.members.first_where(other => other != id and clash(member, @lessons[other]))
-    if rival is some(other) { return :carried_clash(id, other) }
+    if @obstacle_at(id, chain) is some(obstacle) { return obstacle }
   }
 
   none
+}
+
+// What stops one member of the chain from changing sides.
+pub fn Timetable.obstacle_at(self, id: LessonId, chain: Chain) -> Obstacle? {
+  member = @lessons[id]
+  if member.is_pinned { return :pinned(id) }
+  if @is_off(member.teacher, chain.opposite(member.period)) { return :time_off(id) }
+  rival = try chain.members.first_where(other => other != id and clash(member, @lessons[other]))
+  :carried_clash(id, rival)
 }
 
 pub spec fn Timetable.is_clear(self, chain: Chain) -> Bool {

@@ -1,6 +1,6 @@
 // The sentences that explain chains and problems.
 import ./chain { Chain }
-import ./lesson { Lesson, Resource, shared_resources }
+import ./lesson { Lesson, LessonId, Resource, shared_resources }
 import ./problems { Problem }
 import ./steps { Repeat, Step, steps_of }
 import ./timetable { Obstacle }
@@ -36,6 +36,27 @@ pub fn story_of(chain: Chain, lessons: [Lesson]) -> Text {
   if untold == 0 { "{story}." } else { "{story}, and moves {untold} more." }
 }
 
+pub fn reason_for_move(id: LessonId, told: [Step], lessons: [Lesson]) -> Text {
+  step =
+    told.first_where(it => it.members.has(id)) else panic("each member of a chain is in a step")
+  if id != step.members[0] {
+    return "Stays beside {lessons[step.members[0]].subject.label}"
+  }
+
+  cause = step.cause else return "Your move"
+  mover = told[cause.step]
+
+  // "Frees 11A for 11A French" would say the class twice.
+  is_same_class = mover.members.size == 1 and cause.resource is :class(_)
+  name = if is_same_class {
+    "{lessons[mover.members[0]].subject.label}"
+  } else {
+    step_name(mover, lessons)
+  }
+
+  "Frees {resource_name(cause.resource)} for {name}"
+}
+
 pub fn refusal(obstacle: Obstacle, chain: Chain, lessons: [Lesson]) -> Text {
   match obstacle {
     :pinned(id) => "{lesson_name(lessons[id])} is pinned to {lessons[id].period.label()}."
@@ -49,9 +70,9 @@ pub fn refusal(obstacle: Obstacle, chain: Chain, lessons: [Lesson]) -> Text {
   }
 }
 
-pub fn repeat_warning(repeat: Repeat) -> Text {
-  times = if repeat.times == 2 { "twice" } else { "{repeat.times} times" }
-  "{repeat.class.label} would have {repeat.subject.label} {times} on {repeat.day.label}."
+pub fn repeat_warning(repeats: [Repeat]) -> Text {
+  names = repeats.map(it => "{it.class.label} {it.subject.label} ({it.day.short})")
+  "More than once in a day: {names.join(", ")}."
 }
 
 pub fn complaint(problem: Problem, lessons: [Lesson]) -> Text {

@@ -33,6 +33,8 @@
 }
 
 .offer:hover { background: var(--muted) }
+.offers .offer[aria-pressed="true"] { border-color: var(--ring); background: var(--selected) }
+.alternatives .square[aria-pressed="true"] { box-shadow: inset 0 0 0 3px var(--ring) }
 .offer .story { grid-column: 1 / -1; color: var(--muted-foreground); font-size: 0.82rem; line-height: 1.35 }
 .offer .length { padding: 1px 9px; border-radius: 99px; font-size: 0.78rem; font-weight: 700 }
 

@@ -8,7 +8,7 @@
 .lesson-grid :is(td, th):first-child { padding-inline-start: 16px }
 .lesson-grid tr:has(.subject-tag) td { height: 38px; padding-block: 0 }
 
-.elective { margin-inline-start: 6px; color: var(--subject-ink); font-size: 0.85em; vertical-align: middle }
+.row-mark { margin-inline-start: 6px; color: var(--subject-ink); font-size: 0.85em; vertical-align: middle }
 
 .period-button {
   display: inline-flex;

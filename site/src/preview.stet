@@ -1,0 +1,121 @@
+// The chosen chain's rows, gathered in the table's place whether or not the filter lets them
+// through.
+import icons { Icon }
+import extra/data_table { Column, column }
+import ./alternatives { Alternative }
+import ./alternatives_panel { ObstacleIcon }
+import ./chain { Chain }
+import ./desk
+import ./planner
+import ./rows { Row }
+import ./sheet
+import ./steps { Step, new_repeats, steps_of }
+import ./subject_tag { SubjectTag }
+import ./wording { lesson_count, reason_for_move, refusal, repeat_warning }
+
+// The rows stay in the chain's order, so no column sorts.
+const chain_columns: List<Column> = [
+  column("subject", "Subject", sortable: false, width: 165),
+  column("period", "Move", sortable: false, width: 172),
+  column("class", "Class", sortable: false, width: 78),
+  column("teacher", "Teacher", sortable: false, width: 122),
+  column("room", "Room", sortable: false, width: 112),
+  column("reason", "Why it moves", cell_class: "wrap", has_data: false),
+]
+
+pub view Preview(offer: Alternative) {
+  live steps = steps_of(offer.chain, desk.week.lessons)
+
+  <section class="preview sheet-of-paper" aria-label="Preview">
+    <Heading chain={offer.chain}/>
+    <div class="preview-body">
+      <ChainTable chain={offer.chain} steps={@steps}/>
+    </div>
+    <Verdict offer={offer}/>
+  </section>
+}
+
+view Heading(chain: Chain) {
+  hidden = chain.members.count(id => sheet.hides(id))
+
+  <header class="panel-heading">
+    <hgroup>
+      <h2>
+        "{lesson_count(chain.members.size)} between {chain.from.label()} and {chain.to.label()}"
+      </h2>
+      <p>"This is a preview. Nothing has moved yet."</p>
+    </hgroup>
+    if hidden > 0 {
+      <span class="badge hidden-count">
+        <Icon name={icons.eye_off}/>"Includes {hidden} hidden by your filter"
+      </span>
+    }
+  </header>
+}
+
+view ChainTable(chain: Chain, steps: List<Step>) {
+  live gathered = steps.flat_map(step => step.members).map(id => desk.rows[id])
+  live table = data_table.table(@gathered, row => "{row.id}", chain_columns, is_paged: false)
+
+  <data_table.Table table={@table} label="Lessons in the chain" class="chain-table">
+    view cell(row, field) {
+      match field {
+        "subject" => <GatheredSubject row={row}/>
+        "period" => <Move row={row} chain={chain}/>
+        "reason" => <span class="reason">{reason_for_move(row.id, steps, desk.week.lessons)}</span>
+        else => "{sheet.cell_text(row, field)}"
+      }
+    }
+  </data_table.Table>
+}
+
+view GatheredSubject(row: Row) {
+  <SubjectTag subject={row.subject}/>
+  if sheet.hides(row.id) {
+    <span
+      class="row-mark"
+      role="img"
+      aria-label="Hidden by your filter"
+      data-tip="Hidden by your filter"
+    >
+      <Icon name={icons.eye_off}/>
+    </span>
+  }
+}
+
+view Move(row: Row, chain: Chain) {
+  obstacle = desk.week.obstacle_at(row.id, chain)
+
+  <span class="move" class.blocked={obstacle is not none}>
+    "{row.period.label()} → "
+    <strong>{chain.opposite(row.period).label()}</strong>
+    if obstacle is some(culprit) {
+      why = refusal(culprit, chain, desk.week.lessons)
+      <span class="row-mark" role="img" aria-label={why} data-tip={why}>
+        <ObstacleIcon obstacle={culprit}/>
+      </span>
+    }
+  </span>
+}
+
+view Verdict(offer: Alternative) {
+  <footer class="verdict" class.is-refused={offer.is_refused()}>
+    <ul role="status">
+      if offer.obstacle is some(obstacle) {
+        <li class="danger">
+          <ObstacleIcon obstacle={obstacle}/>
+          "Refused: {refusal(obstacle, offer.chain, desk.week.lessons)}"
+        </li>
+      } else {
+        <li class="success">
+          <Icon name={icons.circle_check}/>"These all fit, with no clash of teacher, class or room."
+        </li>
+        repeats = new_repeats(offer.chain, desk.week.lessons)
+        if not repeats.is_empty() {
+          <li class="warning"><Icon name={icons.info}/>{repeat_warning(repeats)}</li>
+        }
+      }
+    </ul>
+    <button autofocus={offer.is_refused()} on.click={planner.close()}>"Cancel"</button>
+  </footer>
+}

@@ -1,0 +1,64 @@
+import test_tabs { css }
+import ./reading { chain_shown, choose, lessons_shown, open_chemistry }
+
+with test_tabs
+
+test "a preview gathers the chain's rows, including those that the filter hides" {
+  tab = open_chemistry()
+  choose(tab, "Tue 4")
+  expect tab.texts(css(".preview h2")) == ["4 lessons between Fri 2 and Tue 4"]
+  expect chain_shown(tab) == [
+    "Chemistry, Fri 2 → Tue 4, 11A, Dr Okafor, Lab 1, Your move",
+    "French, Tue 4 → Fri 2, 11A, Mme Dubois, Room 5, Frees 11A for Chemistry",
+    "French, Fri 2 → Tue 4, 11B, Mme Dubois, Room 5, Frees Mme Dubois for 11A French",
+    "PE, Tue 4 → Fri 2, 11B, Mr Evans, Gym, Frees 11B for French",
+  ]
+  expect tab.is_visible("Includes 3 hidden by your filter")
+  expect tab.texts(css("tr:has([aria-label='Hidden by your filter']) .subject-tag"))
+    == ["French", "French", "PE"]
+}
+
+test "with no filter, no row is said to be hidden" {
+  tab = open_chemistry()
+  tab.click("Show all")
+  choose(tab, "Tue 4")
+  expect chain_shown(tab).size == 4
+  expect tab.count(css(".hidden-count, [aria-label='Hidden by your filter']")) == 0
+}
+
+test "canceling a preview leaves the table and its filter as they were" {
+  tab = open_chemistry()
+  before = lessons_shown(tab)
+  choose(tab, "Tue 4")
+  tab.click("Cancel")
+  expect lessons_shown(tab) == before and chain_shown(tab).is_empty()
+}
+
+test "a square of the calendar previews its chain, with a block of electives kept together" {
+  tab = open_chemistry()
+  tab.click("Thu 2: Moves 11 lessons.")
+  expect chain_shown(tab).size == 11
+  expect chain_shown(tab)[1..4] == [
+    "Art, Thu 2 → Fri 2, 11A+B, Ms Kowalski, Art room, Frees 11A for Chemistry",
+    "Music, Thu 2 → Fri 2, 11A+B, Miss Bell, Music room, Stays beside Art",
+    "Drama, Thu 2 → Fri 2, 11A+B, Ms Price, Hall, Stays beside Art",
+  ]
+}
+
+test "a preview warns of a subject that would come twice in a day" {
+  tab = open_chemistry()
+  choose(tab, "Tue 4")
+  expect tab.texts(css(".verdict li"))
+    == ["These all fit, with no clash of teacher, class or room."]
+  choose(tab, "Tue 1")
+  expect tab.texts(css(".verdict .warning"))
+    == ["More than once in a day: 10B English (Tue), 8B Maths (Tue)."]
+}
+
+test "a refused chain marks every culprit, and names the first" {
+  tab = open_chemistry()
+  choose(tab, "Mon 3")
+  expect tab.texts(css(".verdict li"))
+    == ["Refused: Dr Okafor is off on Fri 2, where 9A Chemistry would go."]
+  expect tab.count(css(".blocked [aria-label='11A Maths is pinned to Mon 3.']")) == 1
+}
