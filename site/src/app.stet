@@ -1,17 +1,38 @@
-import icons { Icon }
+import widgets/shortcuts { Command }
+import widgets/toasts
 import widgets/tooltips
 import ./alternatives_panel { AlternativesPanel }
 import ./desk
 import ./lesson_table { LessonTable }
+import ./masthead { Masthead }
 import ./planner
 import ./preview { Preview }
 
+type Shortcut = undo | redo | close
+
+const commands: List<Command<Shortcut>> = [
+  Command { id: Shortcut.undo, label: "Undo", keys: "mod+z" },
+  Command { id: Shortcut.redo, label: "Redo", keys: "mod+shift+z" },
+  Command { id: Shortcut.redo, label: "Redo", keys: "mod+y" },
+  Command { id: Shortcut.close, label: "Close the alternatives", keys: "escape" },
+]
+
+fn run(shortcut: Shortcut) {
+  match shortcut {
+    :undo => desk.undo()
+    :redo => desk.redo()
+    :close => if planner.opened is not none { planner.close() }
+  }
+}
+
 view Page() {
-  <div class="app">
-    <header class="masthead">
-      <span class="logo"><Icon name={icons.arrow_left_right}/></span>
-      <hgroup><h1>"Timetable Swap Table"</h1><p>"Larkfield School · autumn term"</p></hgroup>
-    </header>
+  var listener = shortcuts.Listener()
+
+  <div
+    class="app"
+    on.keydown={if @listener.press(event, commands) is some(shortcut) { run(shortcut) }}
+  >
+    <Masthead/>
     <main class="workspace">
       <LessonTable/>
       if planner.opened is some(id) {
@@ -19,6 +40,7 @@ view Page() {
       }
       if planner.chosen is some(offer) { <Preview key={offer.chain.to} offer={offer}/> }
     </main>
+    <toasts.ToastList/>
     <tooltips.Tooltips/>
   </div>
 }

@@ -1,8 +1,58 @@
-// The timetable that's being worked on.
+// The timetable that's being worked on. Every change goes through `commit`, as one step to undo.
+import widgets/toasts
+import ./chain { follow }
+import ./lesson { LessonId }
 import ./problems { problems_in }
+import ./revisions { Revisions }
 import ./rows { rows_of }
 import ./sample { sample_week }
+import ./timetable { Timetable }
+import ./week { Period }
+import ./wording { move_summary, refusal }
 
-pub var week = sample_week
+var versions = Revisions(sample_week)
+
+pub live week = @versions.current.week
 pub live problems = problems_in(@week)
 pub live rows = rows_of(@week, @problems, sample_week)
+pub live can_undo = @versions.can_undo()
+pub live can_redo = @versions.can_redo()
+
+pub fn move(id: LessonId, to: Period) {
+  followed = follow(@week.lessons, id, to)
+  var next = @week
+  next.move(id, to) catch obstacle {
+    toasts.show(refusal(obstacle, followed, @week.lessons), kind: :error)
+    return
+  }
+
+  commit(next, move_summary(followed, @week.lessons))
+}
+
+fn commit(take next: Timetable, change: Str) {
+  if next == @week { return }
+  @versions.advance(next, change)
+  announce("{change}.", offers_undo: true)
+}
+
+pub fn undo() {
+  if not @can_undo { return }
+  change = copy @versions.current.change
+  @versions.undo()
+  announce("Undone: {change}.", offers_undo: false)
+}
+
+pub fn redo() {
+  if not @can_redo { return }
+  @versions.redo()
+  announce("{@versions.current.change}.", offers_undo: true)
+}
+
+// Restarting takes the last toast away, so its button can't reverse some later change.
+action announce(news: Text, offers_undo: Bool) {
+  restart if running
+
+  button = if offers_undo { "Undo that" } else { "Redo that" }
+  if not await toasts.show_with_button(news, button, duration: 6s) { return }
+  if offers_undo { undo() } else { redo() }
+}

@@ -21,6 +21,12 @@ pub fn open(id: LessonId) { (@opened, @destination) = (id, none) }
 
 pub fn choose(period: Period) { @destination = period }
 
+pub fn accept() {
+  (some(id), some(period)) = (@opened, @destination) else return
+  desk.move(id, period)
+  close()
+}
+
 pub fn close() {
   (@opened, @destination) = (none, none)
   sheet.focus()

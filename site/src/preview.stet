@@ -117,5 +117,10 @@ view Verdict(offer: Alternative) {
       }
     </ul>
     <button autofocus={offer.is_refused()} on.click={planner.close()}>"Cancel"</button>
+    if not offer.is_refused() {
+      <button class="primary" autofocus on.click={planner.accept()}>
+        "Move {lesson_count(offer.length())}"
+      </button>
+    }
   </footer>
 }

@@ -57,6 +57,11 @@ pub fn reason_for_move(id: LessonId, told: [Step], lessons: [Lesson]) -> Text {
   "Frees {resource_name(cause.resource)} for {name}"
 }
 
+pub fn move_summary(chain: Chain, lessons: [Lesson]) -> Text {
+  moved = "Moved {lesson_name(lessons[chain.members[0]])} to {chain.to.label()}"
+  if chain.members.size == 1 { moved } else { "{moved}, in a chain of {chain.members.size}" }
+}
+
 pub fn refusal(obstacle: Obstacle, chain: Chain, lessons: [Lesson]) -> Text {
   match obstacle {
     :pinned(id) => "{lesson_name(lessons[id])} is pinned to {lessons[id].period.label()}."

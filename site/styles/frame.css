@@ -17,6 +17,8 @@ body { background: var(--desk) }
 .masthead h1 { margin: 0; font-size: 1.3rem; font-weight: 800; line-height: 1.2 }
 .masthead p { margin: 0; color: var(--muted-foreground); font-size: 0.82rem }
 
+.masthead-buttons { display: flex; gap: 2px; margin-inline-start: auto }
+
 .logo {
   display: grid;
   flex: none;

@@ -1,0 +1,65 @@
+import test_tabs { css }
+import ./reading { choose, filter_by, lessons_shown, open_chemistry }
+
+with test_tabs
+
+test "an accepted chain moves just the rows in its preview" {
+  tab = open_chemistry()
+  choose(tab, "Tue 4")
+  tab.click("Move 4 lessons")
+  expect tab.is_visible("Moved 11A Chemistry to Tue 4, in a chain of 4.")
+  tab.click("Show all")
+  filter_by(tab, "Status", "Changed")
+  expect lessons_shown(tab) == [
+    "Chemistry, Tue 4, 11A, Dr Okafor, Lab 1",
+    "French, Tue 4, 11B, Mme Dubois, Room 5",
+    "French, Fri 2, 11A, Mme Dubois, Room 5",
+    "PE, Fri 2, 11B, Mr Evans, Gym",
+  ]
+}
+
+test "one undo restores a chain of seventeen, and one redo moves it again" {
+  tab = open_chemistry()
+  choose(tab, "Wed 4")
+  tab.click("Move 17 lessons")
+  tab.click("Show all")
+  filter_by(tab, "Status", "Changed")
+  moved = lessons_shown(tab)
+  expect tab.texts(css(".lesson-count")) == ["17 of 262 lessons"]
+  tab.click("Undo")
+  expect tab.texts(css(".lesson-count")) == ["0 of 262 lessons"] and tab.is_disabled("Undo")
+  tab.click("Redo")
+  expect lessons_shown(tab) == moved and tab.is_disabled("Redo")
+}
+
+test "a chain can be chosen, accepted and undone by the keys alone" {
+  tab = open_chemistry()
+  tab.press("enter")
+  tab.press("enter")
+  expect lessons_shown(tab).size == 3
+  tab.press("ctrl+z")
+  expect lessons_shown(tab).size == 4
+  tab.press("ctrl+shift+z")
+  expect lessons_shown(tab).size == 3
+}
+
+test "a toast's button reverses the change that it tells of" {
+  tab = open_chemistry()
+  choose(tab, "Tue 4")
+  tab.click("Move 4 lessons")
+  tab.click("Undo that")
+  expect lessons_shown(tab).size == 4
+  expect tab.is_visible("Undone: Moved 11A Chemistry to Tue 4, in a chain of 4.")
+  tab.click("Redo that")
+  expect lessons_shown(tab).size == 3 and tab.count(css(".toast")) == 1
+}
+
+test "a refused chain can't be accepted, and Escape leaves it" {
+  tab = open_chemistry()
+  choose(tab, "Tue 4")
+  expect tab.count(css(".verdict .primary")) == 1
+  choose(tab, "Fri 1")
+  expect tab.count(css(".verdict .primary")) == 0
+  tab.press("escape")
+  expect tab.count(css(".preview, .alternatives")) == 0 and tab.is_disabled("Undo")
+}
