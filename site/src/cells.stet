@@ -1,6 +1,7 @@
 // What's drawn in the table's cells. The grid hears the keys, so its buttons are left out of the
 // Tab order.
 import icons { Icon }
+import ./desk
 import ./planner
 import ./rows { Row }
 import ./sheet
@@ -10,9 +11,9 @@ pub view Cell(row: Row, field: Text) {
   match field {
     "subject" => <SubjectCell row={row}/>
     "period" => <PeriodCell row={row}/>
-    "is_pinned" => if row.is_pinned { <Icon name={icons.pin}/> }
+    "is_pinned" => <PinCell row={row}/>
     "status" => if row.status != :settled { <span class="badge">{row.status.label}</span> }
-    else => "{sheet.cell_text(row, field)}"
+    else => <Editable row={row} field={field}>{sheet.cell_text(row, field)}</Editable>
   }
 }
 
@@ -21,7 +22,7 @@ fn full_name(row: Row) -> Text {
 }
 
 view SubjectCell(row: Row) {
-  <SubjectTag subject={row.subject}/>
+  <Editable row={row} field="subject"><SubjectTag subject={row.subject}/></Editable>
   if row.is_elective {
     <span
       class="row-mark"
@@ -44,5 +45,34 @@ view PeriodCell(row: Row) {
   >
     {row.period.label()}
     <Icon name={icons.arrow_left_right}/>
+  </button>
+}
+
+view Editable(row: Row, field: Str, children: view()) {
+  if sheet.can_edit(row, field) {
+    // A click with Shift is for selecting a block of cells.
+    <button
+      class="plain value-button"
+      tabindex="-1"
+      on.click={if not event.shift { sheet.begin_edit(row.id, field) }}
+    >
+      children()
+      <Icon name={icons.chevron_down}/>
+    </button>
+  } else {
+    children()
+  }
+}
+
+view PinCell(row: Row) {
+  <button
+    class="plain pin-button"
+    tabindex="-1"
+    aria-label="Pin {full_name(row)}"
+    aria-pressed={row.is_pinned}
+    on.click={desk.toggle_pin(row.id)}
+    on.dblclick={event.stop_propagation()}
+  >
+    <Icon name={icons.pin}/>
   </button>
 }

@@ -1,14 +1,14 @@
 // The timetable that's being worked on. Every change goes through `commit`, as one step to undo.
 import widgets/toasts
 import ./chain { follow }
-import ./lesson { LessonId }
+import ./lesson { Lesson, LessonId }
 import ./problems { problems_in }
 import ./revisions { Revisions }
-import ./rows { rows_of }
+import ./rows { Row, rows_of }
 import ./sample { sample_week }
 import ./timetable { Timetable }
 import ./week { Period }
-import ./wording { move_summary, refusal }
+import ./wording { lesson_count, lesson_name, move_summary, refusal }
 
 var versions = Revisions(sample_week)
 
@@ -27,6 +27,36 @@ pub fn move(id: LessonId, to: Period) {
   }
 
   commit(next, move_summary(followed, @week.lessons))
+}
+
+// A paste can edit many rows at once.
+pub fn revise(edited: [Row]) {
+  var next = @week
+  for row in edited {
+    next.revise(row.id, Lesson {
+      ..@week.lessons[row.id],
+      subject: row.subject,
+      class: row.class,
+      teacher: row.teacher,
+      room: row.room,
+    })
+  }
+
+  what = if edited is [only] {
+    lesson_name(@week.lessons[only.id])
+  } else {
+    lesson_count(edited.size)
+  }
+
+  commit(next, "Edited {what}")
+}
+
+pub fn toggle_pin(id: LessonId) {
+  was = @week.lessons[id]
+  verb = if was.is_pinned { "Unpinned" } else { "Pinned" }
+  var next = @week
+  next.revise(id, Lesson { ..was, is_pinned: not was.is_pinned })
+  commit(next, "{verb} {lesson_name(was)}")
 }
 
 fn commit(take next: Timetable, change: Str) {

@@ -19,6 +19,14 @@ pub data Lesson {
 // Something that can only be in one lesson at a time.
 pub type Resource = class(Class) | teacher(Teacher) | room(Room)
 
+pub fn Lesson.needs(self, resource: Resource) -> Bool {
+  match resource {
+    :class(class) => @class.overlaps(class)
+    :teacher(teacher) => @teacher == teacher
+    :room(room) => @room == room
+  }
+}
+
 pub fn are_side_by_side(a: Lesson, b: Lesson) -> Bool { a.block is not none and a.block == b.block }
 
 // Electives split their class between them, so those in one block have no pupil in common.

@@ -2,6 +2,7 @@
 import icons { Icon }
 import extra/data_table
 import extra/data_table/grid
+import ./cell_editor { CellEditor }
 import ./cells { Cell }
 import ./desk
 import ./sheet { Grouping }
@@ -15,7 +16,11 @@ pub view LessonTable() {
       label="Lessons"
       class="lesson-grid"
       cell={Cell}
-    />
+    >
+      view editor(editing) {
+        <CellEditor cursor={sheet.cursor} editing={editing}/>
+      }
+    </grid.Grid>
   </section>
 }
 

@@ -33,3 +33,5 @@ pub fn open_chemistry() -> BrowserTab {
   tab.click("Move 11A Chemistry on Fri 2")
   tab
 }
+
+pub fn pick(tab: BrowserTab, choice: Str) { tab.click(css("[role=option] span", text: choice)) }

@@ -1,5 +1,6 @@
 // How the table is sorted, filtered and grouped, and where its cursor is.
 import extra/data_table
+import extra/data_table/cells { Cell }
 import extra/data_table/grid
 import ./columns { lesson_columns }
 import ./desk
@@ -26,10 +27,38 @@ pub live table = data_table.table(
 
 pub live cursor = grid.cursor(
   @table,
-  can_edit: (_, _) => false,
+  can_edit: (row, field) => can_edit(row, field),
   group_by: @grouping.field,
-  on.open: planner.open(value.id),
+  on.edit: desk.revise(value.map(change => change.after)),
+  on.open: open_cell(value),
 )
+
+// A period can't be typed or pasted, since it only changes along with its chain.
+pub fn can_edit(row: Row, field: Str) -> Bool {
+  field is "subject" | "teacher" | "room" or (field == "class" and not row.is_elective)
+}
+
+// This hears Enter or a double click, in a cell that has no editor.
+fn open_cell(row: Row) {
+  cell = @cursor.cell else return
+  match @table.visible_columns[cell.column].field {
+    "period" => planner.open(row.id)
+    "is_pinned" => desk.toggle_pin(row.id)
+    else => {}
+  }
+}
+
+// Returns false if the row is filtered out or folded away.
+pub fn go_to(id: LessonId, field: Str) -> ignorable Bool {
+  line = @cursor.lines.find_where(it => it.position() == id) else return false
+  column = @table.visible_columns.find_where(it => it.field == field) else panic("no such column")
+  @cursor.go_to(Cell { line, column })
+  true
+}
+
+pub fn begin_edit(id: LessonId, field: Str) {
+  if go_to(id, field) { _ = @cursor.begin() }
+}
 
 pub fn group_by(choice: Grouping) { @grouping = choice }
 

@@ -1,0 +1,67 @@
+import test_tabs { BrowserTab, css, in_row, open_tab }
+import ./reading { lessons_shown, pick, search }
+
+with test_tabs
+
+const untouched = "Chemistry, Fri 2, 11A, Dr Okafor, Lab 1"
+
+fn open_editor(cell: Str) -> BrowserTab {
+  tab = open_tab("/")
+  search(tab, "chemistry friday")
+  tab.click(in_row("11A", cell))
+  tab
+}
+
+test "a cell's choices say who's free, and picking one changes just that cell" {
+  tab = open_editor("Lab 1")
+  expect tab.texts(css("[role=option]"))[1..3] == ["Gym Free", "Hall Has 9A Drama"]
+  pick(tab, "Gym")
+  expect lessons_shown(tab)[..2]
+    == ["Chemistry, Fri 2, 11A, Dr Okafor, Gym", "Chemistry, Fri 3, 8B, Dr Okafor, Lab 1"]
+  expect tab.is_focused(css("[role=grid]"))
+}
+
+test "a teacher's time off shows among the choices" {
+  tab = open_editor("Dr Okafor")
+  tab.type("New teacher", "dr")
+  expect tab.texts(css("[role=option]")) == ["Dr Iqbal Has 9B Physics", "Dr Okafor Time off"]
+}
+
+test "typing over a cell edits it, and Enter or Tab keeps the match" {
+  tab = open_editor("Dr Okafor")
+  tab.press("escape")
+  for key in ["m", "o", "s"] { tab.press(key) }
+  expect tab.value("New teacher") == "mos"
+  for key in ["tab", "p", "o", "enter"] { tab.press(key) }
+  expect lessons_shown(tab)[0] == "Chemistry, Fri 2, 11A, Mrs Moss, Pool"
+}
+
+test "an edit that's left half done, or matches nothing, changes nothing" {
+  tab = open_editor("Lab 1")
+  for key in ["g", "escape", "g", "z", "enter", "g"] { tab.press(key) }
+  tab.click("Search lessons")
+  expect tab.is_focused("Search lessons")
+  expect lessons_shown(tab)[0] == untouched and tab.is_disabled("Undo")
+}
+
+test "a paste into several cells is one change, and can't reach a period" {
+  tab = open_editor("Lab 1")
+  for key in ["escape", "shift+down"] { tab.press(key) }
+  tab.paste(css("[role=grid]"), "Pool")
+  expect lessons_shown(tab).count(row => row.ends_with("Pool")) == 2
+  tab.press("ctrl+z")
+  for key in ["up", "home", "right"] { tab.press(key) }
+  tab.paste(css("[role=grid]"), "Mon 1")
+  expect lessons_shown(tab)[0] == untouched and tab.is_disabled("Undo")
+}
+
+test "pinning a lesson refuses the chains that are open through it" {
+  tab = open_tab("/")
+  search(tab, "friday 11a chemistry")
+  tab.click("Move 11A Chemistry on Fri 2")
+  search(tab, "friday 11b french")
+  tab.click("Pin 11B French on Fri 2")
+  expect tab.is_visible("Tue 4: 11B French is pinned to Fri 2.")
+  tab.click("Pin 11B French on Fri 2")
+  expect tab.is_visible("Tue 4: Moves 4 lessons.")
+}
