@@ -5,6 +5,7 @@
 @import "./styles/panels.css";
 @import "./styles/alternatives.css";
 @import "./styles/preview.css";
+@import "./styles/overview.css";
 
 @palette { color: #5b45d6; gray: warm }
 

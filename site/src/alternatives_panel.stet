@@ -125,7 +125,7 @@ view Offer(offer: Alternative, takes_focus: Bool) {
         <span class="beads">
           for id in offer.chain.members { <SubjectIcon subject={desk.week.lessons[id].subject}/> }
         </span>
-        <span class="length cost-{cost_of(offer).name}">{lesson_count(offer.length())}</span>
+        <ChainLength offer={offer}>{lesson_count(offer.length())}</ChainLength>
         <span class="story">{story_of(offer.chain, desk.week.lessons)}</span>
       }
     </button>
@@ -138,4 +138,8 @@ pub view ObstacleIcon(obstacle: Obstacle) {
     :time_off(_) => <Icon name={icons.coffee}/>
     :carried_clash(_, _) => <Icon name={icons.zap}/>
   }
+}
+
+pub view ChainLength(offer: Alternative, children: view()) {
+  <span class="length cost-{cost_of(offer).name}">children()</span>
 }

@@ -7,6 +7,7 @@ import ./lesson_table { LessonTable }
 import ./masthead { Masthead }
 import ./planner
 import ./preview { Preview }
+import ./to_fix { ToFix }
 
 type Shortcut = undo | redo | close
 
@@ -37,10 +38,20 @@ view Page() {
       <LessonTable/>
       if planner.opened is some(id) {
         <AlternativesPanel key={id} moving={desk.week.lessons[id]}/>
+      } else {
+        <Overview/>
       }
       if planner.chosen is some(offer) { <Preview key={offer.chain.to} offer={offer}/> }
     </main>
     <toasts.ToastList/>
     <tooltips.Tooltips/>
   </div>
+}
+
+view Overview() {
+  <aside class="side-panel overview sheet-of-paper" aria-label="Overview">
+    <div class="panel-body">
+      <ToFix/>
+    </div>
+  </aside>
 }

@@ -1,6 +1,7 @@
 // What's drawn in the table's cells. The grid hears the keys, so its buttons are left out of the
 // Tab order.
 import icons { Icon }
+import ./availability { availability_of }
 import ./desk
 import ./planner
 import ./rows { Row }
@@ -12,7 +13,7 @@ pub view Cell(row: Row, field: Text) {
     "subject" => <SubjectCell row={row}/>
     "period" => <PeriodCell row={row}/>
     "is_pinned" => <PinCell row={row}/>
-    "status" => if row.status != :settled { <span class="badge">{row.status.label}</span> }
+    "status" => <StatusCell row={row}/>
     else => <Editable row={row} field={field}>{sheet.cell_text(row, field)}</Editable>
   }
 }
@@ -53,6 +54,7 @@ view Editable(row: Row, field: Str, children: view()) {
     // A click with Shift is for selecting a block of cells.
     <button
       class="plain value-button"
+      class.contested={is_contested(row, field)}
       tabindex="-1"
       on.click={if not event.shift { sheet.begin_edit(row.id, field) }}
     >
@@ -75,4 +77,21 @@ view PinCell(row: Row) {
   >
     <Icon name={icons.pin}/>
   </button>
+}
+
+// Whether this cell is what's wrong with its row.
+fn is_contested(row: Row, field: Str) -> Bool {
+  resource = row.resource_in(field) else return false
+  row.status.needs_fixing and availability_of(resource, row.id, desk.week) != :free
+}
+
+view StatusCell(row: Row) {
+  match row.status {
+    :clash => <span class="badge danger" data-tip={row.note}>
+      <Icon name={icons.zap}/>{row.note}
+    </span>
+    :stranded => <span class="badge warning"><Icon name={icons.coffee}/>{row.note}</span>
+    :changed => <span class="badge primary" data-tip={row.note}>{row.note}</span>
+    :settled => {}
+  }
 }

@@ -61,8 +61,16 @@ pub fn toggle_pin(id: LessonId) {
 
 fn commit(take next: Timetable, change: Str) {
   if next == @week { return }
+  known = Set.of(@problems)
   @versions.advance(next, change)
-  announce("{change}.", offers_undo: true)
+  caused = @problems.count(problem => not known.has(problem))
+  warning = if caused > 0 {
+    " That makes {caused.with_noun("new problem", "new problems")}."
+  } else {
+    ""
+  }
+
+  announce("{change}.{warning}", offers_undo: true)
 }
 
 pub fn undo() {

@@ -6,10 +6,10 @@ import ./timetable { Timetable }
 // A lesson is stranded if it's in its teacher's time off.
 pub type Problem = stranded(LessonId) | clash(LessonId, LessonId)
 
-pub fn Problem.lessons(self) -> List<LessonId> {
+pub fn Problem.involves(self, id: LessonId) -> Bool {
   match self {
-    :stranded(id) => [id]
-    :clash(first, second) => [first, second]
+    :stranded(only) => id == only
+    :clash(first, second) => id == first or id == second
   }
 }
 

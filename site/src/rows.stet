@@ -1,16 +1,17 @@
 // A lesson as the table sorts, filters and groups it.
 import fields
-import ./lesson { Lesson, LessonId }
+import ./lesson { Lesson, LessonId, Resource }
 import ./problems { Problem }
 import ./school { Class, Room, Subject, Teacher }
 import ./timetable { Timetable }
 import ./week { Day, Period }
+import ./wording { complaint }
 
-pub table Status | label: Str {
-  clash          | "Clash"
-  stranded       | "In time off"
-  changed        | "Changed"
-  settled        | "Settled"
+pub table Status | label: Str    | needs_fixing: Bool {
+  clash          | "Clash"       | true
+  stranded       | "In time off" | true
+  changed        | "Changed"     | false
+  settled        | "Settled"     | false
 }
 
 // `forms` and `day` are there to filter by. An elective is in both forms of its year.
@@ -24,6 +25,7 @@ pub data Row {
   is_pinned: Bool,
   is_elective: Bool,
   status: Status,
+  note: Text,
   forms: List<Class>,
   day: Day,
 }
@@ -31,9 +33,11 @@ pub data Row {
 pub Row is fields.Fields
 
 pub fn rows_of(week: Timetable, problems: [Problem], original: Timetable) -> List<Row> {
+  require week.lessons.size == original.lessons.size
+
   List.filled_by(week.lessons.size, id => {
     it = week.lessons[id]
-    own_problems = problems.filter(problem => problem.lessons().has(id))
+    (status, note) = status_of(id, week.lessons, problems, original.lessons[id])
     Row {
       id,
       subject: it.subject,
@@ -43,17 +47,42 @@ pub fn rows_of(week: Timetable, problems: [Problem], original: Timetable) -> Lis
       period: it.period,
       is_pinned: it.is_pinned,
       is_elective: it.block is not none,
-      status: status_of(it, own_problems, original.lessons.get(id)),
+      status,
+      note,
       forms: it.class.forms(),
       day: it.period.day,
     }
   })
 }
 
-// A pin changes nobody's week, so it doesn't count as a change.
-fn status_of(it: Lesson, problems: [Problem], original: Lesson?) -> Status {
-  if problems.any(problem => problem is :clash(_, _)) { return :clash }
-  if not problems.is_empty() { return :stranded }
-  was = original else return :changed
-  if it == Lesson { ..was, is_pinned: it.is_pinned } { :settled } else { :changed }
+// A clash is shown ahead of time off, and either of them ahead of a change.
+fn status_of(id: LessonId, lessons: [Lesson], problems: [Problem], was: Lesson) -> (Status, Text) {
+  own = problems.filter(problem => problem.involves(id))
+  if own.first_where(problem => problem is :clash(_, _)) is some(problem) {
+    return (:clash, complaint(problem, lessons))
+  }
+
+  if own.first() is some(problem) { return (:stranded, complaint(problem, lessons)) }
+  replaced = replaced_details(was, lessons[id])
+  if replaced.is_empty() { (:settled, "") } else { (:changed, "Was {replaced.join(", ")}") }
+}
+
+// A pin changes nobody's week, so it isn't among these.
+fn replaced_details(was: Lesson, now: Lesson) -> List<Text> {
+  var details = List<Text>()
+  if was.period != now.period { details.push(was.period.label()) }
+  if was.subject != now.subject { details.push(was.subject.label) }
+  if was.class != now.class { details.push(was.class.label) }
+  if was.teacher != now.teacher { details.push(was.teacher.label) }
+  if was.room != now.room { details.push(was.room.label) }
+  details
+}
+
+pub fn Row.resource_in(self, field: Str) -> Resource? {
+  match field {
+    "class" => :class(@class)
+    "teacher" => :teacher(@teacher)
+    "room" => :room(@room)
+    else => none
+  }
 }

@@ -36,7 +36,7 @@
 .offers .offer[aria-pressed="true"] { border-color: var(--ring); background: var(--selected) }
 .alternatives .square[aria-pressed="true"] { box-shadow: inset 0 0 0 3px var(--ring) }
 .offer .story { grid-column: 1 / -1; color: var(--muted-foreground); font-size: 0.82rem; line-height: 1.35 }
-.offer .length { padding: 1px 9px; border-radius: 99px; font-size: 0.78rem; font-weight: 700 }
+.length { white-space: nowrap; padding: 1px 9px; border-radius: 99px; font-size: 0.78rem; font-weight: 700 }
 
 .refused .offer { grid-template-columns: 44px auto 1fr; padding-block: 6px; border-color: transparent }
 .refused .offer svg { color: var(--muted-foreground) }

@@ -39,3 +39,7 @@ tr .pin-button[aria-pressed="true"] { background: var(--subject-ink); color: var
 .choices { min-width: 270px; color: var(--foreground); font-weight: 400 }
 .choices [role="option"] { display: flex; justify-content: space-between; gap: 16px }
 .current-choice { font-weight: 700 }
+
+.value-button.contested { color: var(--destructive); font-weight: 700; text-decoration: underline wavy; text-underline-offset: 3px }
+.lesson-grid .badge { margin: 0; box-shadow: inset 0 0 0 1px color-mix(in srgb, currentColor 35%, transparent) }
+.lesson-grid .badge.danger { background: var(--destructive-fill); color: var(--destructive-foreground) }

@@ -1,0 +1,56 @@
+import test_tabs { css, in_row, open_tab }
+import ./reading { pick, search }
+
+with test_tabs
+
+test "the page opens on Dr Okafor's four Friday lessons" {
+  tab = open_tab("/")
+  expect tab.is_visible("4 lessons to fix") and tab.count(css(".sticky-note")) == 1
+  expect tab.texts(css(".flagged")) == [
+    "11A Chemistry Fri 2 · Dr Okafor is off Chain of 4",
+    "8B Chemistry Fri 3 · Dr Okafor is off Chain of 2",
+    "7B Chemistry Fri 4 · Dr Okafor is off Chain of 8",
+    "10A Chemistry Fri 5 · Dr Okafor is off Chain of 2",
+  ]
+}
+
+test "taking the shortest chain for each of them clears her Fridays" {
+  tab = open_tab("/")
+  for length in [4, 2, 8, 2] {
+    tab.click(css("li:first-child > .flagged"))
+    tab.click(css(".possible li:first-child .offer"))
+    tab.click("Move {length} lessons")
+  }
+
+  expect tab.is_visible("The week fits!") and tab.count(css(".sticky-note")) == 0
+  expect tab.has_text(css(".all-clear"), "You've changed 16 lessons.")
+  search(tab, "okafor friday")
+  expect tab.texts(css(".lesson-count")) == ["0 of 262 lessons"]
+  search(tab, "11a chemistry")
+  expect tab.texts(css(".lesson-grid .badge")) == ["Was Fri 2"]
+}
+
+test "an edit that causes a clash flags both lessons, until the other makes way" {
+  tab = open_tab("/")
+  search(tab, "lab friday")
+  tab.click(in_row("9B", "Lab 2"))
+  pick(tab, "Lab 1")
+  expect tab.is_visible("Edited 9B Physics. That makes 1 new problem.")
+  expect tab.is_visible("5 lessons to fix")
+  expect tab.texts(css(".lesson-grid .badge.danger")) == List.filled(2, "Lab 1 is double-booked")
+  expect tab.texts(css("tr:has(.badge.danger) .contested")) == ["Lab 1", "Dr Okafor", "Lab 1"]
+
+  tab.click(css("tr:has(.subject-chemistry) .contested", text: "Lab 1"))
+  pick(tab, "Lab 2")
+  expect tab.is_visible("4 lessons to fix") and tab.is_visible("Was Lab 2")
+}
+
+test "a long list of problems is cut short, and says so" {
+  tab = open_tab("/")
+  tab.click(css("tr[aria-rowindex='2'] .value-button", text: "Pool"))
+  for key in ["escape", "ctrl+shift+down"] { tab.press(key) }
+  tab.paste(css("[role=grid]"), "Gym")
+  expect tab.is_visible("262 lessons to fix")
+    and tab.is_visible("Filter by Status to see the other 254.")
+  expect tab.texts(css(".flagged .length")) == List.filled(8, "No chain")
+}
