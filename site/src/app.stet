@@ -3,6 +3,7 @@ import widgets/toasts
 import widgets/tooltips
 import ./alternatives_panel { AlternativesPanel }
 import ./desk
+import ./glance { Glance }
 import ./lesson_table { LessonTable }
 import ./masthead { Masthead }
 import ./planner
@@ -52,6 +53,10 @@ view Overview() {
   <aside class="side-panel overview sheet-of-paper" aria-label="Overview">
     <div class="panel-body">
       <ToFix/>
+      <Glance/>
+      <p class="hint">
+        "Click any lesson's period to see where else it could go, and what that would disturb."
+      </p>
     </div>
   </aside>
 }

@@ -10,7 +10,8 @@ import ./subject_tag { SubjectTag }
 
 pub view Cell(row: Row, field: Text) {
   match field {
-    "subject" => <SubjectCell row={row}/>
+    "subject" => <Editable row={row} field={field}><SubjectTag subject={row.subject}/></Editable>
+    "class" => <ClassCell row={row}/>
     "period" => <PeriodCell row={row}/>
     "is_pinned" => <PinCell row={row}/>
     "status" => <StatusCell row={row}/>
@@ -22,8 +23,8 @@ fn full_name(row: Row) -> Text {
   "{row.class.label} {row.subject.label} on {row.period.label()}"
 }
 
-view SubjectCell(row: Row) {
-  <Editable row={row} field="subject"><SubjectTag subject={row.subject}/></Editable>
+view ClassCell(row: Row) {
+  <Editable row={row} field="class">{row.class.label}</Editable>
   if row.is_elective {
     <span
       class="row-mark"

@@ -44,3 +44,7 @@
 }
 
 @keyframes pop { from { scale: 0.2; rotate: -40deg } }
+
+.glance { --square-height: 36px }
+.glance select { flex: 1; width: auto }
+.hint { color: var(--muted-foreground); font-size: 0.85rem }

@@ -53,3 +53,12 @@
 
 button.square { cursor: pointer }
 button.square:hover { box-shadow: inset 0 0 0 2px currentColor }
+
+.square.taught { background: var(--subject-fill); color: var(--subject-ink); font-size: 0.76rem; overflow: hidden }
+.square.troubled { box-shadow: inset 0 0 0 2px var(--destructive); background: var(--destructive-soft); color: var(--destructive) }
+.square.free { background: var(--muted) }
+
+.square.off {
+  background: repeating-linear-gradient(135deg, var(--accent) 0 5px, var(--muted) 5px 10px);
+  color: var(--muted-foreground);
+}

@@ -1,0 +1,30 @@
+import test_tabs { BrowserTab, css, open_tab, role }
+import ./reading { choose }
+import ./week { Day }
+
+with test_tabs
+
+fn day_shown(tab: BrowserTab, day: Day) -> List<Text> {
+  squares = tab.texts(css(".glance .square"))
+  day.periods().map(period => squares[Int(period)])
+}
+
+test "a teacher's week shows her classes and her time off, and follows a move" {
+  tab = open_tab("/")
+  expect day_shown(tab, :tuesday) == ["", "10A", "8A", "", "10B"]
+  expect tab.texts(css(".glance .troubled")) == ["11A", "8B", "7B", "10A"]
+  expect tab.count(css(".glance .off")) == 1 and tab.is_visible(role(:img, "Fri 1: time off"))
+  tab.click("Fri 2: 11A Chemistry")
+  choose(tab, "Tue 4")
+  tab.click("Move 4 lessons")
+  expect day_shown(tab, :tuesday) == ["", "10A", "8A", "11A", "10B"]
+  expect day_shown(tab, :friday) == ["", "", "8B", "7B", "10A"]
+}
+
+test "a class's week includes its electives, and a room's has whoever uses it" {
+  tab = open_tab("/")
+  tab.type("Whose week", "10B")
+  expect day_shown(tab, :monday) == ["3 at once", "Physics", "PE", "Maths", "Biology"]
+  tab.type("Whose week", "Lab 1")
+  expect day_shown(tab, :monday) == ["11B", "9B", "9A", "11B", "10A"]
+}
