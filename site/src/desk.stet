@@ -6,6 +6,7 @@ import ./problems { problems_in }
 import ./revisions { Revisions }
 import ./rows { Row, rows_of }
 import ./sample { sample_week }
+import ./school { Teacher }
 import ./timetable { Timetable }
 import ./week { Period }
 import ./wording { lesson_count, lesson_name, move_summary, refusal }
@@ -57,6 +58,14 @@ pub fn toggle_pin(id: LessonId) {
   var next = @week
   next.revise(id, Lesson { ..was, is_pinned: not was.is_pinned })
   commit(next, "{verb} {lesson_name(was)}")
+}
+
+// `when` names the periods, as in "Friday".
+pub fn set_time_off(teacher: Teacher, periods: [Period], when: Str, is_off: Bool) {
+  state = if is_off { "off" } else { "working" }
+  var next = @week
+  next.set_time_off(teacher, periods, is_off)
+  commit(next, "Marked {teacher.label} as {state} on {when}")
 }
 
 fn commit(take next: Timetable, change: Str) {

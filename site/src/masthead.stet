@@ -1,12 +1,18 @@
 // The page's title, and the buttons that act on the whole timetable.
 import icons { Icon }
 import ./desk
+import ./time_off_dialog { TimeOffDialog }
 
 pub view Masthead() {
+  var shows_time_off = false
+
   <header class="masthead">
     <span class="logo"><Icon name={icons.arrow_left_right}/></span>
     <hgroup><h1>"Timetable Swap Table"</h1><p>"Larkfield School · autumn term"</p></hgroup>
     <div class="masthead-buttons">
+      <button class="ghost" aria-label="Time off" on.click={@shows_time_off = true}>
+        <Icon name={icons.coffee}/><span class="wide-only">"Time off"</span>
+      </button>
       <button class="ghost" aria-label="Undo" disabled={not desk.can_undo} on.click={desk.undo()}>
         <Icon name={icons.undo_2}/><span class="wide-only">"Undo"</span>
       </button>
@@ -15,4 +21,5 @@ pub view Masthead() {
       </button>
     </div>
   </header>
+  if @shows_time_off { <TimeOffDialog on.close={@shows_time_off = false}/> }
 }
