@@ -1,4 +1,6 @@
 // The timetable that's being worked on. Every change goes through `commit`, as one step to undo.
+import json
+import storage
 import widgets/toasts
 import ./chain { follow }
 import ./lesson { Lesson, LessonId }
@@ -11,13 +13,33 @@ import ./timetable { Timetable }
 import ./week { Period }
 import ./wording { lesson_count, lesson_name, move_summary, refusal }
 
-var versions = Revisions(sample_week)
+live saved = storage.slot(
+  "timetable",
+  sample_week,
+  from_text: text => read_saved(text),
+  on.outside_change: follow_other_tab(),
+)
+
+var versions = Revisions(@saved.value)
 
 pub live week = @versions.current.week
 pub live problems = problems_in(@week)
 pub live rows = rows_of(@week, @problems, sample_week)
+pub live is_save_unreadable = @saved.is_unreadable
 pub live can_undo = @versions.can_undo()
 pub live can_redo = @versions.can_redo()
+
+// Lessons are never added or removed, so a week with any other number isn't this school's.
+fn read_saved(text: Str) -> Timetable? {
+  found = try json.try_decode<Timetable>(text)
+  if found.lessons.size == sample_week.lessons.size { found } else { none }
+}
+
+// The history starts again, or Undo would erase the other tab's work.
+fn follow_other_tab() {
+  @versions = Revisions(@saved.value)
+  announce.stop()
+}
 
 pub fn move(id: LessonId, to: Period) {
   followed = follow(@week.lessons, id, to)
@@ -72,6 +94,7 @@ fn commit(take next: Timetable, change: Str) {
   if next == @week { return }
   known = Set.of(@problems)
   @versions.advance(next, change)
+  @saved.set(@week)
   caused = @problems.count(problem => not known.has(problem))
   warning = if caused > 0 {
     " That makes {caused.with_noun("new problem", "new problems")}."
@@ -86,12 +109,14 @@ pub fn undo() {
   if not @can_undo { return }
   change = copy @versions.current.change
   @versions.undo()
+  @saved.set(@week)
   announce("Undone: {change}.", offers_undo: false)
 }
 
 pub fn redo() {
   if not @can_redo { return }
   @versions.redo()
+  @saved.set(@week)
   announce("{@versions.current.change}.", offers_undo: true)
 }
 

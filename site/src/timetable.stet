@@ -1,5 +1,6 @@
 // The whole week, and every way of changing it. Other files can't write its fields, so `move` is
 // the only thing that changes a lesson's period.
+import json { Json }
 import ./chain { Chain, follow }
 import ./lesson { Lesson, LessonId, are_side_by_side, clash }
 import ./school { Teacher }
@@ -10,6 +11,8 @@ pub data TimeOff { teacher: Teacher, period: Period }
 pub type Timetable { pub readonly lessons: List<Lesson>, pub readonly time_off: List<TimeOff> }
   // Electives that are taught side by side are never parted.
   claim blocks_are_together(@lessons)
+
+pub Timetable is Json
 
 // Why a chain is refused. `carried_clash` is for two lessons that already clash, and would both
 // move, to clash again in the other period.
