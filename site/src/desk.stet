@@ -90,6 +90,8 @@ pub fn set_time_off(teacher: Teacher, periods: [Period], when: Str, is_off: Bool
   commit(next, "Marked {teacher.label} as {state} on {when}")
 }
 
+pub fn start_over() { commit(sample_week, "Went back to the original week") }
+
 fn commit(take next: Timetable, change: Str) {
   if next == @week { return }
   known = Set.of(@problems)

@@ -1,6 +1,9 @@
 // The page's title, and the buttons that act on the whole timetable.
+import browser
 import icons { Icon }
+import widgets/menus
 import ./desk
+import ./spreadsheet { as_csv }
 import ./time_off_dialog { TimeOffDialog }
 
 pub view Masthead() {
@@ -19,7 +22,20 @@ pub view Masthead() {
       <button class="ghost" aria-label="Redo" disabled={not desk.can_redo} on.click={desk.redo()}>
         <Icon name={icons.redo_2}/><span class="wide-only">"Redo"</span>
       </button>
+      <MoreMenu/>
     </div>
   </header>
   if @shows_time_off { <TimeOffDialog on.close={@shows_time_off = false}/> }
+}
+
+view MoreMenu() {
+  <menus.Menu class="ghost icon" aria-label="More">
+    view label() { <Icon name={icons.ellipsis}/> }
+    <menus.MenuItem on.click={Files.download(File([as_csv(desk.rows)], "timetable.csv"))}>
+      <Icon name={icons.download}/>"Download every lesson as CSV"
+    </menus.MenuItem>
+    <menus.MenuItem on.click={desk.start_over()}>
+      <Icon name={icons.rotate_ccw}/>"Go back to the original week"
+    </menus.MenuItem>
+  </menus.Menu>
 }

@@ -47,3 +47,23 @@ test "a saved week that's damaged gives way to the sample" {
     expect tab.is_visible("Your saved timetable couldn't be read, so this is the original one.")
   }
 }
+
+test "going back to the original week can be undone" {
+  tab = move_chemistry()
+  tab.click("More")
+  tab.click("Go back to the original week")
+  expect tab.is_visible("4 lessons to fix")
+  tab.click("Undo that")
+  expect tab.is_visible("3 lessons to fix")
+}
+
+test "the download has every lesson as it now stands, whatever the filter" {
+  tab = move_chemistry()
+  tab.click("More")
+  tab.click("Download every lesson as CSV")
+  text = tab.downloads()[0].text()
+  lines = text.lines()
+  expect lines.size == 263
+  expect lines[1] == "Monday,1,7A,PE,Mr Evans,Pool,Yes,"
+  expect lines.has("Tuesday,4,11A,Chemistry,Dr Okafor,Lab 1,,Was Fri 2")
+}
