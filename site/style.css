@@ -5,6 +5,7 @@
 @import "./styles/panels.css";
 @import "./styles/alternatives.css";
 @import "./styles/preview.css";
+@import "./styles/picture.css";
 @import "./styles/overview.css";
 
 @palette { color: #5b45d6; gray: warm }
@@ -12,5 +13,5 @@
 :root {
   --radius: 10px;
   --font-heading: ui-rounded, "Trebuchet MS", var(--font-sans);
-  --desk: light-dark(#fbf4e6, #17151c);
+  --desk: light-dark(#fbf4e6, #110f0c);
 }

@@ -1,4 +1,4 @@
-import ./examples { stranded_chemistry }
+import ./examples { SampleId, stranded_chemistry }
 import ./sample { sample_week }
 
 test "the shortest chains come first, and the refused ones last" {
@@ -7,8 +7,6 @@ test "the shortest chains come first, and the refused ones last" {
   expect found[..5].map(it => it.length()) == [4, 6, 11, 14, 17]
   expect found.map(it => it.is_refused()) == List.filled(5, false) + List.filled(19, true)
 }
-
-type SampleId = Int where 0 <= it < 262
 
 test "a move does just what its alternative said it would" (id: SampleId) {
   for offered in alternatives_for(sample_week, id) {

@@ -43,3 +43,5 @@ pub fn week_of(lessons: [Lesson], time_off: [TimeOff] = []) -> Timetable {
 pub const stranded_chemistry: LessonId = sample_week.lessons.find_where(
   it => it.teacher == :okafor and it.period == :fri2
 ) else panic("the sample has that lesson")
+
+pub type SampleId = Int where 0 <= it < 262

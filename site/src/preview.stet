@@ -5,6 +5,7 @@ import extra/data_table { Column, column }
 import ./alternatives { Alternative }
 import ./alternatives_panel { ObstacleIcon }
 import ./chain { Chain }
+import ./chain_picture { ChainPicture }
 import ./desk
 import ./planner
 import ./rows { Row }
@@ -29,6 +30,7 @@ pub view Preview(offer: Alternative) {
   <section class="preview sheet-of-paper" aria-label="Preview">
     <Heading chain={offer.chain}/>
     <div class="preview-body">
+      <ChainPicture chain={offer.chain} steps={@steps}/>
       <ChainTable chain={offer.chain} steps={@steps}/>
     </div>
     <Verdict offer={offer}/>

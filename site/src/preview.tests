@@ -62,3 +62,18 @@ test "a refused chain marks every culprit, and names the first" {
     == ["Refused: Dr Okafor is off on Fri 2, where 9A Chemistry would go."]
   expect tab.count(css(".blocked [aria-label='11A Maths is pinned to Mon 3.']")) == 1
 }
+
+test "the picture has each lesson in its lane, linked by what it shares with the one before" {
+  tab = open_chemistry()
+  choose(tab, "Tue 4")
+  expect tab.texts(css(".lane-names > span")) == ["Fri 2 → Tue 4", "Tue 4 → Fri 2"]
+  expect tab.texts(css(".step.upper .node")) == ["11A Chemistry", "11B French"]
+  expect tab.texts(css(".step:not(.upper) .node")) == ["11A French", "11B PE"]
+  expect tab.texts(css(".link-label")) == ["11A", "Mme Dubois", "11B"]
+  ends = ["x1", "y1", "x2", "y2"].map(
+    name => tab.attribute(css(".step.upper .link-line line"), name) else ""
+  )
+  expect ends == ["40%", "100%", "60%", "0%"]
+  choose(tab, "Mon 5")
+  expect tab.texts(css(".node.culprit")).has("11A English")
+}
