@@ -112,6 +112,7 @@ fn cost_of(offer: Alternative) -> Cost {
 view Offer(offer: Alternative, takes_focus: Bool) {
   <li>
     <button
+      id="offer-{offer.chain.to.name}"
       class="plain offer"
       aria-pressed={planner.destination == offer.chain.to}
       on.click={planner.choose(offer.chain.to)}

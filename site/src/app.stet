@@ -10,20 +10,20 @@ import ./planner
 import ./preview { Preview }
 import ./to_fix { ToFix }
 
-type Shortcut = undo | redo | close
+type Shortcut = undo | redo | back
 
 const commands: List<Command<Shortcut>> = [
   Command { id: Shortcut.undo, label: "Undo", keys: "mod+z" },
   Command { id: Shortcut.redo, label: "Redo", keys: "mod+shift+z" },
   Command { id: Shortcut.redo, label: "Redo", keys: "mod+y" },
-  Command { id: Shortcut.close, label: "Close the alternatives", keys: "escape" },
+  Command { id: Shortcut.back, label: "Go back", keys: "escape" },
 ]
 
 fn run(shortcut: Shortcut) {
   match shortcut {
     :undo => desk.undo()
     :redo => desk.redo()
-    :close => if planner.opened is not none { planner.close() }
+    :back => planner.go_back()
   }
 }
 

@@ -61,5 +61,7 @@ test "a refused chain can't be accepted, and Escape leaves it" {
   choose(tab, "Fri 1")
   expect tab.count(css(".verdict .primary")) == 0
   tab.press("escape")
+  expect tab.count(css(".preview")) == 0 and tab.count(css(".alternatives")) == 1
+  tab.press("escape")
   expect tab.count(css(".preview, .alternatives")) == 0 and tab.is_disabled("Undo")
 }

@@ -12,7 +12,7 @@ import ./rows { Row }
 import ./sheet
 import ./steps { Step, new_repeats, steps_of }
 import ./subject_tag { SubjectTag }
-import ./wording { lesson_count, reason_for_move, refusal, repeat_warning }
+import ./wording { lesson_count, lesson_name, reason_for_move, refusal, repeat_warning }
 
 // The rows stay in the chain's order, so no column sorts.
 const chain_columns: List<Column> = [
@@ -117,8 +117,15 @@ view Verdict(offer: Alternative) {
           <li class="warning"><Icon name={icons.info}/>{repeat_warning(repeats)}</li>
         }
       }
+      if offer.obstacle is some(:pinned(id)) {
+        <li>
+          <button class="link" on.click={desk.toggle_pin(id)}>
+            "Unpin {lesson_name(desk.week.lessons[id])}"
+          </button>
+        </li>
+      }
     </ul>
-    <button autofocus={offer.is_refused()} on.click={planner.close()}>"Cancel"</button>
+    <button autofocus={offer.is_refused()} on.click={planner.go_back()}>"Back"</button>
     if not offer.is_refused() {
       <button class="primary" autofocus on.click={planner.accept()}>
         "Move {lesson_count(offer.length())}"

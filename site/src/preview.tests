@@ -1,5 +1,5 @@
 import test_tabs { css }
-import ./reading { chain_shown, choose, lessons_shown, open_chemistry }
+import ./reading { chain_shown, choose, lessons_shown, open_chemistry, search }
 
 with test_tabs
 
@@ -26,11 +26,12 @@ test "with no filter, no row is said to be hidden" {
   expect tab.count(css(".hidden-count, [aria-label='Hidden by your filter']")) == 0
 }
 
-test "canceling a preview leaves the table and its filter as they were" {
+test "going back from a preview leaves the table and its filter as they were" {
   tab = open_chemistry()
   before = lessons_shown(tab)
   choose(tab, "Tue 4")
-  tab.click("Cancel")
+  tab.click("Back")
+  expect tab.is_focused(css(".offer", showing: "Tue 4"))
   expect lessons_shown(tab) == before and chain_shown(tab).is_empty()
 }
 
@@ -76,4 +77,14 @@ test "the picture has each lesson in its lane, linked by what it shares with the
   expect ends == ["40%", "100%", "60%", "0%"]
   choose(tab, "Mon 5")
   expect tab.texts(css(".node.culprit")).has("11A English")
+}
+
+test "a pin that refuses a chain can be taken out from its preview" {
+  tab = open_chemistry()
+  search(tab, "11b french friday")
+  tab.click("Pin 11B French on Fri 2")
+  choose(tab, "Tue 4")
+  expect tab.is_visible("Refused: 11B French is pinned to Fri 2.")
+  tab.click("Unpin 11B French")
+  expect tab.is_enabled("Move 4 lessons")
 }

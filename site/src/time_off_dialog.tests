@@ -33,5 +33,5 @@ test "new time off refuses a chain that's already in preview" {
   tab.press("escape")
   expect tab.texts(css(".verdict li"))
     == ["Refused: Mr Evans is off on Fri 2, where 11B PE would go."]
-  expect tab.texts(css(".verdict button")) == ["Cancel"]
+  expect tab.texts(css(".verdict button")) == ["Back"]
 }

@@ -54,3 +54,13 @@ test "a long list of problems is cut short, and says so" {
     and tab.is_visible("Filter by Status to see the other 254.")
   expect tab.texts(css(".flagged .length")) == List.filled(8, "No chain")
 }
+
+test "the table scrolls to a lesson that's opened from the list, and follows it when it moves" {
+  tab = open_tab("/")
+  tab.resize(1280, 800)
+  tab.click(css(".flagged", showing: "11A Chemistry"))
+  expect 200.0 < tab.bounding_box("Move 11A Chemistry on Fri 2").y < 750.0
+  tab.press("enter")
+  tab.click("Move 4 lessons")
+  expect 200.0 < tab.bounding_box("Move 11A Chemistry on Tue 4").y < 750.0
+}
