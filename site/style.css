@@ -7,6 +7,7 @@
 @import "./styles/preview.css";
 @import "./styles/picture.css";
 @import "./styles/overview.css";
+@import "./styles/narrow.css";
 
 @palette { color: #5b45d6; gray: warm }
 

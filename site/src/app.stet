@@ -37,10 +37,9 @@ view Page() {
     <Masthead/>
     <main class="workspace">
       <LessonTable/>
+      <Overview/>
       if planner.opened is some(id) {
         <AlternativesPanel key={id} moving={desk.week.lessons[id]}/>
-      } else {
-        <Overview/>
       }
       if planner.chosen is some(offer) { <Preview key={offer.chain.to} offer={offer}/> }
     </main>

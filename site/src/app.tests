@@ -1,4 +1,4 @@
-import test_tabs { css }
+import test_tabs { css, open_tab }
 import ./reading { choose, filter_by, lessons_shown, open_chemistry }
 
 with test_tabs
@@ -64,4 +64,18 @@ test "a refused chain can't be accepted, and Escape leaves it" {
   expect tab.count(css(".preview")) == 0 and tab.count(css(".alternatives")) == 1
   tab.press("escape")
   expect tab.count(css(".preview, .alternatives")) == 0 and tab.is_disabled("Undo")
+}
+
+test "on a phone, the page fits and a chain can be accepted" {
+  tab = open_tab("/")
+  tab.resize(390, 800)
+  expect not tab.overflows_horizontally(css("html"))
+  tab.click(css(".flagged", showing: "11A Chemistry"))
+  choose(tab, "Tue 1")
+  tab.click("Back")
+  choose(tab, "Tue 4")
+  button = tab.bounding_box("Move 4 lessons")
+  expect button.x + button.width <= 390.0 and button.y + button.height <= 800.0
+  tab.click("Move 4 lessons")
+  expect tab.is_visible("3 lessons to fix")
 }

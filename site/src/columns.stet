@@ -16,13 +16,13 @@ const days = Day.all.map(it => option(it.name, it.label))
 const statuses = Status.all.map(it => option(it.name, it.label))
 
 pub const lesson_columns: List<Column> = [
-  column("subject", "Subject", options: subjects, width: 170),
-  column("period", "Period", options: periods, width: 120),
-  column("class", "Class", options: classes, width: 100),
-  column("teacher", "Teacher", options: teachers, width: 150),
-  column("room", "Room", options: rooms, width: 135),
-  column("is_pinned", "Pin", width: 70, searchable: false),
-  column("status", "Status", options: statuses, width: 190),
+  column("subject", "Subject", options: subjects, width: 160),
+  column("period", "Period", options: periods, width: 112),
+  column("class", "Class", options: classes, width: 96),
+  column("teacher", "Teacher", options: teachers, width: 136),
+  column("room", "Room", options: rooms, width: 124),
+  column("is_pinned", "Pin", width: 66, searchable: false),
+  column("status", "Status", options: statuses),
   column("forms", "Class", options: forms, hidden: true),
   column("day", "Day", options: days, hidden: true),
 ]

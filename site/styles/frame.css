@@ -34,7 +34,7 @@ body { background: var(--desk) }
 
 .workspace {
   display: grid;
-  grid-template: "table side" minmax(0, 1fr) / minmax(0, 1fr) clamp(320px, 28vw, 410px);
+  grid-template: "table side" minmax(0, 1fr) / minmax(0, 1fr) clamp(350px, 27vw, 410px);
   gap: 16px;
 }
 

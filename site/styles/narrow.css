@@ -1,0 +1,47 @@
+/* With no room for two columns, the overview goes above the table. The alternatives then rise from
+   the bottom of the screen, and a preview fills it. */
+
+@media (max-width: 1120px) {
+  .app { height: auto; gap: 10px; padding: 10px }
+  .workspace { grid-template: "side" auto "table" 92dvh / minmax(0, 1fr); gap: 10px }
+
+  .alternatives {
+    position: fixed;
+    inset: auto 0 0;
+    z-index: 10;
+    max-width: 520px;
+    max-height: 80dvh;
+    margin-inline: auto;
+    border-radius: 18px 18px 0 0;
+    box-shadow: 0 0 0 100vmax rgb(0 0 0 / 30%);
+  }
+
+  .preview { position: fixed; inset: 0; z-index: 11; border-radius: 0 }
+  .workspace:has(.preview) .alternatives { visibility: hidden }
+  .app:has(.preview) .toasts { --toasts-inset: 10px 10px auto auto }
+}
+
+@media (width > 1120px) {
+  .workspace:has(.alternatives) .overview { visibility: hidden }
+}
+
+@media (min-width: 700px) and (max-width: 1120px) {
+  .overview .panel-body { grid-template-columns: 1fr 1fr; align-items: start }
+  .overview .panel-body > p { grid-column: 1 / -1 }
+}
+
+/* At this width, the preview's rows are cards. */
+@media (width < 640px) {
+  .chain-table tr { padding-inline: 16px }
+  .chain-table td:first-child { padding-inline-start: 0 }
+}
+
+@media (max-width: 520px) {
+  .logo { display: none }
+  .verdict ul { flex-basis: 100% }
+  .masthead { gap: 0 }
+  .masthead h1 { font-size: 1.05rem }
+  .masthead-buttons > button { padding-inline: 8px }
+  .toolbar { grid-template-columns: minmax(0, 1fr) }
+  .toolbar .filters { flex-wrap: nowrap; overflow-x: auto }
+}
