@@ -58,15 +58,6 @@ view Square(period: Period) {
 // Several rows share a square if they're a block of electives, or if they clash.
 view Taught(rows: List<Row>) {
   first = rows.first() else return
-  is_class = @shown is :class(_)
-  caption = if rows.size > 1 {
-    "{rows.size} at once"
-  } else if is_class {
-    "{first.subject.label}"
-  } else {
-    "{first.class.label}"
-  }
-
   names = rows.map(row => "{row.class.label} {row.subject.label}").join(", ")
 
   <button
@@ -76,6 +67,14 @@ view Taught(rows: List<Row>) {
     data-tip={names}
     on.click={planner.open(first.id)}
   >
-    {caption}
+    {caption(rows)}
   </button>
+}
+
+fn caption(rows: [Row]) -> Text {
+  if rows.size > 1 {
+    return if rows.all(row => row.status == :clash) { "Clash" } else { "Elective" }
+  }
+
+  if @shown is :class(_) { rows[0].subject.short } else { rows[0].class.label }
 }

@@ -24,7 +24,7 @@ test "a teacher's week shows her classes and her time off, and follows a move" {
 test "a class's week includes its electives, and a room's has whoever uses it" {
   tab = open_tab("/")
   tab.type("Whose week", "10B")
-  expect day_shown(tab, :monday) == ["3 at once", "Physics", "PE", "Maths", "Biology"]
+  expect day_shown(tab, :monday) == ["Elective", "Physics", "PE", "Maths", "Bio"]
   tab.type("Whose week", "Lab 1")
   expect day_shown(tab, :monday) == ["11B", "9B", "9A", "11B", "10A"]
 }

@@ -1,20 +1,20 @@
 // The subjects, staff, rooms and classes of Larkfield School, which is invented. Each is listed in
 // the order that its column sorts by.
 
-pub table Subject | label: Str {
-  art             | "Art"
-  biology         | "Biology"
-  chemistry       | "Chemistry"
-  computing       | "Computing"
-  drama           | "Drama"
-  english         | "English"
-  french          | "French"
-  geography       | "Geography"
-  history         | "History"
-  maths           | "Maths"
-  music           | "Music"
-  pe              | "PE"
-  physics         | "Physics"
+pub table Subject | label: Str  | short: Str {
+  art             | "Art"       | "Art"
+  biology         | "Biology"   | "Bio"
+  chemistry       | "Chemistry" | "Chem"
+  computing       | "Computing" | "Comp"
+  drama           | "Drama"     | "Drama"
+  english         | "English"   | "English"
+  french          | "French"    | "French"
+  geography       | "Geography" | "Geog"
+  history         | "History"   | "History"
+  maths           | "Maths"     | "Maths"
+  music           | "Music"     | "Music"
+  pe              | "PE"        | "PE"
+  physics         | "Physics"   | "Physics"
 }
 
 pub table Teacher | label: Str    | subject: Subject {

@@ -6,7 +6,7 @@ import ./columns { lesson_columns }
 import ./desk
 import ./lesson { LessonId }
 import ./planner
-import ./rows { Row }
+import ./rows { Row, Status }
 
 pub table Grouping | label: Str | field: Str {
   ungrouped        | "None"     | ""
@@ -63,6 +63,10 @@ pub fn begin_edit(id: LessonId, field: Str) {
 pub fn group_by(choice: Grouping) { @grouping = choice }
 
 pub fn clear_filters() { @table.show(@table.shown_query.unfiltered()) }
+
+pub fn show_only(status: Status) {
+  @table.show(@table.shown_query.unfiltered().with_filter("status", status.name, true))
+}
 
 pub fn cell_text(row: Row, field: Str) -> Text { @table.cell_text(row, field) }
 

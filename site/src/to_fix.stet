@@ -5,6 +5,7 @@ import ./alternatives_panel { ChainLength }
 import ./desk
 import ./planner
 import ./rows { Row }
+import ./sheet
 import ./subject_tag { SubjectIcon }
 import ./wording { lesson_count }
 
@@ -73,6 +74,9 @@ view AllClear() {
       <p>
         "No clashes, and nobody teaches in their time off. You've changed {lesson_count(changed)}."
       </p>
+      if changed > 0 {
+        <button class="link" on.click={sheet.show_only(:changed)}>"Show the changes"</button>
+      }
     </div>
   </div>
 }

@@ -24,6 +24,9 @@ test "taking the shortest chain for each of them clears her Fridays" {
 
   expect tab.is_visible("The week fits!") and tab.count(css(".sticky-note")) == 0
   expect tab.has_text(css(".all-clear"), "You've changed 16 lessons.")
+  tab.click("Show the changes")
+  expect tab.texts(css(".lesson-count")) == ["16 of 262 lessons"]
+  tab.click("Show all")
   search(tab, "okafor friday")
   expect tab.texts(css(".lesson-count")) == ["0 of 262 lessons"]
   search(tab, "11a chemistry")
@@ -37,7 +40,7 @@ test "an edit that causes a clash flags both lessons, until the other makes way"
   pick(tab, "Lab 1")
   expect tab.is_visible("Edited 9B Physics. That makes 1 new problem.")
   expect tab.is_visible("5 lessons to fix")
-  expect tab.texts(css(".lesson-grid .badge.danger")) == List.filled(2, "Lab 1 is double-booked")
+  expect tab.texts(css(".lesson-grid .badge.danger")) == List.filled(2, "Clash: Lab 1")
   expect tab.texts(css("tr:has(.badge.danger) .contested")) == ["Lab 1", "Dr Okafor", "Lab 1"]
 
   tab.click(css("tr:has(.subject-chemistry) .contested", text: "Lab 1"))

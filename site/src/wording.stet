@@ -77,7 +77,13 @@ pub fn refusal(obstacle: Obstacle, chain: Chain, lessons: [Lesson]) -> Text {
 
 pub fn repeat_warning(repeats: [Repeat]) -> Text {
   names = repeats.map(it => "{it.class.label} {it.subject.label} ({it.day.short})")
-  "More than once in a day: {names.join(", ")}."
+  listed = if names.size <= 4 {
+    names.join(", ")
+  } else {
+    "{names[..3].join(", ")} and {names.size - 3} others"
+  }
+
+  "More than once in a day: {listed}."
 }
 
 pub fn complaint(problem: Problem, lessons: [Lesson]) -> Text {
@@ -85,8 +91,7 @@ pub fn complaint(problem: Problem, lessons: [Lesson]) -> Text {
     :stranded(id) => "{lessons[id].teacher.label} is off"
     :clash(a, b) => {
       names = shared_resources(lessons[a], lessons[b]).map(resource_name)
-      verb = if names.size == 1 { "is" } else { "are" }
-      "{names.join(" and ")} {verb} double-booked"
+      "Clash: {names.join(", ")}"
     }
   }
 }

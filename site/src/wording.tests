@@ -1,5 +1,6 @@
 import ./chain { follow }
 import ./examples { short_chain, with_electives }
+import ./week { Day }
 
 test "a story tells a short chain in full, and counts what it leaves out" {
   expect story_of(follow(short_chain, 0, :wed1), short_chain) == "Nothing is in the way."
@@ -21,6 +22,12 @@ test "a refusal names its culprit" {
 }
 
 test "a clash names all that's double-booked" {
-  expect complaint(:clash(1, 2), short_chain) == "Mme Dubois is double-booked"
-  expect complaint(:clash(1, 5), short_chain) == "Mme Dubois and Room 5 are double-booked"
+  expect complaint(:clash(1, 2), short_chain) == "Clash: Mme Dubois"
+  expect complaint(:clash(1, 5), short_chain) == "Clash: Mme Dubois, Room 5"
+}
+
+test "a long list of repeats is cut short" {
+  repeats = Day.all.map(day => Repeat { class: :y7a, subject: :pe, day })
+  expect repeat_warning(repeats)
+    == "More than once in a day: 7A PE (Mon), 7A PE (Tue), 7A PE (Wed) and 2 others."
 }

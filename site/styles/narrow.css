@@ -31,7 +31,7 @@
 }
 
 /* At this width, the preview's rows are cards. */
-@media (width < 640px) {
+@media (max-width: 768px) {
   .chain-table tr { padding-inline: 16px }
   .chain-table td:first-child { padding-inline-start: 0 }
 }
