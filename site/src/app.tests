@@ -79,3 +79,9 @@ test "on a phone, the page fits and a chain can be accepted" {
   tab.click("Move 4 lessons")
   expect tab.is_visible("3 lessons to fix")
 }
+
+test "clicking and typing at random never breaks the page" {
+  set_time_limit(180s)
+  tab = open_chemistry()
+  tab.run_random_steps(60)
+}

@@ -65,3 +65,23 @@ test "pinning a lesson refuses the chains that are open through it" {
   tab.click("Pin 11B French on Fri 2")
   expect tab.is_visible("Tue 4: Moves 4 lessons.")
 }
+
+test "a double click opens one editor, and Enter pins the row at the cursor" {
+  tab = open_tab("/")
+  search(tab, "chemistry friday")
+  tab.double_click(in_row("11A", "Lab 1"))
+  expect tab.is_focused("New room")
+  for key in ["escape", "right", "enter"] { tab.press(key) }
+  expect tab.attribute("Pin 11A Chemistry on Fri 2", "aria-pressed") == "true"
+}
+
+test "a subject and a class can be edited too, and Delete can't blank them" {
+  tab = open_editor("11A")
+  pick(tab, "7A")
+  expect tab.is_visible("Clash: 7A")
+  tab.press("delete")
+  search(tab, "okafor friday")
+  tab.click(in_row("7A", "Chemistry"))
+  pick(tab, "Biology")
+  expect lessons_shown(tab)[0] == "Biology, Fri 2, 7A, Dr Okafor, Lab 1"
+}

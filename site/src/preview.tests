@@ -88,3 +88,12 @@ test "a pin that refuses a chain can be taken out from its preview" {
   tab.click("Unpin 11B French")
   expect tab.is_enabled("Move 4 lessons")
 }
+
+test "the end of a long chain can be scrolled to" {
+  tab = open_chemistry()
+  tab.resize(1280, 600)
+  choose(tab, "Wed 4")
+  tab.scroll_by(css(".preview-body"), 0.0, 2000.0)
+  last_row = tab.bounding_box(css(".chain-table tr[aria-rowindex='18']"))
+  expect 100.0 < last_row.y < tab.bounding_box(css(".verdict")).y
+}

@@ -15,6 +15,7 @@ test "the page opens on Dr Okafor's four Friday lessons" {
 }
 
 test "taking the shortest chain for each of them clears her Fridays" {
+  set_time_limit(120s)
   tab = open_tab("/")
   for length in [4, 2, 8, 2] {
     tab.click(css("li:first-child > .flagged"))
