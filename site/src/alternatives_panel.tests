@@ -1,5 +1,5 @@
 import test_tabs { css, open_tab }
-import ./reading { open_chemistry, search }
+import ./reading { filter_by, open_chemistry, search }
 
 with test_tabs
 
@@ -43,4 +43,21 @@ test "the keys open a period cell, and closing it gives the table the focus back
   expect tab.is_focused(css(".offer", showing: "Tue 4"))
   tab.click("Close alternatives")
   expect tab.count(css(".offer")) == 0 and tab.is_focused(css("[role=grid]"))
+}
+
+test "the calendar colors each period by the length of its chain" {
+  tab = open_chemistry()
+  expect tab.texts(css(".square.cost-low")) == ["4"]
+  expect tab.texts(css(".square.cost-medium")) == ["6"]
+  expect tab.texts(css(".square.cost-high")) == ["14", "17", "11"]
+}
+
+test "the alternatives stay open while the table is filtered, until another period is opened" {
+  tab = open_chemistry()
+  filter_by(tab, "Class", "8B")
+  expect tab.count(css(".toolbar :popover-open")) == 0
+  expect tab.texts(css(".alternatives h2")) == ["Move 11A Chemistry"]
+  tab.click("Move 8B Chemistry on Fri 3")
+  expect tab.texts(css(".alternatives h2")) == ["Move 8B Chemistry"]
+  expect tab.texts(css(".possible .length"))[..3] == ["2 lessons", "2 lessons", "6 lessons"]
 }

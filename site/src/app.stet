@@ -30,10 +30,16 @@ fn run(shortcut: Shortcut) {
 view Page() {
   var listener = shortcuts.Listener()
 
-  <div
-    class="app"
-    on.keydown={if @listener.press(event, commands) is some(shortcut) { run(shortcut) }}
-  >
+  fn press(event: KeyEvent) {
+    // The browser closes a filter's popup on Escape, unless a shortcut takes the key first.
+    if event.key == "Escape" and not Window.find(".toolbar :popover-open", "id").is_empty() {
+      return
+    }
+
+    if @listener.press(event, commands) is some(shortcut) { run(shortcut) }
+  }
+
+  <div class="app" on.keydown={press(event)}>
     <Masthead/>
     <main class="workspace">
       <LessonTable/>

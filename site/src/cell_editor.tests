@@ -85,3 +85,12 @@ test "a subject and a class can be edited too, and Delete can't blank them" {
   pick(tab, "Biology")
   expect lessons_shown(tab)[0] == "Biology, Fri 2, 7A, Dr Okafor, Lab 1"
 }
+
+test "an elective's class can't be edited, since its whole block shares that" {
+  tab = open_tab("/")
+  search(tab, "history monday 10a")
+  tab.double_click(css("td", text: "10A+B"))
+  expect tab.count(css(".cell-editor")) == 0
+  for key in ["right", "enter"] { tab.press(key) }
+  expect tab.count(css(".cell-editor")) == 1
+}

@@ -17,6 +17,8 @@ pub fn Revisions.can_undo(self) -> Bool { @history.can_undo() }
 pub fn Revisions.can_redo(self) -> Bool { @history.can_redo() }
 
 pub fn Revisions.advance(edit self, take week: Timetable, change: Str) {
+  claim identical(@current.week, week)
+
   @history.record(replace(edit @current, Version { week, change }))
 }
 

@@ -131,6 +131,16 @@ pub fn Timetable.revise(edit self, id: LessonId, wanted: Lesson) {
 }
 
 pub fn Timetable.set_time_off(edit self, teacher: Teacher, periods: [Period], is_off: Bool) {
+  claim identical(@lessons, old @lessons)
+  claim every off: TimeOff {
+    @time_off.has(off)
+      == if off.teacher == teacher and periods.has(off.period) {
+        is_off
+      } else {
+        (old @time_off).has(off)
+      }
+  }
+
   @time_off.retain(off => off.teacher != teacher or not periods.has(off.period))
   if is_off {
     @time_off.append(periods.map(period => TimeOff { teacher, period }))

@@ -12,7 +12,15 @@
 .cost-refused { background: var(--muted); color: var(--input) }
 .square.current { background: var(--foreground); color: var(--background); font-size: 0.78rem }
 
-.legend { display: flex; flex-wrap: wrap; justify-content: space-between; gap: 2px 8px; color: var(--muted-foreground); font-size: 0.75rem }
+.legend {
+  display: flex;
+  flex-wrap: wrap;
+  justify-content: space-between;
+  gap: 2px 8px;
+  color: var(--muted-foreground);
+  font-size: 0.75rem;
+}
+
 .legend span { display: inline-flex; align-items: center; gap: 4px }
 
 .offers { display: grid; gap: 6px }
@@ -35,10 +43,28 @@
 .offer:hover { background: var(--muted) }
 .offers .offer[aria-pressed="true"] { border-color: var(--ring); background: var(--selected) }
 .alternatives .square[aria-pressed="true"] { box-shadow: inset 0 0 0 3px var(--ring) }
-.offer .story { grid-column: 1 / -1; color: var(--muted-foreground); font-size: 0.82rem; line-height: 1.35 }
-.length { white-space: nowrap; padding: 1px 9px; border-radius: 99px; font-size: 0.78rem; font-weight: 700 }
 
-.refused .offer { grid-template-columns: 44px auto 1fr; padding-block: 6px; border-color: transparent }
+.offer .story {
+  grid-column: 1 / -1;
+  color: var(--muted-foreground);
+  font-size: 0.82rem;
+  line-height: 1.35;
+}
+
+.length {
+  white-space: nowrap;
+  padding: 1px 9px;
+  border-radius: 99px;
+  font-size: 0.78rem;
+  font-weight: 700;
+}
+
+.refused .offer {
+  grid-template-columns: 44px auto 1fr;
+  padding-block: 6px;
+  border-color: transparent;
+}
+
 .refused .offer svg { color: var(--muted-foreground) }
 .refused .story { grid-column: auto }
 

@@ -36,7 +36,16 @@
 .flagged small { color: var(--muted-foreground); line-height: inherit }
 .no-chain { background: var(--muted); color: var(--muted-foreground) }
 
-.all-clear { display: flex; align-items: center; gap: 14px; padding: 16px; border-radius: 12px; background: var(--success-soft); color: var(--success) }
+.all-clear {
+  display: flex;
+  align-items: center;
+  gap: 14px;
+  padding: 16px;
+  border-radius: 12px;
+  background: var(--success-soft);
+  color: var(--success);
+}
+
 .all-clear svg { flex: none; width: 38px; height: 38px }
 
 @media (prefers-reduced-motion: no-preference) {

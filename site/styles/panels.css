@@ -15,7 +15,14 @@
 .panel-heading h2 { margin: 0; font-size: 1.1rem; font-weight: 800 }
 .panel-heading p { margin: 0; color: var(--muted-foreground); font-size: 0.85rem }
 
-.panel-body { display: grid; align-content: start; gap: 10px; padding: 12px 16px 16px; overflow-y: auto }
+.panel-body {
+  display: grid;
+  align-content: start;
+  gap: 10px;
+  padding: 12px 16px 16px;
+  overflow-y: auto;
+}
+
 .panel-body :is(h3, p, ol, ul) { margin: 0 }
 .panel-body :is(ol, ul) { padding: 0; list-style: none }
 .panel-body li { margin: 0 }
@@ -35,7 +42,12 @@
   gap: 4px;
 }
 
-.week-heading { place-self: center; color: var(--muted-foreground); font-size: 0.75rem; font-weight: 600 }
+.week-heading {
+  place-self: center;
+  color: var(--muted-foreground);
+  font-size: 0.75rem;
+  font-weight: 600;
+}
 
 .square {
   display: grid;
@@ -54,8 +66,19 @@
 button.square { cursor: pointer }
 button.square:hover { box-shadow: inset 0 0 0 2px currentColor }
 
-.square.taught { background: var(--subject-fill); color: var(--subject-ink); font-size: 0.76rem; overflow: hidden }
-.square.troubled { box-shadow: inset 0 0 0 2px var(--destructive); background: var(--destructive-soft); color: var(--destructive) }
+.square.taught {
+  background: var(--subject-fill);
+  color: var(--subject-ink);
+  font-size: 0.76rem;
+  overflow: hidden;
+}
+
+.square.troubled {
+  box-shadow: inset 0 0 0 2px var(--destructive);
+  background: var(--destructive-soft);
+  color: var(--destructive);
+}
+
 .square.free { background: var(--muted) }
 
 .square.off {

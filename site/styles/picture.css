@@ -3,7 +3,11 @@
 .chain-picture {
   --lane: 64px;
   --crossing: 76px;
-  --bands: linear-gradient(var(--desk) var(--lane), var(--card) 0 calc(var(--lane) + var(--crossing)), var(--desk) 0);
+  --bands: linear-gradient(
+    var(--desk) var(--lane),
+    var(--card) 0 calc(var(--lane) + var(--crossing)),
+    var(--desk) 0
+  );
 
   display: flex;
   margin: 12px 16px;

@@ -11,7 +11,14 @@
 .chain-table .reason { color: var(--muted-foreground); font-size: 0.82rem }
 
 .move { color: var(--muted-foreground) }
-.move strong { padding: 3px 9px; border-radius: 99px; background: var(--subject-fill); color: var(--subject-ink) }
+
+.move strong {
+  padding: 3px 9px;
+  border-radius: 99px;
+  background: var(--subject-fill);
+  color: var(--subject-ink);
+}
+
 .move.blocked strong { background: var(--destructive-fill); color: var(--destructive-foreground) }
 .move.blocked .row-mark { color: var(--destructive) }
 
