@@ -33,7 +33,7 @@ A chain may give a class the same subject twice in a day. The preview warns of t
 
 These hold for any week of this school's teachers, rooms and classes. The files are in site/src.
 
-- Following a chain always ends. It takes in every lesson that's displaced, once each, and no other (chain.stet).
+- Following a chain always ends. It takes in every lesson that's displaced, once each (chain.stet). That it takes in no others rests on a two-line definition of displacing, which is only tested.
 - After a move, no lesson that moved shares its teacher, room or pupils with another in its period, is in its teacher's time off, or is pinned. The chain's lessons swap periods, and nothing else changes (timetable.stet).
 - A move is refused only for a pin, time off or a carried clash, and then changes nothing. The culprit that's found really is one (timetable.stet).
 - No move or edit parts a block of electives, and editing a lesson or time off changes no lesson's period (timetable.stet).

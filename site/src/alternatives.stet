@@ -17,10 +17,9 @@ pub fn alternatives_for(week: Timetable, id: LessonId) -> List<Alternative> {
     result.any(it => it.chain.to == period) == (period != week.lessons[id].period)
   }
 
-  claim every it in result {
-    it.chain == follow(week.lessons, id, it.chain.to)
-      and it.is_refused() == not week.is_clear(it.chain)
-  }
+  claim every it in result { it.chain == follow(week.lessons, id, it.chain.to) }
+  claim every it in result { it.chain.members.all(member => member < week.lessons.size) }
+  claim every it in result { it.is_refused() == not week.is_clear(it.chain) }
 
   // Those that can be accepted come first, and the shortest of them leads.
   claim every later in 1..result.size {

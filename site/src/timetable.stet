@@ -2,7 +2,7 @@
 // the only thing that changes a lesson's period.
 import json { Json }
 import ./chain { Chain, follow }
-import ./lesson { Lesson, LessonId, are_side_by_side, clash }
+import ./lesson { Lesson, LessonId, are_side_by_side, clash, compete }
 import ./school { Teacher }
 import ./week { Period }
 
@@ -110,6 +110,12 @@ pub spec fn Timetable.can_be_taught(self, id: LessonId) -> Bool {
         other.teacher != it.teacher and other.room != it.room and have_different_pupils(it, other)
       }
     }
+}
+
+// Nor does `compete` see a conflict where there's none, which would lengthen chains for nothing.
+pub proof fn competing_is_exact(a: Lesson, b: Lesson) {
+  claim compete(a, b)
+    != (a.teacher != b.teacher and a.room != b.room and have_different_pupils(a, b))
 }
 
 spec fn have_different_pupils(a: Lesson, b: Lesson) -> Bool {
