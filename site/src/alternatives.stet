@@ -21,6 +21,13 @@ pub fn alternatives_for(week: Timetable, id: LessonId) -> List<Alternative> {
   claim every it in result { it.chain.members.all(member => member < week.lessons.size) }
   claim every it in result { it.is_refused() == not week.is_clear(it.chain) }
 
+  // The culprit that's named really is one, and it's the one that a move would fail with.
+  claim every it in result {
+    if it.obstacle is some(culprit) { week.is_culprit(culprit, it.chain) }
+  }
+
+  claim every it in result { it.obstacle == week.obstacle_to(it.chain) }
+
   // Those that can be accepted come first, and the shortest of them leads.
   claim every later in 1..result.size {
     if not result[later].is_refused() {

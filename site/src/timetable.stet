@@ -29,6 +29,8 @@ pub fn Timetable.of(take lessons: List<Lesson>, take time_off: List<TimeOff>) ->
 }
 
 pub fn Timetable.is_off(self, teacher: Teacher, period: Period) -> Bool {
+  claim result == any off in @time_off { off.teacher == teacher and off.period == period }
+
   @time_off.has(TimeOff { teacher, period })
 }
 
@@ -47,6 +49,11 @@ pub fn Timetable.obstacle_to(self, chain: Chain) -> Obstacle? {
 
 // What stops one member of the chain from changing sides.
 pub fn Timetable.obstacle_at(self, id: LessonId, chain: Chain) -> Obstacle? {
+  require chain.members.has(id)
+  require every other in chain.members { other < @lessons.size }
+  claim (result is none) == @is_free_to_move(id, chain)
+  claim if result is some(obstacle) { @is_culprit(obstacle, chain) and obstacle.stops(id) }
+
   member = @lessons[id]
   if member.is_pinned { return :pinned(id) }
   if @is_off(member.teacher, chain.opposite(member.period)) { return :time_off(id) }
@@ -55,10 +62,18 @@ pub fn Timetable.obstacle_at(self, id: LessonId, chain: Chain) -> Obstacle? {
 }
 
 pub spec fn Timetable.is_clear(self, chain: Chain) -> Bool {
-  every id in chain.members {
-    not @is_culprit(:pinned(id), chain)
-      and not @is_culprit(:time_off(id), chain)
-      and every other in chain.members { not @is_culprit(:carried_clash(id, other), chain) }
+  every id in chain.members { @is_free_to_move(id, chain) }
+}
+
+pub spec fn Timetable.is_free_to_move(self, id: LessonId, chain: Chain) -> Bool {
+  not @is_culprit(:pinned(id), chain)
+    and not @is_culprit(:time_off(id), chain)
+    and every other in chain.members { not @is_culprit(:carried_clash(id, other), chain) }
+}
+
+pub spec fn Obstacle.stops(self, id: LessonId) -> Bool {
+  match self {
+    :pinned(stopped) | :time_off(stopped) | :carried_clash(stopped, _) => stopped == id
   }
 }
 
@@ -80,6 +95,11 @@ pub fn Timetable.move(edit self, start: LessonId, to: Period) fails Obstacle {
   spec followed = follow(before, start, to)
   claim succeeds == (old self).is_clear(followed)
   claim if fails { identical(self, old self) } else { @lessons[start].period == to }
+
+  // The culprit that's named really is one, and it's the one that an alternative shows.
+  claim if fails culprit {
+    (old self).is_culprit(culprit, followed) and (old self).obstacle_to(followed) == culprit
+  }
 
   // The members swap sides, and nothing else changes.
   claim @lessons.size == before.size and @time_off == old @time_off

@@ -22,6 +22,14 @@ test "a pin at the far end of a chain refuses it" {
   expect week.lessons == lessons
 }
 
+test "of several culprits, the one nearest the start of the chain is named" {
+  var lessons = short_chain
+  lessons[2].is_pinned = true
+  var week = week_of(lessons, time_off: [TimeOff { teacher: :dubois, period: :fri1 }])
+  expect week.move(0, :tue1) fails Obstacle.time_off(1)
+  expect week.move(2, :tue1) fails Obstacle.pinned(2)
+}
+
 test "a chain may take a lesson out of time off, but not put one into it" {
   var week = week_of(short_chain, time_off: [TimeOff { teacher: :okafor, period: :fri1 }])
   week.move(0, :tue1)
