@@ -11,6 +11,15 @@ pub data TimeOff { teacher: Teacher, period: Period }
 pub type Timetable { pub readonly lessons: List<Lesson>, pub readonly time_off: List<TimeOff> }
   // Electives that are taught side by side are never parted.
   claim blocks_are_together(@lessons)
+  // These cover any way of changing the week that's added later, too.
+  claim every method { @lessons.size == old @lessons.size }
+  claim every method except [set_time_off] { @time_off == old @time_off }
+  claim every method {
+    every id, was in old @lessons { @lessons[id].block == was.block }
+  }
+  claim every method except [move] {
+    every id, was in old @lessons { @lessons[id].period == was.period }
+  }
 
 pub Timetable is Json
 
@@ -22,8 +31,20 @@ fn blocks_are_together(lessons: [Lesson]) -> Bool {
   lessons.all(a => lessons.all(b => a.period == b.period or not are_side_by_side(a, b)))
 }
 
+// This is spelled out afresh, since the type's claim and `of` share `blocks_are_together`.
+pub proof fn electives_share_a_period(week: Timetable) {
+  claim every a in week.lessons {
+    every b in week.lessons {
+      a.block is none or a.block != b.block or a.period == b.period
+    }
+  }
+}
+
 // Returns none if a block of electives is spread over several periods.
 pub fn Timetable.of(take lessons: List<Lesson>, take time_off: List<TimeOff>) -> Timetable? {
+  claim (result is none) == not blocks_are_together(lessons)
+  claim if result is some(week) { week.lessons == lessons and week.time_off == time_off }
+
   if not blocks_are_together(lessons) { return none }
   Timetable { lessons, time_off }
 }
@@ -147,7 +168,7 @@ spec fn have_different_pupils(a: Lesson, b: Lesson) -> Bool {
 // Changes a lesson's subject, class, teacher, room or pin. It keeps its period and its block.
 pub fn Timetable.revise(edit self, id: LessonId, wanted: Lesson) {
   require id < @lessons.size
-  claim @lessons.size == old @lessons.size
+  claim @lessons.size == old @lessons.size and @time_off == old @time_off
   claim every other, was in old @lessons {
     @lessons[other]
       == if other == id { Lesson { ..wanted, period: was.period, block: was.block } } else { was }

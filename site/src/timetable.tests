@@ -50,3 +50,11 @@ test "a block that's spread over two periods isn't a timetable" {
   lessons[1].period = :mon1
   expect Timetable.of(lessons, []) is none
 }
+
+test "an edit leaves time off alone, and can't change a period or a block" {
+  off = [TimeOff { teacher: :haddad, period: :mon1 }, TimeOff { teacher: :chen, period: :fri1 }]
+  var week = week_of(with_electives, time_off: off)
+  week.revise(0, Lesson { ..with_electives[0], teacher: :chen, period: :wed2, block: none })
+  expect week.lessons[0] == Lesson { ..with_electives[0], teacher: :chen }
+  expect week.time_off == off
+}
