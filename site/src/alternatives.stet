@@ -17,6 +17,7 @@ pub fn alternatives_for(week: Timetable, id: LessonId) -> List<Alternative> {
     result.any(it => it.chain.to == period) == (period != week.lessons[id].period)
   }
 
+  claim result.all_distinct(it => it.chain.to)
   claim every it in result { it.chain == follow(week.lessons, id, it.chain.to) }
   claim every it in result { it.chain.members.all(member => member < week.lessons.size) }
   claim every it in result { it.is_refused() == not week.is_clear(it.chain) }
@@ -37,7 +38,13 @@ pub fn alternatives_for(week: Timetable, id: LessonId) -> List<Alternative> {
   }
 
   var found = List<Alternative>()
-  for period in Period.all {
+  for at, period in Period.all {
+    invariant every it in found {
+      Int(it.chain.to) < at and it.chain.to != week.lessons[id].period
+    }
+
+    invariant found.all_distinct(it => it.chain.to)
+
     if period == week.lessons[id].period { continue }
     chain = follow(week.lessons, id, period)
     found.push(Alternative { obstacle: week.obstacle_to(chain), chain })

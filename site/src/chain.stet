@@ -9,6 +9,9 @@ pub data Chain { from: Period, to: Period, members: List<LessonId> }
 
 // Where a member that's now in `period` will go.
 pub fn Chain.opposite(self, period: Period) -> Period {
+  claim if period == @from { result == @to }
+  claim if period == @to { result == @from }
+
   if period == @from { @to } else { @from }
 }
 

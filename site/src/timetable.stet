@@ -147,16 +147,18 @@ pub spec fn Timetable.can_be_taught(self, id: LessonId) -> Bool {
   it = @lessons[id]
   (every off in @time_off { off.teacher != it.teacher or off.period != it.period })
     and every other_id, other in @lessons {
-      if other_id != id and other.period == it.period {
-        other.teacher != it.teacher and other.room != it.room and have_different_pupils(it, other)
-      }
+      if other_id != id and other.period == it.period { can_share_a_period(it, other) }
     }
 }
 
 // Nor does `compete` see a conflict where there's none, which would lengthen chains for nothing.
 pub proof fn competing_is_exact(a: Lesson, b: Lesson) {
-  claim compete(a, b)
-    != (a.teacher != b.teacher and a.room != b.room and have_different_pupils(a, b))
+  claim compete(a, b) != can_share_a_period(a, b)
+  claim clash(a, b) == (a.period == b.period and not can_share_a_period(a, b))
+}
+
+pub spec fn can_share_a_period(a: Lesson, b: Lesson) -> Bool {
+  a.teacher != b.teacher and a.room != b.room and have_different_pupils(a, b)
 }
 
 spec fn have_different_pupils(a: Lesson, b: Lesson) -> Bool {
