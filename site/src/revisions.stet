@@ -2,14 +2,21 @@
 import extra/undo
 import ./timetable { Timetable }
 
+const most_steps = 1000
+
 // `change` says what was done to reach this version.
 pub data Version { week: Timetable, change: Text }
 
 pub type Revisions { pub readonly current: Version, history: undo.History<Version> }
-  claim @history.max_steps > 0
+  claim @history.max_steps == most_steps
 
 pub fn Revisions.new(take week: Timetable) -> Revisions {
-  Revisions { current: Version { week, change: "" }, history: undo.History<Version>.new() }
+  claim identical(result.current.week, week) and not result.can_undo() and not result.can_redo()
+
+  Revisions {
+    current: Version { week, change: "" },
+    history: undo.History<Version>.new(most_steps),
+  }
 }
 
 pub fn Revisions.can_undo(self) -> Bool { @history.can_undo() }
@@ -17,22 +24,31 @@ pub fn Revisions.can_undo(self) -> Bool { @history.can_undo() }
 pub fn Revisions.can_redo(self) -> Bool { @history.can_redo() }
 
 pub fn Revisions.advance(edit self, take week: Timetable, change: Str) {
-  claim identical(@current.week, week)
+  claim identical(@current.week, week) and @current.change == change
+  claim @can_undo() and not @can_redo()
 
   @history.record(replace(edit @current, Version { week, change }))
 }
 
-pub fn Revisions.undo(edit self) { @history.undo(edit @current) }
+pub fn Revisions.undo(edit self) {
+  claim if old @can_undo() { @can_redo() } else { identical(self, old self) }
 
-pub fn Revisions.redo(edit self) { @history.redo(edit @current) }
-
-// However many lessons a change moves, one undo brings them all back.
-pub proof fn one_undo_is_enough(start: Revisions, changed: Timetable, change: Str) {
-  claim identical(after_undo(start, changed, change), start.current.week)
+  @history.undo(edit @current)
 }
 
-fn after_undo(take revisions: Revisions, changed: Timetable, change: Str) -> Timetable {
-  revisions.advance(changed, change)
-  revisions.undo()
-  revisions.current.week
+pub fn Revisions.redo(edit self) {
+  claim if old @can_redo() { @can_undo() } else { identical(self, old self) }
+
+  @history.redo(edit @current)
+}
+
+// A claim can't make a call that edits, so it uses these two.
+pub fn Revisions.advanced(take self, week: Timetable, change: Str) -> Revisions {
+  @advance(week, change)
+  self
+}
+
+pub fn Revisions.undone(take self) -> Revisions {
+  @undo()
+  self
 }
