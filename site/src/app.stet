@@ -8,7 +8,13 @@ import ./lesson_table { LessonTable }
 import ./masthead { Masthead }
 import ./planner
 import ./preview { Preview }
+import ./revisions { Revisions }
+import ./timetable { Timetable }
 import ./to_fix { ToFix }
+
+// No handler can move a chain without recording it as one change, or build a week of its own.
+claim never uses Timetable.move except [Revisions.move]
+claim never uses Timetable.of
 
 type Shortcut = undo | redo | back
 

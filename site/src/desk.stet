@@ -1,10 +1,10 @@
-// The timetable that's being worked on. Every change goes through `commit`, as one step to undo.
+// The timetable that's being worked on. Every change is one step to undo, and is saved at once.
 import json
 import storage
 import widgets/toasts
 import ./chain { follow }
 import ./lesson { Lesson, LessonId }
-import ./problems { problems_in }
+import ./problems { Problem, problems_in }
 import ./revisions { Revisions }
 import ./rows { Row, rows_of }
 import ./sample { sample_week }
@@ -29,6 +29,9 @@ pub live is_save_unreadable = @saved.is_unreadable
 pub live can_undo = @versions.can_undo()
 pub live can_redo = @versions.can_redo()
 
+// No change, undo or redo goes unsaved.
+tested claim @saved.has_failed or @saved.value == @week
+
 // Lessons are never added or removed, so a week with any other number isn't this school's.
 fn read_saved(text: Str) -> Timetable? {
   found = try json.try_decode<Timetable>(text)
@@ -42,14 +45,15 @@ fn follow_other_tab() {
 }
 
 pub fn move(id: LessonId, to: Period) {
+  if to == @week.lessons[id].period { return }
   followed = follow(@week.lessons, id, to)
-  var next = @week
-  next.move(id, to) catch obstacle {
+  known = Set.of(@problems)
+  @versions.move(id, to, move_summary(followed, @week.lessons)) catch obstacle {
     toasts.show(refusal(obstacle, followed, @week.lessons), kind: :error)
     return
   }
 
-  commit(next, move_summary(followed, @week.lessons))
+  save_and_announce(known)
 }
 
 // A paste can edit many rows at once.
@@ -96,6 +100,11 @@ fn commit(take next: Timetable, change: Str) {
   if next == @week { return }
   known = Set.of(@problems)
   @versions.advance(next, change)
+  save_and_announce(known)
+}
+
+// `known` are the problems that the week had before its latest change.
+fn save_and_announce(known: Set<Problem>) {
   @saved.set(@week)
   caused = @problems.count(problem => not known.has(problem))
   warning = if caused > 0 {
@@ -104,7 +113,7 @@ fn commit(take next: Timetable, change: Str) {
     ""
   }
 
-  announce("{change}.{warning}", offers_undo: true)
+  announce("{@versions.current.change}.{warning}", offers_undo: true)
 }
 
 pub fn undo() {

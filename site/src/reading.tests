@@ -1,5 +1,7 @@
 // Steps that the page tests share, and ways to read back what the page shows.
+import json
 import test_tabs { BrowserTab, css, open_tab, role, wait }
+import ./timetable { Timetable }
 
 // The rows that are drawn, each as "subject, period, class, teacher, room".
 pub fn lessons_shown(tab: BrowserTab) -> List<Text> { rows_shown(tab, ".lesson-grid", 5) }
@@ -11,6 +13,12 @@ fn rows_shown(tab: BrowserTab, selector: Str, width: Size) -> List<Text> {
   cell = "{selector} tr:has(.subject-tag) td"
   columns = List.filled_by(width, at => tab.texts(css("{cell}:nth-child({at + 1})")))
   List.filled_by(columns[0].size, row => columns.map(cells => cells[row]).join(", "))
+}
+
+// The table only draws the rows in view, so this is how a test sees the whole week.
+pub fn week_saved(tab: BrowserTab) -> Timetable {
+  text = tab.stored(:local, "timetable") else panic("a change has been saved")
+  json.try_decode<Timetable>(text) else panic("what's saved can be read")
 }
 
 pub fn choose(tab: BrowserTab, period: Str) { tab.click(css(".offer strong", text: period)) }

@@ -1,6 +1,9 @@
 // A timetable that's being worked on, with the versions that Undo and Redo bring back.
 import extra/undo
-import ./timetable { Timetable }
+import ./chain { follow }
+import ./lesson { LessonId }
+import ./timetable { Obstacle, Timetable }
+import ./week { Period }
 
 const most_steps = 1000
 
@@ -28,6 +31,30 @@ pub fn Revisions.advance(edit self, take week: Timetable, change: Str) {
   claim @can_undo() and not @can_redo()
 
   @history.record(replace(edit @current, Version { week, change }))
+}
+
+// Moves a lesson with its whole chain, as one change. It's the page's only way to do that.
+pub fn Revisions.move(edit self, start: LessonId, to: Period, change: Str) fails Obstacle {
+  require start < @current.week.lessons.size
+  spec before = old @current.week
+  spec chain = follow(before.lessons, start, to)
+  claim succeeds == before.is_clear(chain)
+  claim if fails culprit {
+    identical(self, old self) and before.obstacle_to(chain) == culprit
+  }
+
+  claim if succeeds {
+    @current.week.lessons == chain.applied_to(before.lessons)
+      and @current.week.time_off == before.time_off
+  }
+
+  // It adds just one step, so one undo restores the entire chain.
+  claim if succeeds { identical(self, (old self).advanced(@current.week, change)) }
+  claim if succeeds { identical(@undone().current.week, before) }
+
+  var next = @current.week
+  next.move(start, to)
+  @advance(next, change)
 }
 
 pub fn Revisions.undo(edit self) {

@@ -1,0 +1,54 @@
+import test_tabs { BrowserTab, css, in_row }
+import ./reading { choose, lessons_shown, open_chemistry, pick, week_saved }
+
+with test_tabs
+
+fn state_of(tab: BrowserTab) -> (Timetable, List<Text>) { (week_saved(tab), lessons_shown(tab)) }
+
+test "every kind of change is one step, through a run of undos and a run of redos" {
+  set_time_limit(180s)
+  tab = open_chemistry()
+  var states: List<(Timetable, List<Text>)> = [(sample_week, lessons_shown(tab))]
+  choose(tab, "Tue 4")
+  tab.click("Move 4 lessons")
+  states.push(state_of(tab))
+  tab.click("Move 8B Chemistry on Fri 3")
+  tab.click(css(".possible li:first-child .offer"))
+  tab.click("Move 2 lessons")
+  states.push(state_of(tab))
+  tab.click(in_row("10A", "Lab 1"))
+  pick(tab, "Gym")
+  states.push(state_of(tab))
+  tab.click("Pin 10A Chemistry on Fri 5")
+  states.push(state_of(tab))
+  expect week_saved(tab).time_off == sample_week.time_off
+  for button in ["Time off", "Off on Friday", "Done"] { tab.click(button) }
+  states.push(state_of(tab))
+  for button in ["More", "Go back to the original week"] { tab.click(button) }
+  states.push(state_of(tab))
+  expect states.last() == states.first()
+
+  for at in reverse 0..states.size - 1 {
+    tab.click("Undo")
+    expect state_of(tab) == states[at] and states[at] != states[at + 1]
+  }
+
+  expect tab.is_disabled("Undo")
+  for state in states[1..] {
+    tab.click("Redo")
+    expect state_of(tab) == state
+  }
+
+  expect tab.is_disabled("Redo")
+}
+
+test "a change after an undo leaves nothing to redo" {
+  tab = open_chemistry()
+  choose(tab, "Tue 4")
+  tab.click("Move 4 lessons")
+  tab.click("Undo")
+  tab.click("Pin 10A Chemistry on Fri 5")
+  expect tab.is_disabled("Redo") and not tab.is_visible("Redo that")
+  tab.click("Undo")
+  expect week_saved(tab) == sample_week and tab.is_disabled("Undo")
+}
