@@ -8,7 +8,7 @@ import ./chain { Chain }
 import ./chain_picture { ChainPicture }
 import ./desk
 import ./planner
-import ./rows { Row }
+import ./rows { Row, gather }
 import ./sheet
 import ./steps { Step, new_repeats, steps_of }
 import ./subject_tag { SubjectTag }
@@ -56,7 +56,7 @@ view Heading(chain: Chain) {
 }
 
 view ChainTable(chain: Chain, steps: List<Step>) {
-  live gathered = steps.flat_map(step => step.members).map(id => desk.rows[id])
+  live gathered = gather(steps, desk.rows)
   live table = data_table.table(@gathered, row => "{row.id}", chain_columns, is_paged: false)
 
   <data_table.Table table={@table} label="Lessons in the chain" class="chain-table">

@@ -48,6 +48,10 @@ pub fn Revisions.move(edit self, start: LessonId, to: Period, change: Str) fails
       and @current.week.time_off == before.time_off
   }
 
+  claim if succeeds and to != before.lessons[start].period {
+    every id, was in before.lessons { chain.members.has(id) == (@current.week.lessons[id] != was) }
+  }
+
   // It adds just one step, so one undo restores the entire chain.
   claim if succeeds { identical(self, (old self).advanced(@current.week, change)) }
   claim if succeeds { identical(@undone().current.week, before) }

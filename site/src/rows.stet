@@ -3,6 +3,7 @@ import fields
 import ./lesson { Lesson, LessonId, Resource }
 import ./problems { Problem }
 import ./school { Class, Room, Subject, Teacher }
+import ./steps { Step, members_of }
 import ./timetable { Timetable }
 import ./week { Day, Period }
 import ./wording { complaint }
@@ -34,6 +35,8 @@ pub Row is fields.Fields
 
 pub fn rows_of(week: Timetable, problems: [Problem], original: Timetable) -> List<Row> {
   require week.lessons.size == original.lessons.size
+  claim result.size == week.lessons.size
+  claim every id, row in result { row.id == id and row.shows(week.lessons[id]) }
 
   List.filled_by(week.lessons.size, id => {
     it = week.lessons[id]
@@ -53,6 +56,19 @@ pub fn rows_of(week: Timetable, problems: [Problem], original: Timetable) -> Lis
       day: it.period.day,
     }
   })
+}
+
+pub spec fn Row.shows(self, it: Lesson) -> Bool {
+  (@subject, @class, @teacher, @room) == (it.subject, it.class, it.teacher, it.room)
+    and (@period, @day, @is_pinned) == (it.period, it.period.day, it.is_pinned)
+}
+
+// A preview's rows. `all_rows` has every lesson's, so no filter has a say.
+pub fn gather(steps: [Step], all_rows: [Row]) -> List<Row> {
+  claim result.size == members_of(steps).size
+  claim every at, id in members_of(steps) { result[at] == all_rows[id] }
+
+  steps.flat_map(step => step.members).map(id => all_rows[id])
 }
 
 // A clash is shown ahead of time off, and either of them ahead of a change.

@@ -11,8 +11,32 @@ pub data Step { members: List<LessonId>, cause: Cause? }
 pub data Cause { step: Size, resource: Resource }
 
 pub fn steps_of(chain: Chain, lessons: [Lesson]) -> List<Step> {
+  require every id in chain.members { id < lessons.size }
+
+  // The steps have every member of the chain, once each, and no other lesson.
+  claim every id in chain.members { members_of(result).has(id) }
+  claim every id in members_of(result) { chain.members.has(id) }
+  claim if chain.members.all_distinct(id => id) { members_of(result).all_distinct(id => id) }
+  claim every step in result { not step.members.is_empty() }
+
   var steps = List<Step>()
-  for id in chain.members {
+  for at, id in chain.members {
+    spec told = members_of(steps)
+
+    invariant every earlier in 0..at { told.has(chain.members[earlier]) }
+    invariant every member in told { chain.members.has(member) }
+    invariant if chain.members.all_distinct(it => it) { told.all_distinct(it => it) }
+    invariant every member in chain.members {
+      told.has(member) == steps.any(step => step.members.has(member))
+    }
+
+    // A block is told whole, so a later step can't take one of its electives again.
+    invariant every member in told {
+      every other in chain.members {
+        if are_side_by_side(lessons[member], lessons[other]) { told.has(other) }
+      }
+    }
+
     if steps.any(step => step.members.has(id)) { continue }
     members =
       chain.members.filter(other => other == id or are_side_by_side(lessons[id], lessons[other]))
@@ -22,6 +46,8 @@ pub fn steps_of(chain: Chain, lessons: [Lesson]) -> List<Step> {
 
   steps
 }
+
+pub spec fn members_of(steps: [Step]) -> [LessonId] { steps.flat_map(step => step.members) }
 
 fn first_cause(members: [LessonId], earlier: [Step], lessons: [Lesson]) -> Cause? {
   for position, step in earlier {
