@@ -44,6 +44,7 @@ pub fn clash(a: Lesson, b: Lesson) -> Bool { a.period == b.period and compete(a,
 // What the two lessons compete for.
 pub fn shared_resources(a: Lesson, b: Lesson) -> List<Resource> {
   claim result.is_empty() == not compete(a, b)
+  claim every resource in result { a.needs(resource) and b.needs(resource) }
 
   var resources = List<Resource>()
   if share_pupils(a, b) {

@@ -10,6 +10,13 @@ pub data Step { members: List<LessonId>, cause: Cause? }
 // `step` is the position of the earlier step that needs the resource.
 pub data Cause { step: Size, resource: Resource }
 
+// The member that was asked to move or is in the way. The rest of its block just go along.
+pub fn Step.leader(self, lessons: [Lesson]) -> LessonId {
+  cause = @cause else return @members[0]
+  @members.first_where(id => lessons[id].needs(cause.resource))
+    else panic("a step is displaced over something that it needs")
+}
+
 pub fn steps_of(chain: Chain, lessons: [Lesson]) -> List<Step> {
   require every id in chain.members { id < lessons.size }
 

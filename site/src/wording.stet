@@ -39,10 +39,8 @@ pub fn story_of(chain: Chain, lessons: [Lesson]) -> Text {
 pub fn reason_for_move(id: LessonId, told: [Step], lessons: [Lesson]) -> Text {
   step =
     told.first_where(it => it.members.has(id)) else panic("each member of a chain is in a step")
-  if id != step.members[0] {
-    return "Stays beside {lessons[step.members[0]].subject.label}"
-  }
-
+  leader = step.leader(lessons)
+  if id != leader { return "Stays beside {lessons[leader].subject.label}" }
   cause = step.cause else return "Your move"
   mover = told[cause.step]
 

@@ -1,5 +1,5 @@
 import ./chain { follow }
-import ./examples { short_chain, with_electives }
+import ./examples { short_chain, taught, with_electives }
 import ./week { Day }
 
 test "a story tells a short chain in full, and counts what it leaves out" {
@@ -10,6 +10,21 @@ test "a story tells a short chain in full, and counts what it leaves out" {
     == "Sends 10A Chemistry back to Tue 1, and moves 1 more."
   expect story_of(follow(with_electives, 2, :fri1), with_electives)
     == "Sends the Year 10 electives back to Tue 1, which displaces 10B Maths."
+}
+
+test "in a block, the elective that's said to free a room is the one that has it" {
+  // The chain reaches Art first, by its teacher, but the block is told as making way in Room 7.
+  lessons = [
+    taught(:french, :y7a, :dubois, :room_6, :fri1),
+    Lesson { ..taught(:history, :y10, :haddad, :room_6, :tue1), block: 1 },
+    Lesson { ..taught(:geography, :y10, :gill, :room_7, :tue1), block: 1 },
+    taught(:art, :y7a, :kowalski, :art_room, :tue1),
+    Lesson { ..taught(:art, :y11, :kowalski, :art_room, :fri1), block: 2 },
+    Lesson { ..taught(:drama, :y11, :price, :room_7, :fri1), block: 2 },
+  ]
+  told = steps_of(follow(lessons, 0, :tue1), lessons)
+  expect reason_for_move(4, told, lessons) == "Stays beside Drama"
+  expect reason_for_move(5, told, lessons) == "Frees Room 7 for the Year 10 electives"
 }
 
 test "a refusal names its culprit" {
