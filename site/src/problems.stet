@@ -25,6 +25,11 @@ pub fn problems_in(week: Timetable) -> List<Problem> {
     }
   }
 
+  // So a lesson is in some problem just when it can't be taught as it stands.
+  claim every id in 0..week.lessons.size {
+    result.any(problem => problem.involves(id)) == not week.can_be_taught(id)
+  }
+
   var found = List<Problem>()
   for id, it in week.lessons {
     if week.is_off(it.teacher, it.period) { found.push(:stranded(id)) }

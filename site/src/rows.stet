@@ -38,6 +38,11 @@ pub fn rows_of(week: Timetable, problems: [Problem], original: Timetable) -> Lis
   claim result.size == week.lessons.size
   claim every id, row in result { row.id == id and row.shows(week.lessons[id]) }
 
+  // Both lessons of a clash are flagged, and so is one in time off, but no others.
+  claim every id, row in result {
+    row.status.needs_fixing == problems.any(it => it.involves(id))
+  }
+
   List.filled_by(week.lessons.size, id => {
     it = week.lessons[id]
     (status, note) = status_of(id, week.lessons, problems, original.lessons[id])
@@ -73,6 +78,9 @@ pub fn gather(steps: [Step], all_rows: [Row]) -> List<Row> {
 
 // A clash is shown ahead of time off, and either of them ahead of a change.
 fn status_of(id: LessonId, lessons: [Lesson], problems: [Problem], was: Lesson) -> (Status, Text) {
+  claim result.0.needs_fixing == problems.any(it => it.involves(id))
+  claim (result.0 == :clash) == problems.any(it => it is :clash(_, _) and it.involves(id))
+
   own = problems.filter(problem => problem.involves(id))
   if own.first_where(problem => problem is :clash(_, _)) is some(problem) {
     return (:clash, complaint(problem, lessons))
