@@ -1,5 +1,6 @@
-import test_tabs { css }
-import ./reading { chain_shown, choose, lessons_shown, open_chemistry, search }
+import test_tabs { BrowserTab, css }
+import ./reading { chain_shown, choose, lessons_shown, open_chemistry, search, week_saved }
+import ./sample { sample_week }
 
 with test_tabs
 
@@ -16,6 +17,49 @@ test "a preview gathers the chain's rows, including those that the filter hides"
   expect tab.is_visible("Includes 3 hidden by your filter")
   expect tab.texts(css("tr:has([aria-label='Hidden by your filter']) .subject-tag"))
     == ["French", "French", "PE"]
+}
+
+// Presses Move on a preview of the original week, and compares its rows with all that changed.
+fn expect_move_matches_preview(tab: BrowserTab, count: Int) {
+  shown = chain_shown(tab)
+  tab.click("Move {count} lessons")
+  after = week_saved(tab)
+  var moved = List<Text>()
+  for id, now in after.lessons {
+    was = sample_week.lessons[id]
+    if now == was { continue }
+    periods = "{was.period.label()} → {now.period.label()}"
+    moved.push(
+      "{now.subject.label}, {periods}, {now.class.label}, {now.teacher.label}, {now.room.label},"
+    )
+  }
+
+  expect shown.size == count and moved.size == count
+  for lesson in moved { expect shown.count(row => row.starts_with(lesson)) == 1 }
+}
+
+test "Move moves just a preview's rows, even if the table is grouped and the filter hides them all" {
+  set_time_limit(120s)
+  tab = open_chemistry()
+  tab.click("Group by Teacher")
+  search(tab, "monday")
+  choose(tab, "Thu 2")
+  expect tab.is_visible("Includes 11 hidden by your filter")
+  expect_move_matches_preview(tab, 11)
+}
+
+test "a preview follows the week if that changes under it, and so does Move" {
+  set_time_limit(120s)
+  tab = open_chemistry()
+  choose(tab, "Tue 4")
+  tab.click("Move 4 lessons")
+  search(tab, "11a chemistry")
+  tab.click("Move 11A Chemistry on Tue 4")
+  choose(tab, "Tue 1")
+  expect tab.has_text(css(".preview h2"), "between Tue 4 and Tue 1")
+  tab.click("Undo")
+  expect tab.texts(css(".preview h2")) == ["6 lessons between Fri 2 and Tue 1"]
+  expect_move_matches_preview(tab, 6)
 }
 
 test "with no filter, no row is said to be hidden" {

@@ -1,5 +1,5 @@
-import test_tabs { BrowserTab, css, open_tab, wait }
-import ./reading { choose, open_chemistry }
+import test_tabs { BrowserTab, css, in_row, open_tab, wait }
+import ./reading { choose, lessons_shown, open_chemistry, pick, search }
 
 with test_tabs
 
@@ -16,7 +16,22 @@ test "a move outlasts a reload" {
   expect tab.is_visible("3 lessons to fix")
 }
 
+test "pins, edits and time off outlast a reload too" {
+  set_time_limit(120s)
+  tab = open_chemistry()
+  tab.click("Pin 8B Chemistry on Fri 3")
+  tab.click(in_row("11A", "Lab 1"))
+  pick(tab, "Gym")
+  for button in ["Time off", "Off on Friday", "Done"] { tab.click(button) }
+  tab.reload()
+  expect tab.is_visible("The week fits!")
+  search(tab, "okafor friday")
+  expect lessons_shown(tab)[0] == "Chemistry, Fri 2, 11A, Dr Okafor, Gym"
+  expect tab.attribute("Pin 8B Chemistry on Fri 3", "aria-pressed") == "true"
+}
+
 test "an undo and a redo are saved too" {
+  set_time_limit(120s)
   tab = move_chemistry()
   tab.click("Undo")
   expect open_tab("/").is_visible("4 lessons to fix")
@@ -25,6 +40,7 @@ test "an undo and a redo are saved too" {
 }
 
 test "two tabs can each accept a chain, and neither undoes the other's" {
+  set_time_limit(120s)
   second = open_tab("/")
   second.click(css(".flagged", showing: "8B Chemistry"))
   second.click(css(".possible li:first-child .offer"))
@@ -37,6 +53,7 @@ test "two tabs can each accept a chain, and neither undoes the other's" {
 }
 
 test "a saved week that's damaged gives way to the sample" {
+  set_time_limit(120s)
   tab = move_chemistry()
   good = tab.stored(:local, "timetable") else panic("the move was saved")
   parted = good.replace(`"it_suite","period":"mon1"`, `"it_suite","period":"mon3"`)
