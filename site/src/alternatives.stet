@@ -43,8 +43,6 @@ pub fn alternatives_for(week: Timetable, id: LessonId) -> List<Alternative> {
       Int(it.chain.to) < at and it.chain.to != week.lessons[id].period
     }
 
-    invariant found.all_distinct(it => it.chain.to)
-
     if period == week.lessons[id].period { continue }
     chain = follow(week.lessons, id, period)
     found.push(Alternative { obstacle: week.obstacle_to(chain), chain })

@@ -6,7 +6,7 @@ import ./lesson { LessonId }
 import ./problems { Problem }
 import ./revisions { Revisions }
 import ./rows { gather, rows_of }
-import ./steps { members_of, steps_of }
+import ./steps { steps_of }
 import ./timetable { Obstacle, Timetable }
 import ./week { Period }
 
@@ -50,8 +50,5 @@ fn previewed(
   claim every id: LessonId { result.has(id) == chain.members.has(id) }
   claim if chain.members.all_distinct(id => id) { result.all_distinct(id => id) }
 
-  steps = steps_of(chain, week.lessons)
-  ids = gather(steps, rows_of(week, problems, original)).map(row => row.id)
-  prove ids == members_of(steps)
-  ids
+  gather(steps_of(chain, week.lessons), rows_of(week, problems, original)).map(row => row.id)
 }

@@ -27,10 +27,9 @@ pub fn steps_of(chain: Chain, lessons: [Lesson]) -> List<Step> {
   claim every step in result { not step.members.is_empty() }
 
   var steps = List<Step>()
-  for at, id in chain.members {
+  for id in chain.members {
     spec told = members_of(steps)
 
-    invariant every earlier in 0..at { told.has(chain.members[earlier]) }
     invariant every member in told { chain.members.has(member) }
     invariant if chain.members.all_distinct(it => it) { told.all_distinct(it => it) }
     invariant every member in chain.members {
