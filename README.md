@@ -17,7 +17,7 @@ Larkfield School is invented. It has 262 lessons, 16 teachers, two busy labs, an
 - **Sort** by a header, and search, filter or group from the toolbar.
 - **The keys** are a spreadsheet's, with copy and paste. Enter opens a cell, Escape goes back, and Ctrl+Z or ⌘Z undoes.
 
-The week is saved in the browser, but the steps to undo aren't, and a change in another tab clears them. The ⋯ menu downloads a CSV file, or goes back to the original week. You can't add or remove lessons, staff or rooms.
+Undo goes back up to 1,000 steps. The week is saved in the browser, but those steps aren't, and a change in another tab clears them. The ⋯ menu downloads a CSV file, or goes back to the original week. You can't add or remove lessons, staff or rooms.
 
 ## The rules
 
@@ -33,17 +33,40 @@ A chain may give a class the same subject twice in a day. The preview warns of t
 
 These hold for any week of this school's teachers, rooms and classes. The files are in site/src.
 
-- Following a chain always ends. It takes in every lesson that's displaced, once each (chain.stet). That it takes in no others rests on a two-line definition of displacing, which is only tested.
+**Chains**
+
+- Following a chain always ends. It takes in every lesson that's displaced, once each (chain.stet).
+- A chain moves no lesson that could have stayed. Any swap between its two periods that gets the lesson there, with no new clash and no block parted, moves all of the chain's lessons (shortest.stet). A way round through a third period, or another room, may still be shorter.
 - After a move, no lesson that moved shares its teacher, room or pupils with another in its period, is in its teacher's time off, or is pinned. The chain's lessons swap periods, and nothing else changes (timetable.stet).
-- A move is refused only for a pin, time off or a carried clash, and then changes nothing. The culprit that's found really is one (timetable.stet).
-- No move or edit parts a block of electives, and editing a lesson or time off changes no lesson's period (timetable.stet).
-- Every other period is offered, with the chain that a move would follow. Those that can be accepted come first, shortest first (alternatives.stet).
-- Every clash, and every lesson in time off, is found, and nothing else is (problems.stet).
-- Undoing straight after a change brings back exactly the week before it (revisions.stet). That the page records a chain as one change is only tested.
+- A move is refused only for a pin, time off or a carried clash, and then changes nothing (timetable.stet).
+- Every other period is offered once, with the chain that a move would follow. Those that can be accepted come first, shortest first (alternatives.stet).
+- The culprit that a refused offer or move gives really is one, and both give the same (alternatives.stet, timetable.stet). Which of several is chosen, and the sentence that names it, are only tested.
+
+**Previews**
+
+- A preview gathers exactly the lessons that Move then moves, once each, and an offer that isn't refused is always accepted (gathering.stet). Each row has its own lesson's details (rows.stet). The proof makes the same calls as the page, none of which is given the filter. That the page makes them, for the lesson and period that you chose, is only tested.
+
+**Edits and flags**
+
+- No move or edit parts a block of electives, or adds or removes a lesson. Editing a lesson changes no other lesson, no period and nobody's time off. Marking time off changes just the periods asked for, and no lesson (timetable.stet). What a cell or a paste asks to change is only tested.
+- Every clash, and every lesson in time off, is found, and nothing else is (problems.stet). A row is flagged just when its lesson is in one of those (rows.stet).
+
+**Undo**
+
+- Accepting a chain adds exactly one step, and one undo brings back the whole week before it. A refused chain adds none (revisions.stet).
+- After a run of changes, a run of undos brings back each earlier week in turn, provided that the history hasn't filled up (retracing.stet). That it's full at 1,000 steps, and then forgets just the oldest, is only tested.
+- Any number of redos takes back as many undos exactly, and the other way round (retracing.stet). A new change leaves nothing to redo (revisions.stet).
+- The compiler checks that no handler moves a chain except by the function that records it, or builds a week from a list of lessons (app.stet). Periods also change when a whole week is put back: by Undo or Redo, from storage, or by going back to the original.
 
 ## What's only tested
 
-All that the page draws and says is only tested: the table, the editors, the preview and its picture, the flags, the wording of refusals, the warning of repeats, saving and the download. So is the sample week. Page tests read these back, and generated sessions of edits and moves are checked against a plain count of bookings.
+No proof reaches the page's vars, in desk.stet, planner.stet and sheet.stet. So it's only tested that each button makes the right call once, that an edit, a paste, a pin or time off is one step, and that a preview follows a week that changes under it. After every event in a page test, a `tested claim` checks that the saved week is the one on show.
+
+All that the page draws and says is only tested too: the table, the editors and who they say is free, the preview with its picture and its reasons, the flags, the wording of refusals, the warning of repeats, saving and the download. So is the sample week. Page tests read these back. Generated sessions of edits and moves are checked against a plain count of bookings, and mixes of changes, undos and redos against a plain list.
+
+## What's checked as it runs
+
+A saved week is checked when it's read. If it's damaged, parts a block of electives or has the wrong number of lessons, the page says so and opens the original week.
 
 ## Stet's parts
 
