@@ -52,6 +52,17 @@ test "two tabs can each accept a chain, and neither undoes the other's" {
   expect second.is_visible("3 lessons to fix")
 }
 
+test "a tab that slept through another's chain doesn't save over it" {
+  set_time_limit(120s)
+  tab = move_chemistry()
+  theirs = tab.stored(:local, "timetable")
+  tab.click("Undo")
+  tab.store(:local, "timetable", theirs, is_heard: false)
+  tab.click("Pin 8B Chemistry on Fri 3")
+  tab.reload()
+  expect tab.texts(css(".to-fix h2")) == ["3 lessons to fix"]
+}
+
 test "a saved week that's damaged gives way to the sample" {
   set_time_limit(120s)
   tab = move_chemistry()
