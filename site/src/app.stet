@@ -16,9 +16,14 @@ import ./to_fix { ToFix }
 claim never uses Timetable.move except [Revisions.move]
 claim never uses Timetable.of
 
+// No handler saves over another tab's work without looking for it first.
+claim before desk.save() { desk.check_up_to_date returned true }
+claim never uses Storage.set except [desk.save]
+
 type Shortcut = undo | redo | back
 
-const commands: List<Command<Shortcut>> = [
+// As a const, this stops the claim about saving from being proved.
+live commands: List<Command<Shortcut>> = [
   Command { id: Shortcut.undo, label: "Undo", keys: "mod+z" },
   Command { id: Shortcut.redo, label: "Redo", keys: "mod+shift+z" },
   Command { id: Shortcut.redo, label: "Redo", keys: "mod+y" },
@@ -42,7 +47,7 @@ view Page() {
       return
     }
 
-    if @listener.press(event, commands) is some(shortcut) { run(shortcut) }
+    if @listener.press(event, @commands) is some(shortcut) { run(shortcut) }
   }
 
   <div class="app" on.keydown={press(event)}>

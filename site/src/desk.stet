@@ -44,6 +44,18 @@ fn follow_other_tab() {
   announce.stop()
 }
 
+// A tab that's frozen, or in the back/forward cache, doesn't hear of other tabs' saves. If this one
+// has missed any, it catches up and returns false, since what was asked for suited the old week.
+fn check_up_to_date() -> Bool {
+  shown = copy @week
+  @saved.read_again()
+  if @week == shown { return true }
+  toasts.show("The week had been changed in another tab. Check it, and try again.", kind: :warning)
+  false
+}
+
+fn save() { @saved.set(@week) }
+
 pub fn move(id: LessonId, to: Period) {
   if to == @week.lessons[id].period { return }
   followed = follow(@week.lessons, id, to)
@@ -105,7 +117,7 @@ fn commit(take next: Timetable, change: Str) {
 
 // `known` are the problems that the week had before its latest change.
 fn save_and_announce(known: Set<Problem>) {
-  @saved.set(@week)
+  save()
   caused = @problems.count(problem => not known.has(problem))
   warning = if caused > 0 {
     " That makes {caused.with_noun("new problem", "new problems")}."
@@ -120,14 +132,14 @@ pub fn undo() {
   if not @can_undo { return }
   change = copy @versions.current.change
   @versions.undo()
-  @saved.set(@week)
+  save()
   announce("Undone: {change}.", offers_undo: false)
 }
 
 pub fn redo() {
   if not @can_redo { return }
   @versions.redo()
-  @saved.set(@week)
+  save()
   announce("{@versions.current.change}.", offers_undo: true)
 }
 

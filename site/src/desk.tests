@@ -1,4 +1,5 @@
 import test_tabs { BrowserTab, css, in_row }
+import ./examples { stranded_chemistry }
 import ./reading { choose, lessons_shown, open_chemistry, pick, week_saved }
 
 with test_tabs
@@ -51,4 +52,41 @@ test "a change after an undo leaves nothing to redo" {
   expect tab.is_disabled("Redo") and not tab.is_visible("Redo that")
   tab.click("Undo")
   expect week_saved(tab) == sample_week and tab.is_disabled("Undo")
+}
+
+type Change = move | edit_cell | pin | time_off | start_over | undo | redo
+
+fn make(change: Change, tab: BrowserTab) {
+  match change {
+    :move => {
+      choose(tab, "Tue 4")
+      tab.click("Move 4 lessons")
+    }
+    :edit_cell => {
+      tab.click(in_row("10A", "Lab 1"))
+      pick(tab, "Gym")
+    }
+    :pin => tab.click("Pin 10A Chemistry on Fri 5")
+    :time_off => for button in ["Time off", "Off on Friday", "Done"] { tab.click(button) }
+    :start_over => for button in ["More", "Go back to the original week"] { tab.click(button) }
+    :undo => tab.click("Undo")
+    :redo => tab.click("Redo")
+  }
+}
+
+test "a tab that missed a save catches up, in place of any kind of change" {
+  set_time_limit(240s)
+  change = each(Change.all)
+  tab = open_chemistry()
+  for button in ["Pin 8B Chemistry on Fri 3", "Pin 7B Chemistry on Fri 4", "Undo"] {
+    tab.click(button)
+  }
+
+  var theirs = sample_week
+  theirs.revise(stranded_chemistry, Lesson { ..theirs.lessons[stranded_chemistry], room: :pool })
+  tab.store(:local, "timetable", json.encode(theirs), is_heard: false)
+  make(change, tab)
+  expect week_saved(tab) == theirs
+  expect lessons_shown(tab)[0] == "Chemistry, Fri 2, 11A, Dr Okafor, Pool"
+  expect tab.has_text(css(".toasts"), "another tab") and tab.is_disabled("Undo")
 }
