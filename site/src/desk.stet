@@ -57,7 +57,7 @@ fn check_up_to_date() -> Bool {
 fn save() { @saved.set(@week) }
 
 pub fn move(id: LessonId, to: Period) {
-  if to == @week.lessons[id].period { return }
+  if not check_up_to_date() or to == @week.lessons[id].period { return }
   followed = follow(@week.lessons, id, to)
   known = Set.of(@problems)
   @versions.move(id, to, move_summary(followed, @week.lessons)) catch obstacle {
@@ -109,7 +109,7 @@ pub fn set_time_off(teacher: Teacher, periods: [Period], when: Str, is_off: Bool
 pub fn start_over() { commit(sample_week, "Went back to the original week") }
 
 fn commit(take next: Timetable, change: Str) {
-  if next == @week { return }
+  if not check_up_to_date() or next == @week { return }
   known = Set.of(@problems)
   @versions.advance(next, change)
   save_and_announce(known)
@@ -129,7 +129,7 @@ fn save_and_announce(known: Set<Problem>) {
 }
 
 pub fn undo() {
-  if not @can_undo { return }
+  if not check_up_to_date() or not @can_undo { return }
   change = copy @versions.current.change
   @versions.undo()
   save()
@@ -137,7 +137,7 @@ pub fn undo() {
 }
 
 pub fn redo() {
-  if not @can_redo { return }
+  if not check_up_to_date() or not @can_redo { return }
   @versions.redo()
   save()
   announce("{@versions.current.change}.", offers_undo: true)

@@ -1,5 +1,5 @@
 import test_tabs { BrowserTab, css, in_row, open_tab, wait }
-import ./reading { choose, lessons_shown, open_chemistry, pick, search }
+import ./reading { choose, lessons_shown, open_chemistry, pick, search, week_saved }
 
 with test_tabs
 
@@ -61,6 +61,18 @@ test "a tab that slept through another's chain doesn't save over it" {
   tab.click("Pin 8B Chemistry on Fri 3")
   tab.reload()
   expect tab.texts(css(".to-fix h2")) == ["3 lessons to fix"]
+}
+
+test "changes that couldn't be saved stay on show, and go with the next save that works" {
+  set_time_limit(120s)
+  tab = move_chemistry()
+  tab.set_storage_full(true)
+  tab.click("Pin 8B Chemistry on Fri 3")
+  tab.click("Pin 7B Chemistry on Fri 4")
+  expect tab.has_text(css("body"), "Your changes couldn't be saved")
+  tab.set_storage_full(false)
+  tab.click("Pin 10A Chemistry on Fri 5")
+  expect week_saved(tab).lessons.count(it => it.teacher == :okafor and it.is_pinned) == 3
 }
 
 test "a saved week that's damaged gives way to the sample" {
