@@ -94,3 +94,15 @@ test "an elective's class can't be edited, since its whole block shares that" {
   for key in ["right", "enter"] { tab.press(key) }
   expect tab.count(css(".cell-editor")) == 1
 }
+
+test "an open editor keeps what another tab does to the rest of its row" {
+  set_time_limit(120s)
+  tab = open_editor("Dr Okafor")
+  pick(tab, "Mrs Moss")
+  theirs = tab.stored(:local, "timetable")
+  tab.click("Undo")
+  tab.click(in_row("11A", "Lab 1"))
+  tab.store(:local, "timetable", theirs)
+  pick(tab, "Gym")
+  expect lessons_shown(tab)[0] == "Chemistry, Fri 2, 11A, Mrs Moss, Gym"
+}
