@@ -1,12 +1,13 @@
 // The timetable that's being worked on. Every change is one step to undo, and is saved at once.
 import json
 import storage
+import extra/data_table/grid { Edit }
 import widgets/toasts
 import ./chain { follow }
 import ./lesson { Lesson, LessonId }
 import ./problems { Problem, problems_in }
 import ./revisions { Revisions }
-import ./rows { Row, rows_of }
+import ./rows { Row, edited, rows_of }
 import ./sample { sample_week }
 import ./school { Teacher }
 import ./timetable { Timetable }
@@ -69,22 +70,16 @@ pub fn move(id: LessonId, to: Period) {
 }
 
 // A paste can edit many rows at once.
-pub fn revise(edited: [Row]) {
+pub fn revise(edits: [Edit<Row>]) {
   var next = @week
-  for row in edited {
-    next.revise(row.id, Lesson {
-      ..@week.lessons[row.id],
-      subject: row.subject,
-      class: row.class,
-      teacher: row.teacher,
-      room: row.room,
-    })
+  for it in edits {
+    next.revise(it.before.id, edited(@week.lessons[it.before.id], it.before, it.after))
   }
 
-  what = if edited is [only] {
-    lesson_name(@week.lessons[only.id])
+  what = if edits is [only] {
+    lesson_name(@week.lessons[only.before.id])
   } else {
-    lesson_count(edited.size)
+    lesson_count(edits.size)
   }
 
   commit(next, "Edited {what}")

@@ -68,6 +68,30 @@ pub spec fn Row.shows(self, it: Lesson) -> Bool {
     and (@period, @day, @is_pinned) == (it.period, it.period.day, it.is_pinned)
 }
 
+// Makes the edit that turned the row `before` into `after`. The lesson may have changed since that
+// row was drawn.
+pub fn edited(now: Lesson, before: Row, after: Row) -> Lesson {
+  claim if before.shows(now) {
+    (result.subject, result.class, result.teacher, result.room)
+      == (after.subject, after.class, after.teacher, after.room)
+  }
+
+  // Nothing is overwritten that the person didn't change.
+  claim result.subject == now.subject or after.subject != before.subject
+  claim result.class == now.class or after.class != before.class
+  claim result.teacher == now.teacher or after.teacher != before.teacher
+  claim result.room == now.room or after.room != before.room
+  claim (result.period, result.block, result.is_pinned) == (now.period, now.block, now.is_pinned)
+
+  Lesson {
+    ..now,
+    subject: after.subject,
+    class: after.class,
+    teacher: after.teacher,
+    room: after.room,
+  }
+}
+
 // A preview's rows. `all_rows` has every lesson's, so no filter has a say.
 pub fn gather(steps: [Step], all_rows: [Row]) -> List<Row> {
   claim result.size == members_of(steps).size

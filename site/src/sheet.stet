@@ -29,7 +29,7 @@ pub live cursor = grid.cursor(
   @table,
   can_edit: (row, field) => can_edit(row, field),
   group_by: @grouping.field,
-  on.edit: desk.revise(value.map(change => change.after)),
+  on.edit: desk.revise(value),
   on.open: open_cell(value),
 )
 
