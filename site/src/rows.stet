@@ -83,13 +83,12 @@ pub fn edited(now: Lesson, before: Row, after: Row) -> Lesson {
   claim result.room == now.room or after.room != before.room
   claim (result.period, result.block, result.is_pinned) == (now.period, now.block, now.is_pinned)
 
-  Lesson {
-    ..now,
-    subject: after.subject,
-    class: after.class,
-    teacher: after.teacher,
-    room: after.room,
-  }
+  var next = now
+  if after.subject != before.subject { next.subject = after.subject }
+  if after.class != before.class { next.class = after.class }
+  if after.teacher != before.teacher { next.teacher = after.teacher }
+  if after.room != before.room { next.room = after.room }
+  next
 }
 
 // A preview's rows. `all_rows` has every lesson's, so no filter has a say.
