@@ -1,5 +1,5 @@
 import test_tabs { css, in_row, open_tab }
-import ./reading { pick, search }
+import ./reading { filter_by, pick, search }
 
 with test_tabs
 
@@ -47,6 +47,22 @@ test "an edit that causes a clash flags both lessons, until the other makes way"
   tab.click(css("tr:has(.subject-chemistry) .contested", text: "Lab 1"))
   pick(tab, "Lab 2")
   expect tab.is_visible("4 lessons to fix") and tab.is_visible("Was Lab 2")
+}
+
+test "a lesson that clashes is still in time off, and still changed" {
+  set_time_limit(120s)
+  tab = open_tab("/")
+  search(tab, "chemistry friday")
+  tab.click(in_row("11A", "Lab 1"))
+  pick(tab, "Lab 2")
+  for (status, count) in [("In time off", 4), ("Changed", 1), ("Clash", 2), ("Settled", 257)] {
+    tab.click("Show all")
+    filter_by(tab, "Status", status)
+    expect tab.texts(css(".lesson-count")) == ["{count} of 262 lessons"]
+  }
+
+  expect tab.texts(css(".flagged small"))[..2]
+    == ["Fri 2 · Clash: Lab 2", "Fri 2 · Clash: Lab 2; Dr Okafor is off"]
 }
 
 test "a long list of problems is cut short, and says so" {
