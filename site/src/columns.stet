@@ -23,6 +23,7 @@ pub const lesson_columns: List<Column> = [
   column("room", "Room", options: rooms, width: 124),
   column("is_pinned", "Pin", width: 66, searchable: false),
   column("status", "Status", options: statuses),
+  column("statuses", "Status", options: statuses, hidden: true),
   column("forms", "Class", options: forms, hidden: true),
   column("day", "Day", options: days, hidden: true),
 ]

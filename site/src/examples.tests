@@ -45,3 +45,15 @@ pub const stranded_chemistry: LessonId = sample_week.lessons.find_where(
 ) else panic("the sample has that lesson")
 
 pub type SampleId = Int where 0 <= it < 262
+
+pub type Pick = Int where 0 <= it < 8
+pub data Draw { class: Pick, teacher: Pick, room: Pick, is_late: Bool }
+
+// Two periods, with few teachers and rooms, so that chains branch, loop and carry clashes.
+pub fn crowded(draw: Draw) -> Lesson {
+  class = Class.all[Int(Class.y9a) + draw.class]
+  period = if draw.is_late { Period.fri1 } else { Period.tue1 }
+  block = if class.is_mixed { some(class.year * 100 + Int(period)) } else { none }
+  (teacher, room) = (Teacher.all[draw.teacher], Room.all[draw.room])
+  Lesson { subject: :art, class, teacher, room, period, block }
+}

@@ -35,7 +35,7 @@ view Toolbar() {
       <GroupingChoice/>
     </div>
     <div class="row filters">
-      for field in ["subject", "day", "forms", "teacher", "room", "status"] {
+      for field in ["subject", "day", "forms", "teacher", "room", "statuses"] {
         <data_table.Filter table={sheet.table} field={field}/>
       }
       if sheet.table.shown_query.is_filtered() {

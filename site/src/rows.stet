@@ -15,7 +15,8 @@ pub table Status | label: Str    | needs_fixing: Bool {
   settled        | "Settled"     | false
 }
 
-// `forms` and `day` are there to filter by. An elective is in both forms of its year.
+// `statuses`, `forms` and `day` are there to filter by. `status` is the most pressing of a lesson's
+// statuses, and an elective is in both forms of its year.
 pub data Row {
   key id: LessonId,
   subject: Subject,
@@ -27,6 +28,7 @@ pub data Row {
   is_elective: Bool,
   status: Status,
   note: Text,
+  statuses: List<Status>,
   forms: List<Class>,
   day: Day,
 }
@@ -43,6 +45,12 @@ pub fn rows_of(week: Timetable, problems: [Problem], original: Timetable) -> Lis
     row.status.needs_fixing == problems.any(it => it.involves(id))
   }
 
+  // Neither kind of problem hides the other from the filter.
+  claim every id, row in result {
+    row.statuses.has(:stranded) == problems.has(:stranded(id))
+      and row.statuses.has(:clash) == problems.any(it => it is :clash(_, _) and it.involves(id))
+  }
+
   List.filled_by(week.lessons.size, id => {
     it = week.lessons[id]
     (status, note) = status_of(id, week.lessons, problems, original.lessons[id])
@@ -57,6 +65,7 @@ pub fn rows_of(week: Timetable, problems: [Problem], original: Timetable) -> Lis
       is_elective: it.block is not none,
       status,
       note,
+      statuses: [status],
       forms: it.class.forms(),
       day: it.period.day,
     }

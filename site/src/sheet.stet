@@ -65,7 +65,7 @@ pub fn group_by(choice: Grouping) { @grouping = choice }
 pub fn clear_filters() { @table.show(@table.shown_query.unfiltered()) }
 
 pub fn show_only(status: Status) {
-  @table.show(@table.shown_query.unfiltered().with_filter("status", status.name, true))
+  @table.show(@table.shown_query.unfiltered().with_filter("statuses", status.name, true))
 }
 
 pub fn cell_text(row: Row, field: Str) -> Text { @table.cell_text(row, field) }

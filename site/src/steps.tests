@@ -1,6 +1,5 @@
 import ./chain { follow }
-import ./examples { short_chain, with_electives }
-import ./school { Room, Teacher }
+import ./examples { Draw, crowded, short_chain, with_electives }
 import ./week { Period }
 
 test "each step names the step that displaces it, and what they both need" {
@@ -25,18 +24,6 @@ test "a repeat is only mentioned if the chain brings it about" {
     == [Repeat { class: :y8b, subject: :french, day: :monday }]
   repeating = to_monday.applied_to(short_chain)
   expect new_repeats(follow(repeating, 2, :mon3), repeating).is_empty()
-}
-
-type Pick = Int where 0 <= it < 8
-data Draw { class: Pick, teacher: Pick, room: Pick, is_late: Bool }
-
-// Two periods, with few teachers and rooms, so that chains branch, loop and carry clashes.
-fn crowded(draw: Draw) -> Lesson {
-  class = Class.all[Int(Class.y9a) + draw.class]
-  period = if draw.is_late { Period.fri1 } else { Period.tue1 }
-  block = if class.is_mixed { some(class.year * 100 + Int(period)) } else { none }
-  (teacher, room) = (Teacher.all[draw.teacher], Room.all[draw.room])
-  Lesson { subject: :art, class, teacher, room, period, block }
 }
 
 test "each step but the first makes way for an earlier one, which needs what it frees" (
