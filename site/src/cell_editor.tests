@@ -78,7 +78,7 @@ test "a double click opens one editor, and Enter pins the row at the cursor" {
 test "a subject and a class can be edited too, and Delete can't blank them" {
   tab = open_editor("11A")
   pick(tab, "7A")
-  expect tab.is_visible("Clash: 7A")
+  expect tab.is_visible("Clash: 7A; Dr Okafor is off")
   tab.press("delete")
   search(tab, "okafor friday")
   tab.click(in_row("7A", "Chemistry"))

@@ -53,7 +53,8 @@ pub fn rows_of(week: Timetable, problems: [Problem], original: Timetable) -> Lis
 
   List.filled_by(week.lessons.size, id => {
     it = week.lessons[id]
-    (status, note) = status_of(id, week.lessons, problems, original.lessons[id])
+    replaced = replaced_details(original.lessons[id], it)
+    statuses = statuses_of(id, problems, not replaced.is_empty())
     Row {
       id,
       subject: it.subject,
@@ -63,9 +64,9 @@ pub fn rows_of(week: Timetable, problems: [Problem], original: Timetable) -> Lis
       period: it.period,
       is_pinned: it.is_pinned,
       is_elective: it.block is not none,
-      status,
-      note,
-      statuses: [status],
+      status: statuses[0],
+      note: note_on(id, week.lessons, problems, replaced),
+      statuses,
       forms: it.class.forms(),
       day: it.period.day,
     }
@@ -108,19 +109,24 @@ pub fn gather(steps: [Step], all_rows: [Row]) -> List<Row> {
   steps.flat_map(step => step.members).map(id => all_rows[id])
 }
 
-// A clash is shown ahead of time off, and either of them ahead of a change.
-fn status_of(id: LessonId, lessons: [Lesson], problems: [Problem], was: Lesson) -> (Status, Text) {
-  claim result.0.needs_fixing == problems.any(it => it.involves(id))
-  claim (result.0 == :clash) == problems.any(it => it is :clash(_, _) and it.involves(id))
+// A clash comes ahead of time off, and either of them ahead of a change.
+fn statuses_of(id: LessonId, problems: [Problem], is_changed: Bool) -> List<Status> {
+  spec has_clash = problems.any(it => it is :clash(_, _) and it.involves(id))
+  claim not result.is_empty() and result[0].needs_fixing == problems.any(it => it.involves(id))
+  claim (result[0] == :clash) == has_clash
+  claim result.has(:clash) == has_clash and result.has(:stranded) == problems.has(:stranded(id))
 
+  var found = List<Status>()
+  if problems.any(it => it is :clash(_, _) and it.involves(id)) { found.push(:clash) }
+  if problems.has(:stranded(id)) { found.push(:stranded) }
+  if is_changed { found.push(:changed) }
+  if found.is_empty() { [:settled] } else { found }
+}
+
+fn note_on(id: LessonId, lessons: [Lesson], problems: [Problem], replaced: [Text]) -> Text {
   own = problems.filter(problem => problem.involves(id))
-  if own.first_where(problem => problem is :clash(_, _)) is some(problem) {
-    return (:clash, complaint(problem, lessons))
-  }
-
-  if own.first() is some(problem) { return (:stranded, complaint(problem, lessons)) }
-  replaced = replaced_details(was, lessons[id])
-  if replaced.is_empty() { (:settled, "") } else { (:changed, "Was {replaced.join(", ")}") }
+  if not own.is_empty() { return complaint(own, lessons) }
+  if replaced.is_empty() { "" } else { "Was {replaced.join(", ")}" }
 }
 
 // A pin changes nobody's week, so it isn't among these.

@@ -41,7 +41,8 @@ test "an edit that causes a clash flags both lessons, until the other makes way"
   pick(tab, "Lab 1")
   expect tab.is_visible("Edited 9B Physics. That makes 1 new problem.")
   expect tab.is_visible("5 lessons to fix")
-  expect tab.texts(css(".lesson-grid .badge.danger")) == List.filled(2, "Clash: Lab 1")
+  expect tab.texts(css(".lesson-grid .badge.danger"))
+    == ["Clash: Lab 1", "Clash: Lab 1; Dr Okafor is off"]
   expect tab.texts(css("tr:has(.badge.danger) .contested")) == ["Lab 1", "Dr Okafor", "Lab 1"]
 
   tab.click(css("tr:has(.subject-chemistry) .contested", text: "Lab 1"))

@@ -84,12 +84,21 @@ pub fn repeat_warning(repeats: [Repeat]) -> Text {
   "More than once in a day: {listed}."
 }
 
-pub fn complaint(problem: Problem, lessons: [Lesson]) -> Text {
-  match problem {
-    :stranded(id) => "{lessons[id].teacher.label} is off"
-    :clash(a, b) => {
-      names = shared_resources(lessons[a], lessons[b]).map(resource_name)
-      "Clash: {names.join(", ")}"
+// `problems` are all of one lesson's.
+pub fn complaint(problems: [Problem], lessons: [Lesson]) -> Text {
+  var contested = List<Resource>(), parts = List<Text>()
+  for problem in problems {
+    match problem {
+      :stranded(id) => parts.push("{lessons[id].teacher.label} is off")
+      :clash(a, b) => for resource in shared_resources(lessons[a], lessons[b]) {
+        if not contested.has(resource) { contested.push(resource) }
+      }
     }
   }
+
+  if not contested.is_empty() {
+    parts.insert(0, "Clash: {contested.map(resource_name).join(", ")}")
+  }
+
+  parts.join("; ")
 }

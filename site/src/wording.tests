@@ -37,8 +37,10 @@ test "a refusal names its culprit" {
 }
 
 test "a clash names all that's double-booked" {
-  expect complaint(:clash(1, 2), short_chain) == "Clash: Mme Dubois"
-  expect complaint(:clash(1, 5), short_chain) == "Clash: Mme Dubois, Room 5"
+  expect complaint([:clash(1, 2)], short_chain) == "Clash: Mme Dubois"
+  expect complaint([:clash(1, 5)], short_chain) == "Clash: Mme Dubois, Room 5"
+  expect complaint([:stranded(1), :clash(1, 2), :clash(1, 5)], short_chain)
+    == "Clash: Mme Dubois, Room 5; Mme Dubois is off"
 }
 
 test "a long list of repeats is cut short" {
