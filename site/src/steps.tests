@@ -1,5 +1,5 @@
 import ./chain { follow }
-import ./examples { Draw, crowded, short_chain, with_electives }
+import ./examples { Draw, crowded, short_chain, taught, with_electives }
 import ./week { Period }
 
 test "each step names the step that displaces it, and what they both need" {
@@ -24,6 +24,18 @@ test "a repeat is only mentioned if the chain brings it about" {
     == [Repeat { class: :y8b, subject: :french, day: :monday }]
   repeating = to_monday.applied_to(short_chain)
   expect new_repeats(follow(repeating, 2, :mon3), repeating).is_empty()
+}
+
+test "a form's own lesson repeats its year's elective" {
+  lessons = with_electives + [taught(:history, :y10a, :haddad, :room_6, :mon1)]
+  expect new_repeats(follow(lessons, 4, :fri2), lessons)
+    == [Repeat { class: :y10a, subject: :history, day: :friday }]
+}
+
+test "two sets of one subject, side by side, aren't a repeat" {
+  var lessons = with_electives
+  lessons[1].subject = :history
+  expect new_repeats(follow(lessons, 0, :wed1), lessons).is_empty()
 }
 
 test "each step but the first makes way for an earlier one, which needs what it frees" (
