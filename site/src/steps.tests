@@ -1,5 +1,6 @@
 import ./chain { follow }
-import ./examples { Draw, crowded, short_chain, taught, with_electives }
+import ./examples { Draw, Pick, crowded, short_chain, taught, with_electives }
+import ./school { all_forms }
 import ./week { Period }
 
 test "each step names the step that displaces it, and what they both need" {
@@ -36,6 +37,48 @@ test "two sets of one subject, side by side, aren't a repeat" {
   var lessons = with_electives
   lessons[1].subject = :history
   expect new_repeats(follow(lessons, 0, :wed1), lessons).is_empty()
+}
+
+// What a pupil in the form would count on their own timetable.
+fn sittings(form: Class, subject: Subject, day: Day, lessons: [Lesson]) -> Int {
+  day.periods().count(
+    period => lessons.any(
+      it => it.period == period
+        and it.subject == subject
+        and it.class.year == form.year
+        and (it.class == form or it.class.is_mixed)
+    )
+  )
+}
+
+test "a warning covers each form that gains a repeat, and there's none for nobody" (
+  draws: [(Draw, Pick); 8],
+) {
+  lessons = draws.map(((draw, pick)) => {
+    it = crowded(draw)
+    period = it.period.day.periods()[pick % 2]
+    subject = if pick < 6 { Subject.art } else { Subject.music }
+    Lesson { ..it, subject, period, block: it.block.map(block => block + pick % 2) }
+  })
+
+  chain = follow(lessons, 0, if draws[0].0.is_late { Period.tue1 } else { Period.fri1 })
+  after = chain.applied_to(lessons)
+  var gained = List<Repeat>()
+  for form in all_forms {
+    for subject in [Subject.art, :music] {
+      for day in Day.all {
+        times = sittings(form, subject, day, after)
+        if times > 1 and times > sittings(form, subject, day, lessons) {
+          gained.push(Repeat { class: form, subject, day })
+        }
+      }
+    }
+  }
+
+  warned =
+    new_repeats(chain, lessons).map(it => it.class.forms().map(class => Repeat { ..it, class }))
+  for repeat in gained { expect warned.any(covered => covered.has(repeat)) }
+  for covered in warned { expect covered.any(repeat => gained.has(repeat)) }
 }
 
 test "each step but the first makes way for an earlier one, which needs what it frees" (
