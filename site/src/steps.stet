@@ -76,18 +76,18 @@ pub fn new_repeats(chain: Chain, lessons: [Lesson]) -> List<Repeat> {
   var repeats = List<Repeat>()
   for id in chain.members {
     moved = after[id]
-    times = times_that_day(moved, after)
     repeat = Repeat { class: moved.class, subject: moved.subject, day: moved.period.day }
-    if times > max(1, times_that_day(moved, lessons)) and not repeats.has(repeat) {
-      repeats.push(repeat)
-    }
+    is_new = moved.class.forms().any(
+      form => times_that_day(form, moved, after) > max(1, times_that_day(form, moved, lessons))
+    )
+    if is_new and not repeats.has(repeat) { repeats.push(repeat) }
   }
 
   repeats
 }
 
-fn times_that_day(like: Lesson, lessons: [Lesson]) -> Int {
-  lessons.count(
-    it => it.class == like.class and it.subject == like.subject and it.period.day == like.period.day
-  )
+// This counts periods, since a pupil takes just one of the lessons that are side by side.
+fn times_that_day(form: Class, like: Lesson, lessons: [Lesson]) -> Int {
+  taken = lessons.filter(it => it.subject == like.subject and it.class.overlaps(form))
+  like.period.day.periods().count(period => taken.any(it => it.period == period))
 }
