@@ -1,4 +1,4 @@
-import test_tabs { css, open_tab }
+import test_tabs { css, in_row, open_tab }
 import ./reading { filter_by, open_chemistry, search }
 
 with test_tabs
@@ -33,6 +33,18 @@ test "an elective names the lessons that go with it" {
   tab = open_tab("/")
   tab.click("Move 10A+B Geography on Mon 1")
   expect tab.is_visible("It's taught beside History and Computing, and they move together.")
+}
+
+test "an elective names one beside it that's been pasted to match" {
+  set_time_limit(120s)
+  tab = open_tab("/")
+  search(tab, "10a+b monday")
+  tab.click(in_row("Mr Gill", "Geography"))
+  tab.press("escape")
+  tab.paste(css("[role=grid]"), "History\tMon 1\t10A+B\tMs Haddad\tRoom 6")
+  for key in ["home", "right", "enter"] { tab.press(key) }
+  expect tab.texts(css(".companions"))
+    == ["It's taught beside History and Computing, and they move together."]
 }
 
 test "the keys open a period cell, and closing it gives the table the focus back" {
