@@ -2,7 +2,7 @@
 import icons { Icon }
 import ./alternatives { Alternative }
 import ./desk
-import ./lesson { Lesson, are_side_by_side }
+import ./lesson { Lesson, LessonId, companions_of }
 import ./planner
 import ./subject_tag { SubjectIcon }
 import ./timetable { Obstacle }
@@ -10,14 +10,16 @@ import ./week { Period }
 import ./week_grid { WeekGrid }
 import ./wording { lesson_count, lesson_name, refusal, story_of }
 
-pub view AlternativesPanel(moving: Lesson) {
+pub view AlternativesPanel(id: LessonId) {
   live possible = planner.offered.filter(it => not it.is_refused())
   live refused = planner.offered.filter(it => it.is_refused()).sorted_by(it => Int(it.chain.to))
+
+  moving = desk.week.lessons[id]
 
   <aside class="side-panel alternatives sheet-of-paper" aria-label="Alternatives">
     <Heading moving={moving} takes_focus={@possible.is_empty()}/>
     <div class="panel-body">
-      <Companions moving={moving}/>
+      <Companions id={id}/>
       <WeekGrid label="Lessons that would move" square={Square}/>
       <p class="legend">
         <span>"Numbers count the lessons that move"</span>
@@ -64,11 +66,11 @@ view Heading(moving: Lesson, takes_focus: Bool) {
   </header>
 }
 
-view Companions(moving: Lesson) {
-  others = desk.week.lessons.filter(it => it != moving and are_side_by_side(it, moving))
+view Companions(id: LessonId) {
+  others = companions_of(id, desk.week.lessons)
 
   if not others.is_empty() {
-    names = others.map(it => it.subject.label).join(" and ")
+    names = others.map(other => desk.week.lessons[other].subject.label).join(" and ")
     <p class="companions muted">"It's taught beside {names}, and they move together."</p>
   }
 }

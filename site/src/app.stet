@@ -56,7 +56,7 @@ view Page() {
       <LessonTable/>
       <Overview/>
       if planner.opened is some(id) {
-        <AlternativesPanel key={id} moving={desk.week.lessons[id]}/>
+        <AlternativesPanel key={id} id={id}/>
       }
       if planner.chosen is some(offer) { <Preview key={offer.chain.to} offer={offer}/> }
     </main>

@@ -29,6 +29,22 @@ pub fn Lesson.needs(self, resource: Resource) -> Bool {
 
 pub fn are_side_by_side(a: Lesson, b: Lesson) -> Bool { a.block is not none and a.block == b.block }
 
+// The rest of a lesson's block.
+pub fn companions_of(id: LessonId, lessons: [Lesson]) -> List<LessonId> {
+  require id < lessons.size
+  claim every other in result { other < lessons.size }
+  claim every other, it in lessons {
+    result.has(other) == (other != id and it.block is not none and it.block == lessons[id].block)
+  }
+
+  var found = List<LessonId>()
+  for other, it in lessons {
+    if it != lessons[id] and are_side_by_side(it, lessons[id]) { found.push(other) }
+  }
+
+  found
+}
+
 // Electives split their class between them, so those in one block have no pupil in common.
 pub fn share_pupils(a: Lesson, b: Lesson) -> Bool {
   a.class.overlaps(b.class) and not are_side_by_side(a, b)
