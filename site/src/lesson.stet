@@ -39,7 +39,7 @@ pub fn companions_of(id: LessonId, lessons: [Lesson]) -> List<LessonId> {
 
   var found = List<LessonId>()
   for other, it in lessons {
-    if it != lessons[id] and are_side_by_side(it, lessons[id]) { found.push(other) }
+    if other != id and are_side_by_side(it, lessons[id]) { found.push(other) }
   }
 
   found
