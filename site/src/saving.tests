@@ -88,6 +88,16 @@ test "a saved week that's damaged gives way to the sample" {
   }
 }
 
+test "a saved week whose elective has lost its block gives way too" {
+  set_time_limit(120s)
+  tab = move_chemistry()
+  good = tab.stored(:local, "timetable") else panic("the move was saved")
+  damaged = good.replace(`"it_suite","period":"mon1","block":250`, `"it_suite","period":"mon3"`)
+  tab.store(:local, "timetable", damaged)
+  tab.reload()
+  expect tab.texts(css(".to-fix h2")) == ["4 lessons to fix"]
+}
+
 test "going back to the original week can be undone" {
   tab = move_chemistry()
   tab.click("More")
