@@ -1,5 +1,4 @@
 // The timetable that's being worked on. Every change is one step to undo, and is saved at once.
-import json
 import storage
 import extra/data_table/grid { Edit }
 import widgets/toasts
@@ -9,6 +8,7 @@ import ./problems { Problem, problems_in }
 import ./revisions { Revisions }
 import ./rows { Row, edited, rows_of }
 import ./sample { sample_week }
+import ./saved_week { read_saved }
 import ./school { Teacher }
 import ./timetable { Timetable }
 import ./week { Period }
@@ -17,7 +17,7 @@ import ./wording { lesson_count, lesson_name, move_summary, refusal }
 live saved = storage.slot(
   "timetable",
   sample_week,
-  from_text: text => read_saved(text),
+  from_text: text => read_saved(text, sample_week),
   on.outside_change: follow_other_tab(),
 )
 
@@ -32,12 +32,6 @@ pub live can_redo = @versions.can_redo()
 
 // No change, undo or redo goes unsaved.
 tested claim @saved.has_failed or @saved.value == @week
-
-// Lessons are never added or removed, so a week with any other number isn't this school's.
-fn read_saved(text: Str) -> Timetable? {
-  found = try json.try_decode<Timetable>(text)
-  if found.lessons.size == sample_week.lessons.size { found } else { none }
-}
 
 // The history starts again, or Undo would erase the other tab's work.
 fn follow_other_tab() {

@@ -1,3 +1,4 @@
+import json
 import test_tabs { BrowserTab, css, in_row }
 import ./examples { stranded_chemistry }
 import ./reading { choose, lessons_shown, open_chemistry, pick, week_saved }
