@@ -23,5 +23,9 @@ pub fn read_saved(text: Str, original: Timetable) -> Timetable? {
 
   found = try json.try_decode<Timetable>(text)
   if found.lessons.size != original.lessons.size { return none }
+  for id, it in found.lessons {
+    if it.block != original.lessons[id].block { return none }
+  }
+
   found
 }
