@@ -98,6 +98,15 @@ test "a saved week whose elective has lost its block gives way too" {
   expect tab.texts(css(".to-fix h2")) == ["4 lessons to fix"]
 }
 
+test "a save that's damaged while the page is open isn't said to be the original" {
+  set_time_limit(120s)
+  tab = move_chemistry()
+  tab.store(:local, "timetable", "nonsense")
+  expect tab.is_visible("3 lessons to fix")
+  expect tab.texts(css(".alert"))
+    == ["Your saved timetable can't be read any more. Your next change will save this one again."]
+}
+
 test "going back to the original week can be undone" {
   tab = move_chemistry()
   tab.click("More")
