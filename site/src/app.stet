@@ -68,7 +68,7 @@ view Page() {
 view Overview() {
   <aside class="side-panel overview sheet-of-paper" aria-label="Overview">
     <div class="panel-body">
-      if desk.is_save_unreadable {
+      if desk.has_lost_work {
         <p class="alert warning">
           "Your saved timetable couldn't be read, so this is the original one."
         </p>

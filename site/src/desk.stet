@@ -26,12 +26,15 @@ var versions = Revisions(@saved.value)
 pub live week = @versions.current.week
 pub live problems = problems_in(@week)
 pub live rows = rows_of(@week, @problems, sample_week)
-pub live is_save_unreadable = @saved.is_unreadable
+pub live has_lost_work = @saved.is_unreadable
 pub live can_undo = @versions.can_undo()
 pub live can_redo = @versions.can_redo()
 
 // No change, undo or redo goes unsaved.
 tested claim @saved.has_failed or @saved.value == @week
+
+// The page only says that it has fallen back on the original week when that's the one on show.
+tested claim if @has_lost_work { @week == sample_week }
 
 // The history starts again, or Undo would erase the other tab's work.
 fn follow_other_tab() {
