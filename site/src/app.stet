@@ -72,6 +72,10 @@ view Overview() {
         <p class="alert warning">
           "Your saved timetable couldn't be read, so this is the original one."
         </p>
+      } else if desk.is_save_unreadable {
+        <p class="alert warning">
+          "Your saved timetable can't be read any more. Your next change will save this one again."
+        </p>
       }
       <ToFix/>
       <Glance/>

@@ -26,7 +26,8 @@ var versions = Revisions(@saved.value)
 pub live week = @versions.current.week
 pub live problems = problems_in(@week)
 pub live rows = rows_of(@week, @problems, sample_week)
-pub live has_lost_work = @saved.is_unreadable
+pub live is_save_unreadable = @saved.is_unreadable
+pub live has_lost_work = @is_save_unreadable and @week == sample_week
 pub live can_undo = @versions.can_undo()
 pub live can_redo = @versions.can_redo()
 
