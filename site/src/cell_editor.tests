@@ -36,6 +36,15 @@ test "typing over a cell edits it, and Enter or Tab keeps the match" {
   expect lessons_shown(tab)[0] == "Chemistry, Fri 2, 11A, Mrs Moss, Pool"
 }
 
+test "typing the start of a name picks that name" {
+  set_time_limit(120s)
+  tab = open_tab("/")
+  search(tab, "okafor friday")
+  tab.click(in_row("11A", "Chemistry"))
+  for key in ["p", "h", "enter"] { tab.press(key) }
+  expect lessons_shown(tab)[0] == "Physics, Fri 2, 11A, Dr Okafor, Lab 1"
+}
+
 test "an edit that's left half done, or matches nothing, changes nothing" {
   tab = open_editor("Lab 1")
   for key in ["g", "escape", "g", "z", "enter", "g"] { tab.press(key) }
