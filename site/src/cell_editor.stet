@@ -3,6 +3,7 @@ import extra/data_table { FilterOption }
 import extra/data_table/grid
 import widgets/combobox
 import ./availability { availability_of }
+import ./columns { matching }
 import ./desk
 import ./lesson { Resource }
 import ./rows { Row }
@@ -14,8 +15,7 @@ pub view CellEditor(cursor: grid.cursor<Row>, editing: grid.Editing<Row>) {
   var typed = ""
   var keys_heard = Set<Text>()
   live current = sheet.cell_text(editing.record, editing.column.field)
-  live matches =
-    editing.options.filter(it => it.label.lower_ascii().contains(@typed.trim().lower_ascii()))
+  live matches = matching(editing.options, @typed)
   live list = combobox.choices(
     @matches,
     mode: if @typed.is_blank() { :suggest } else { :auto_highlight },

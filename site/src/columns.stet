@@ -27,3 +27,9 @@ pub const lesson_columns: List<Column> = [
   column("forms", "Class", options: forms, hidden: true),
   column("day", "Day", options: days, hidden: true),
 ]
+
+// The values that someone who has typed this may mean.
+pub fn matching(options: [FilterOption], typed: Str) -> List<FilterOption> {
+  wanted = typed.trim().lower_ascii()
+  options.filter(it => it.label.lower_ascii().contains(wanted))
+}

@@ -1,0 +1,17 @@
+test "the start of any name, or of a word in one, leads to a name that starts that way" {
+  for options in [subjects, classes, teachers, rooms] {
+    expect matching(options, " ") == options
+    for meant in options {
+      expect matching(options, meant.label)[0] == meant
+      for at, word in meant.label.words().list() {
+        for length in 1..=word.size {
+          typed = word.first_bytes(length).lower_ascii()
+          found = matching(options, typed)
+          first = found[0].label.lower_ascii()
+          expect found.has(meant) and " {first}".contains(" {typed}")
+          expect at > 0 or first.starts_with(typed)
+        }
+      }
+    }
+  }
+}
