@@ -28,8 +28,12 @@ pub const lesson_columns: List<Column> = [
   column("day", "Day", options: days, hidden: true),
 ]
 
-// The values that someone who has typed this may mean.
+// The values that someone who has typed this may mean. Those that start with it come first, and
+// then those with a later word that does, such as a surname.
 pub fn matching(options: [FilterOption], typed: Str) -> List<FilterOption> {
   wanted = typed.trim().lower_ascii()
-  options.filter(it => it.label.lower_ascii().contains(wanted))
+  options.filter(it => it.label.lower_ascii().contains(wanted)).sorted_by(it => {
+    label = it.label.lower_ascii()
+    (not label.starts_with(wanted), not " {label}".contains(" {wanted}"))
+  })
 }
