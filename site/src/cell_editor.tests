@@ -45,6 +45,16 @@ test "typing the start of a name picks that name" {
   expect lessons_shown(tab)[0] == "Physics, Fri 2, 11A, Dr Okafor, Lab 1"
 }
 
+test "an edit is kept even if its first key is still down" {
+  set_time_limit(120s)
+  tab = open_editor("11A")
+  tab.press("escape")
+  tab.key_down("9")
+  for key in ["b", "enter"] { tab.press(key) }
+  tab.key_up("9")
+  expect lessons_shown(tab)[0] == "Chemistry, Fri 2, 9B, Dr Okafor, Lab 1"
+}
+
 test "an edit that's left half done, or matches nothing, changes nothing" {
   tab = open_editor("Lab 1")
   for key in ["g", "escape", "g", "z", "enter", "g"] { tab.press(key) }
