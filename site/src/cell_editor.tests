@@ -1,5 +1,5 @@
 import test_tabs { BrowserTab, css, in_row, open_tab }
-import ./reading { lessons_shown, pick, search }
+import ./reading { lessons_shown, pick, search, week_saved }
 
 with test_tabs
 
@@ -53,6 +53,26 @@ test "an edit is kept even if its first key is still down" {
   for key in ["b", "enter"] { tab.press(key) }
   tab.key_up("9")
   expect lessons_shown(tab)[0] == "Chemistry, Fri 2, 9B, Dr Okafor, Lab 1"
+}
+
+test "in each column, overlapping keys make the same edit as separate ones" {
+  set_time_limit(240s)
+  (cell, letters) = each(("Chemistry", "p"), ("11A", "8b"), ("Dr Okafor", "ms"), ("Lab 1", "g"))
+  tab = open_editor(cell)
+  for last_key in ["enter", "tab"] {
+    keys = List.filled_by(letters.size, at => "{letters[at..at + 1]}") + ["{last_key}"]
+    tab.press("escape")
+    for key in keys { tab.press(key) }
+    wanted = week_saved(tab)
+    tab.click("Undo")
+    tab.click(in_row("11A", cell))
+    tab.press("escape")
+    for key in keys { tab.key_down(key) }
+    for key in keys { tab.key_up(key) }
+    expect week_saved(tab) == wanted
+    tab.click("Undo")
+    tab.click(in_row("11A", cell))
+  }
 }
 
 test "an edit that's left half done, or matches nothing, changes nothing" {
