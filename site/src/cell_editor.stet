@@ -12,8 +12,8 @@ import ./sheet
 import ./wording { lesson_name }
 
 pub view CellEditor(cursor: grid.cursor<Row>, editing: grid.Editing<Row>) {
-  var typed = ""
-  var keys_heard = Set<Text>()
+  var typed = letter_guessed_from(editing)
+  var keys_heard = Set.of([letter_guessed_from(editing)])
   live current = sheet.cell_text(editing.record, editing.column.field)
   live matches = matching(editing.options, @typed)
   live list = combobox.choices(
@@ -38,7 +38,7 @@ pub view CellEditor(cursor: grid.cursor<Row>, editing: grid.Editing<Row>) {
     }
   }
 
-  // The grid keeps the key that begins an edit to itself, so this field only hears it come up.
+  // If the grid's guess didn't give the first key away, this field only hears it come up.
   fn release(key: Str) {
     if key.char_count() == 1 and not @keys_heard.has(key.lower_ascii()) { @typed = "{key}{@typed}" }
   }
@@ -76,6 +76,15 @@ pub view CellEditor(cursor: grid.cursor<Row>, editing: grid.Editing<Row>) {
       }
     </combobox.Listbox>
   </div>
+}
+
+// The grid keeps the key that begins an edit to itself, but guesses a value that starts with it.
+// This is empty if there's no sign of such a guess.
+fn letter_guessed_from(editing: grid.Editing<Row>) -> Text {
+  guess = editing.options.first_where(it => it.value == editing.text)
+    else panic("an edit begins with one of its column's values")
+  if guess.label == sheet.cell_text(editing.record, editing.column.field) { return "" }
+  guess.label.first_bytes(1).lower_ascii()
 }
 
 view Choice(editing: grid.Editing<Row>, option: FilterOption, is_current: Bool) {

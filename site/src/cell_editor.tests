@@ -75,6 +75,16 @@ test "in each column, overlapping keys make the same edit as separate ones" {
   }
 }
 
+test "the first letter is typed once, whether or not any name starts with it" {
+  set_time_limit(120s)
+  tab = open_editor("Dr Okafor")
+  for key in ["d", "m", "k", "o", "7"] {
+    tab.press("escape")
+    tab.press(key)
+    expect tab.value("New teacher") == key
+  }
+}
+
 test "an edit that's left half done, or matches nothing, changes nothing" {
   tab = open_editor("Lab 1")
   for key in ["g", "escape", "g", "z", "enter", "g"] { tab.press(key) }
