@@ -1,4 +1,4 @@
-import test_tabs { css, open_tab }
+import test_tabs { css, in_row, open_tab }
 import ./reading { filter_by, lessons_shown, search }
 
 with test_tabs
@@ -44,4 +44,15 @@ test "lessons are grouped by teacher, class or room" {
   expect tab.texts(headings) == ["Room 5 5", "Room 7 2"]
   tab.click("Group by Class")
   expect tab.texts(headings) == ["7A 1", "7B 1", "8A 1", "8B 1", "10A 1", "10B 1", "11A 1"]
+}
+
+test "Enter shows the whole of a note that's too long for its cell" {
+  set_time_limit(120s)
+  tab = open_tab("/")
+  search(tab, "chemistry friday")
+  tab.click(in_row("Fri 2", "11A"))
+  tab.press("escape")
+  tab.paste(css("[role=grid]"), "11B\tMme Dubois\tRoom 5")
+  for key in ["end", "enter"] { tab.press(key) }
+  expect tab.has_text(css(".toasts"), "Clash: 11B, Mme Dubois, Room 5")
 }
