@@ -1,5 +1,5 @@
 import test_tabs { css, open_tab }
-import ./reading { choose, filter_by, lessons_shown, open_chemistry }
+import ./reading { choose, filter_by, lessons_shown, open_chemistry, search }
 
 with test_tabs
 
@@ -64,6 +64,33 @@ test "a refused chain can't be accepted, and Escape leaves it" {
   expect tab.count(css(".preview")) == 0 and tab.count(css(".alternatives")) == 1
   tab.press("escape")
   expect tab.count(css(".preview, .alternatives")) == 0 and tab.is_disabled("Undo")
+}
+
+test "the keys can show whatever a tooltip says" {
+  set_time_limit(120s)
+  tab = open_chemistry()
+  choose(tab, "Mon 3")
+
+  // A tooltip shows on focus. The mark of a hidden row is explained in the preview's heading.
+  reachable = "button, [tabindex='0'], .lesson-grid *, [aria-label='Hidden by your filter']"
+  expect tab.count(css("[data-tip]:not({reachable})")) == 0
+  choose(tab, "Thu 2")
+  tab.click("Move 11 lessons")
+  search(tab, "11a+b changed drama")
+  var tips = List<Text>()
+  tab.press_in(css("[role=grid]"), "home")
+  for column in 1..=7 {
+    marked = css(".lesson-grid td:nth-child({column}) [data-tip]")
+    if tab.count(marked) > 0 and tab.attribute(marked, "data-tip") is some(tip) {
+      tab.press("enter")
+      expect tab.has_text(css(".toasts"), tip)
+      tips.push(tip)
+    }
+
+    tab.press("right")
+  }
+
+  expect tips == ["An elective, which moves with those beside it", "Was Thu 2"]
 }
 
 test "on a phone, the page fits and a chain can be accepted" {
