@@ -7,6 +7,7 @@ import ./planner
 import ./rows { Row }
 import ./sheet
 import ./subject_tag { SubjectTag }
+import ./wording { elective_note }
 
 pub view Cell(row: Row, field: Text) {
   match field {
@@ -26,12 +27,7 @@ fn full_name(row: Row) -> Text {
 view ClassCell(row: Row) {
   <Editable row={row} field="class">{row.class.label}</Editable>
   if row.is_elective {
-    <span
-      class="row-mark"
-      role="img"
-      aria-label="Elective"
-      data-tip="An elective, which moves with those beside it"
-    >
+    <span class="row-mark" role="img" aria-label="Elective" data-tip={elective_note}>
       <Icon name={icons.link}/>
     </span>
   }

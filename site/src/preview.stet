@@ -93,7 +93,7 @@ view Move(row: Row, chain: Chain) {
     <strong>{chain.opposite(row.period).label()}</strong>
     if obstacle is some(culprit) {
       why = refusal(culprit, chain, desk.week.lessons)
-      <span class="row-mark" role="img" aria-label={why} data-tip={why}>
+      <span class="row-mark" role="img" tabindex="0" aria-label={why} data-tip={why}>
         <ObstacleIcon obstacle={culprit}/>
       </span>
     }

@@ -2,11 +2,13 @@
 import extra/data_table
 import extra/data_table/cells { Cell }
 import extra/data_table/grid
+import widgets/toasts
 import ./columns { lesson_columns }
 import ./desk
 import ./lesson { LessonId }
 import ./planner
 import ./rows { Row, Status }
+import ./wording { elective_note }
 
 pub table Grouping | label: Str | field: Str {
   ungrouped        | "None"     | ""
@@ -38,12 +40,15 @@ pub fn can_edit(row: Row, field: Str) -> Bool {
   field is "subject" | "teacher" | "room" or (field == "class" and not row.is_elective)
 }
 
-// This hears Enter or a double click, in a cell that has no editor.
+// This hears Enter or a double click, in a cell that has no editor. It's also how the keys
+// show what a cell's tooltip says.
 fn open_cell(row: Row) {
   cell = @cursor.cell else return
   match @table.visible_columns[cell.column].field {
     "period" => planner.open(row.id)
     "is_pinned" => desk.toggle_pin(row.id)
+    "class" if row.is_elective => toasts.show(elective_note)
+    "status" if not row.note.is_empty() => toasts.show(row.note)
     else => {}
   }
 }

@@ -5,6 +5,8 @@ import ./problems { Problem }
 import ./steps { Repeat, Step, steps_of }
 import ./timetable { Obstacle }
 
+pub const elective_note = "An elective, which moves with those beside it"
+
 pub fn lesson_name(it: Lesson) -> Text { "{it.class.label} {it.subject.label}" }
 
 pub fn lesson_count(count: Int) -> Text { count.with_noun("lesson", "lessons") }
