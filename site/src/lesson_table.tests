@@ -56,3 +56,13 @@ test "Enter shows the whole of a note that's too long for its cell" {
   for key in ["end", "enter"] { tab.press(key) }
   expect tab.has_text(css(".toasts"), "Clash: 11B, Mme Dubois, Room 5")
 }
+
+test "the line that tells of a paste isn't cut off" {
+  set_time_limit(120s)
+  tab = open_tab("/")
+  tab.resize(1130, 700)
+  tab.press_in(css("[role=grid]"), "home")
+  tab.paste(css("[role=grid]"), "Art")
+  tab.press("end")
+  expect tab.bounding_box(css(".grid-news")).x > tab.bounding_box(css(".lessons")).x
+}
