@@ -57,12 +57,17 @@ test "Enter shows the whole of a note that's too long for its cell" {
   expect tab.has_text(css(".toasts"), "Clash: 11B, Mme Dubois, Room 5")
 }
 
-test "the line that tells of a paste isn't cut off" {
+test "at any width, the toolbar and the line under the table stay clear of the card's edges" {
   set_time_limit(120s)
   tab = open_tab("/")
-  tab.resize(1130, 700)
   tab.press_in(css("[role=grid]"), "home")
   tab.paste(css("[role=grid]"), "Art")
-  tab.press("end")
-  expect tab.bounding_box(css(".grid-news")).x > tab.bounding_box(css(".lessons")).x
+  for width in [390, 800, 1130, 1500] {
+    tab.resize(width, 700)
+    for key in ["home", "end"] { tab.press(key) }
+    card = tab.bounding_box(css(".lessons"))
+    for part in tab.bounding_boxes(css(".toolbar > .row, .grid-news")) {
+      expect part.x >= card.x + 12.0 and part.x + part.width <= card.x + card.width - 12.0
+    }
+  }
 }
