@@ -23,6 +23,12 @@ pub fn preview_then_move(
 
   // An offer that isn't shown as refused is always accepted.
   claim succeeds
+  spec before = old revisions.current.week
+  claim if succeeds {
+    (result is not none)
+      == (to != before.lessons[start].period and before.is_clear(follow(before.lessons, start, to)))
+  }
+
   claim if succeeds and result is some(ids) {
     every id, was in old revisions.current.week.lessons {
       ids.has(id) == (revisions.current.week.lessons[id] != was)

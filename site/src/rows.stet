@@ -76,6 +76,13 @@ pub fn rows_of(week: Timetable, problems: [Problem], original: Timetable) -> Lis
 pub spec fn Row.shows(self, it: Lesson) -> Bool {
   (@subject, @class, @teacher, @room) == (it.subject, it.class, it.teacher, it.room)
     and (@period, @day, @is_pinned) == (it.period, it.period.day, it.is_pinned)
+    and @is_elective == (it.block is not none)
+    and every form: Class {
+      @forms.has(form)
+        == (not form.is_mixed
+          and form.year == it.class.year
+          and (it.class.is_mixed or form == it.class))
+    }
 }
 
 // Makes the edit that turned the row `before` into `after`. The lesson may have changed since that
