@@ -9,15 +9,30 @@ A school's lessons in one editable table, where changing a period shows the whol
 
 Larkfield School is invented. It has 262 lessons, 16 teachers, two busy labs, and ten forms without a free period between them. The week fitted until Dr Okafor gave up Fridays, and now four chemistry lessons have to move.
 
+## Open questions
+
+The spec doesn't settle these. Each says what the page does now.
+
+1. **Should going back to the original week ask first?** It's one click, and can be undone, but a reload or a change in another tab then loses the work for good.
+2. **Should a save outlast a browser crash?** A browser that's killed may lose the last minute. Storage that survives one would mean moving saved weeks where an older build can't find them.
+3. **May a chain carry a clash that's already there?** It's refused, though it makes no more of them. So a class that's double-booked may have no chain at all, and need an edit.
+4. **Should a subject twice in a day refuse a chain, or rank it lower?** It's only warned of, and beyond four repeats the warning names just three.
+5. **Should a pin also hold the room, teacher and class?** It holds only the period.
+6. **What does giving an ordinary lesson the class 10A+B mean?** It takes the whole year, and doesn't become an elective. Blocks can't be made or changed.
+7. **Should clicking away keep a name that's been typed in full?** Only Enter, Tab or picking it does.
+8. **On a narrow screen, should the alternatives and the preview be modal?** The dimmed page still takes taps, even on Undo, and Tab reaches controls that are covered.
+
 ## Using it
 
 - **Click a period,** or a lesson in the list to fix. Every other period is offered, shortest chain first, with what it would disturb or why it's refused.
 - **Choose one** to preview it. The chain is drawn between its two periods and its rows are gathered, including any that your filter hides. Nothing changes until you press Move.
 - **Click a subject, class, teacher or room** to edit it. The choices say who's free then. The pin keeps a lesson in its period, and Time off marks when a teacher is away.
 - **Sort** by a header, and search, filter or group from the toolbar.
-- **The keys** are a spreadsheet's, with copy and paste. Enter opens a cell, Escape goes back, and Ctrl+Z or ⌘Z undoes.
+- **The keys** are a spreadsheet's, with copy and paste. Enter opens a cell or shows its whole note, Escape goes back, and Ctrl+Z or ⌘Z undoes.
 
-Undo goes back up to 1,000 steps. The week is saved in the browser, but those steps aren't, and a change in another tab clears them. The ⋯ menu downloads a CSV file, or goes back to the original week. You can't add or remove lessons, staff or rooms.
+There's one known fault. If you type over a cell and press Enter or Tab before the first key is up, that letter is lost when no choice starts with it, or when the first that does is already in the cell. The edit may then be dropped or pick another name. The grid doesn't pass that key on (cell_editor.stet).
+
+Undo goes back up to 1,000 steps. The week is saved in the browser, but those steps aren't, and a change in another tab clears them. A tab that was asleep during such a change catches up when you next try one there, and asks you to try again. The ⋯ menu downloads a CSV file, or goes back to the original week. You can't add or remove lessons, staff or rooms.
 
 ## The rules
 
@@ -25,13 +40,13 @@ Undo goes back up to 1,000 steps. The week is saved in the browser, but those st
 2. Electives that are taught side by side move together. They take pupils from both forms of their year, so a filter on either form finds them.
 3. A chain is refused, with the culprit named, if it would move a pinned lesson or put a lesson into its teacher's time off. Taking one out of time off is allowed.
 4. One undo restores a whole chain.
-5. Other edits may cause a clash, since they can be the first half of an exchange. Both lessons are then flagged in the table and listed to fix, and so is a lesson that's left in time off. A chain can end such a clash, but one that would carry it to another period is refused.
+5. Other edits may cause a clash, since they can be the first half of an exchange. Both lessons are then flagged in the table and listed to fix, and so is a lesson that's left in time off. A flag names all that's wrong with its lesson, and the Status filter finds a lesson under each status that it has. A chain can end such a clash, but one that would carry it to another period is refused.
 
 A chain may give a class the same subject twice in a day. The preview warns of that, and leaves it to you.
 
 ## What's proved
 
-These hold for any week of this school's teachers, rooms and classes. The files are in site/src.
+These hold for any week of this school's teachers, rooms and classes. They take each class's year, and each period's day, from the tables in school.stet and week.stet. The files are in site/src.
 
 **Chains**
 
@@ -44,12 +59,13 @@ These hold for any week of this school's teachers, rooms and classes. The files 
 
 **Previews**
 
-- A preview gathers exactly the lessons that Move then moves, once each, and an offer that isn't refused is always accepted (gathering.stet). Each row has its own lesson's details (rows.stet). The proof makes the same calls as the page, none of which is given the filter. That the page makes them, for the lesson and period that you chose, is only tested.
+- A preview gathers exactly the lessons that Move then moves, once each, and every chain that nothing refuses can be accepted (gathering.stet). Each row has its own lesson's details (rows.stet). The proof makes the same calls as the page, none of which is given the filter. That the page makes them, for the lesson and period that you chose, is only tested.
+- The lessons that are found beside an elective are all the rest of its block (lesson.stet).
 
 **Edits and flags**
 
-- No move or edit parts a block of electives, or adds or removes a lesson. Editing a lesson changes no other lesson, no period and nobody's time off. Marking time off changes just the periods asked for, and no lesson (timetable.stet). What a cell or a paste asks to change is only tested.
-- Every clash, and every lesson in time off, is found, and nothing else is (problems.stet). A row is flagged just when its lesson is in one of those (rows.stet).
+- No move or edit parts a block of electives, or adds or removes a lesson. Editing a lesson changes no other lesson, no period and nobody's time off. Marking time off changes just the periods asked for, and no lesson (timetable.stet). An edit overwrites no detail that you left alone, even if another tab has changed it meanwhile (rows.stet). What a cell or a paste asks to change is only tested.
+- Every clash, and every lesson in time off, is found, and nothing else is (problems.stet). A row is flagged just when its lesson is in one of those, and one that's in both has both statuses (rows.stet). The flag's words, and the statuses Changed and Settled, are only tested.
 
 **Undo**
 
@@ -58,15 +74,20 @@ These hold for any week of this school's teachers, rooms and classes. The files 
 - Any number of redos takes back as many undos exactly, and the other way round (retracing.stet). A new change leaves nothing to redo (revisions.stet).
 - The compiler checks that no handler moves a chain except by the function that records it, or builds a week from a list of lessons (app.stet). Periods also change when a whole week is put back: by Undo or Redo, from storage, or by going back to the original.
 
+**Saving**
+
+- No handler saves unless the check for another tab's work has said yes (app.stet). That this check finds such work is only tested, and it can miss a save in the same few milliseconds.
+- A week that's read from storage has the original's number of lessons and its blocks of electives, each in one period. Any such week that the JSON reader accepts, with its blocks numbered as before, is opened (saved_week.stet).
+
 ## What's only tested
 
-No proof reaches the page's vars, in desk.stet, planner.stet and sheet.stet. So it's only tested that each button makes the right call once, that an edit, a paste, a pin or time off is one step, and that a preview follows a week that changes under it. After every event in a page test, a `tested claim` checks that the saved week is the one on show.
+No proof says what's in the page's vars, in desk.stet, planner.stet and sheet.stet. So it's only tested that each button makes the right call once, that an edit, a paste, a pin or time off is one step, and that a preview follows a week that changes under it. After every event in a page test, a `tested claim` checks that the week on show is the last that this tab saved or read, unless saving failed.
 
-All that the page draws and says is only tested too: the table, the editors and who they say is free, the preview with its picture and its reasons, the flags, the wording of refusals, the warning of repeats, saving and the download. So is the sample week. Page tests read these back. Generated sessions of edits and moves are checked against a plain count of bookings, and mixes of changes, undos and redos against a plain list.
+All that the page draws and says is only tested too: the table, the editors and who they say is free, the preview with its picture and its reasons, the flags, the wording of refusals, the warning of repeats, saving and the download. So is the sample week. Page tests read these back. Generated sessions of edits and moves are checked against a plain count of bookings, and mixes of changes, undos and redos against a plain list. On generated weeks, flags and warnings of repeats are compared with plain searches.
 
 ## What's checked as it runs
 
-A saved week is checked when it's read. If it's damaged, parts a block of electives or has the wrong number of lessons, the page says so and opens the original week.
+A saved week is checked when it's read. If it's damaged, parts a block of electives or has the wrong number of lessons, the page says so and opens the original week. A tab that's already open keeps its own week, and saves that with its next change.
 
 ## Stet's parts
 
