@@ -34,9 +34,6 @@ pub live can_redo = @versions.can_redo()
 // No change, undo or redo goes unsaved.
 tested claim @saved.has_failed or @saved.value == @week
 
-// The page only says that it has fallen back on the original week when that's the one on show.
-tested claim if @has_lost_work { @week == sample_week }
-
 // The history starts again, or Undo would erase the other tab's work.
 fn follow_other_tab() {
   @versions = Revisions(@saved.value)

@@ -23,6 +23,8 @@ pub fn preview_then_move(
 
   // An offer that isn't shown as refused is always accepted.
   claim succeeds
+
+  // There's a Move button for each other period whose chain nothing stops.
   spec before = old revisions.current.week
   claim if succeeds {
     (result is not none)
