@@ -9,19 +9,6 @@ A school's lessons in one editable table, where changing a period shows the whol
 
 Larkfield School is invented. It has 262 lessons, 16 teachers, two busy labs, and ten forms without a free period between them. The week fitted until Dr Okafor gave up Fridays, and now four chemistry lessons have to move.
 
-## Open questions
-
-The spec doesn't settle these. Each says what the page does now.
-
-1. **Should going back to the original week ask first?** It's one click, and can be undone, but a reload or a change in another tab then loses the work for good.
-2. **Should a save outlast a browser crash?** A browser that's killed may lose the last minute. Storage that survives one would mean moving saved weeks where an older build can't find them.
-3. **May a chain carry a clash that's already there?** It's refused, though it makes no more of them. So a class that's double-booked may have no chain at all, and need an edit.
-4. **Should a subject twice in a day refuse a chain, or rank it lower?** It's only warned of, and beyond four repeats the warning names just three.
-5. **Should a pin also hold the room, teacher and class?** It holds only the period.
-6. **What does giving an ordinary lesson the class 10A+B mean?** It takes the whole year, and doesn't become an elective. Blocks can't be made or changed.
-7. **Should clicking away keep a name that's been typed in full?** Only Enter, Tab or picking it does.
-8. **On a narrow screen, should the alternatives and the preview be modal?** The dimmed page still takes taps, even on Undo, and Tab reaches controls that are covered.
-
 ## Using it
 
 - **Click a period,** or a lesson in the list to fix. Every other period is offered, shortest chain first, with what it would disturb or why it's refused.
@@ -32,7 +19,7 @@ The spec doesn't settle these. Each says what the page does now.
 
 There's one known fault. If you type over a cell and press Enter or Tab before the first key is up, that letter is lost when no choice starts with it, or when the first that does is already in the cell. The edit may then be dropped or pick another name. The grid doesn't pass that key on (cell_editor.stet).
 
-Undo goes back up to 1,000 steps. The week is saved in the browser, but those steps aren't, and a change in another tab clears them. A tab that was asleep during such a change catches up when you next try one there, and asks you to try again. The ⋯ menu downloads a CSV file, or goes back to the original week. You can't add or remove lessons, staff or rooms.
+Undo goes back up to 1,000 steps. The week is saved in the browser, but those steps aren't, and a change in another tab clears them. A tab that was asleep during such a change catches up when you next try one there, and asks you to try again. The ⋯ menu downloads a CSV file, or goes back to the original week. You can't add or remove lessons, staff or rooms. A browser that's killed may lose the last minute's changes.
 
 ## The rules
 
@@ -40,9 +27,14 @@ Undo goes back up to 1,000 steps. The week is saved in the browser, but those st
 2. Electives that are taught side by side move together. They take pupils from both forms of their year, so a filter on either form finds them.
 3. A chain is refused, with the culprit named, if it would move a pinned lesson or put a lesson into its teacher's time off. Taking one out of time off is allowed.
 4. One undo restores a whole chain.
-5. Other edits may cause a clash, since they can be the first half of an exchange. Both lessons are then flagged in the table and listed to fix, and so is a lesson that's left in time off. A flag names all that's wrong with its lesson, and the Status filter finds a lesson under each status that it has. A chain can end such a clash, but one that would carry it to another period is refused.
-
-A chain may give a class the same subject twice in a day. The preview warns of that, and leaves it to you.
+5. Other edits may cause a clash, since they can be the first half of an exchange. Both lessons are then flagged in the table and listed to fix, and so is a lesson that's left in time off. A flag names all that's wrong with its lesson, and the Status filter finds a lesson under each status that it has. A chain can end such a clash, but one that would carry it to another period is refused. So a class that's double-booked may have no chain at all, and need an edit.
+6. A pin holds only the period. A pinned lesson's other cells can still be edited.
+7. An ordinary lesson that's given the class 10A+B or 11A+B takes the whole year, and doesn't become an elective. Blocks can't be made or changed.
+8. A chain may give a class the same subject twice in a day. Its preview names every such repeat, and its offer in the list counts them. Repeats neither refuse a chain nor change the order of the offers.
+9. The original week never replaces your readable saved work unless you confirm it, or reach it by your own edits, Undo or Redo. Going back to it asks first, unless the week is already the original, and is one step to undo.
+10. Leaving a cell keeps what you typed if it's exactly one of the choices, ignoring case and outer spaces. Anything else is dropped, and Escape always drops it.
+11. In a window up to 1,120 pixels wide, the alternatives and the preview cover the page, and nothing behind them takes a tap or the focus. A tap on the dimmed part only closes the alternatives. In a wider one, the table stays usable beside them.
+12. In a search, the whole words of a numbered room or a period, such as "Room 1", "lab 2", "Fri 2" or "Friday 2", match just that room or period. Each other word has to be somewhere in the lesson's row.
 
 ## What's proved
 
