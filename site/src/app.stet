@@ -1,3 +1,4 @@
+import widgets/dialog
 import widgets/shortcuts { Command }
 import widgets/toasts
 import widgets/tooltips
@@ -19,6 +20,11 @@ claim never uses Timetable.of
 // No handler saves over another tab's work without looking for it first.
 claim before desk.save() { desk.check_up_to_date returned true }
 claim never uses Storage.set except [desk.save]
+
+// No handler goes back to the original week without a yes, or changes the week by another way.
+claim before desk.start_over() { dialog.confirm returned true }
+claim never uses desk.commit except [desk.revise, desk.toggle_pin, desk.set_time_off, desk.start_over]
+claim never uses Revisions.advance except [desk.commit, Revisions.move]
 
 type Shortcut = undo | redo | back
 
@@ -60,6 +66,7 @@ view Page() {
       }
       if planner.chosen is some(offer) { <Preview key={offer.chain.to} offer={offer}/> }
     </main>
+    <dialog.ConfirmDialog/>
     <toasts.ToastList/>
     <tooltips.Tooltips/>
   </div>

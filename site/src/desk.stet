@@ -1,6 +1,7 @@
 // The timetable that's being worked on. Every change is one step to undo, and is saved at once.
 import storage
 import extra/data_table/grid { Edit }
+import widgets/dialog
 import widgets/toasts
 import ./chain { follow }
 import ./lesson { Lesson, LessonId }
@@ -96,7 +97,20 @@ pub fn set_time_off(teacher: Teacher, periods: [Period], when: Str, is_off: Bool
   commit(next, "Marked {teacher.label} as {state} on {when}")
 }
 
-pub fn start_over() { commit(sample_week, "Went back to the original week") }
+pub action ask_to_start_over() {
+  skip if running
+
+  if not check_up_to_date() or @week == sample_week { return }
+  is_sure = await dialog.confirm(
+    "Go back to the original week?",
+    detail: "All your changes will go, and Undo can't bring them back after a reload.",
+    accept: "Discard my changes",
+    is_destructive: true,
+  )
+  if is_sure { start_over() }
+}
+
+fn start_over() { commit(sample_week, "Went back to the original week") }
 
 fn commit(take next: Timetable, change: Str) {
   if not check_up_to_date() or next == @week { return }

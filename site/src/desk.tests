@@ -26,7 +26,7 @@ test "every kind of change is one step, through a run of undos and a run of redo
   expect week_saved(tab).time_off == sample_week.time_off
   for button in ["Time off", "Off on Friday", "Done"] { tab.click(button) }
   states.push(state_of(tab))
-  for button in ["More", "Go back to the original week"] { tab.click(button) }
+  for button in ["More", "Go back to the original week", "Discard my changes"] { tab.click(button) }
   states.push(state_of(tab))
   expect states.last() == states.first()
 

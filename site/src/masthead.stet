@@ -34,7 +34,7 @@ view MoreMenu() {
     <menus.MenuItem on.click={Files.download(File([as_csv(desk.rows)], "timetable.csv"))}>
       <Icon name={icons.download}/>"Download every lesson as CSV"
     </menus.MenuItem>
-    <menus.MenuItem on.click={desk.start_over()}>
+    <menus.MenuItem on.click={desk.ask_to_start_over()}>
       <Icon name={icons.rotate_ccw}/>"Go back to the original week"
     </menus.MenuItem>
   </menus.Menu>

@@ -107,13 +107,66 @@ test "a save that's damaged while the page is open isn't said to be the original
     == ["Your saved timetable can't be read any more. Your next change will save this one again."]
 }
 
-test "going back to the original week can be undone" {
-  tab = move_chemistry()
+fn ask_to_go_back(tab: BrowserTab) {
   tab.click("More")
   tab.click("Go back to the original week")
+}
+
+test "going back to the original week asks first, and only a yes changes anything" {
+  set_time_limit(120s)
+  tab = move_chemistry()
+  mine = week_saved(tab)
+  ask_to_go_back(tab)
+  expect tab.has_text(
+    css("dialog"),
+    "All your changes will go, and Undo can't bring them back after a reload.",
+  )
+  expect tab.is_focused("Cancel") and week_saved(tab) == mine
+  tab.click("Cancel")
+  for key in ["escape", "enter"] {
+    ask_to_go_back(tab)
+    tab.press(key)
+    expect tab.count(css("dialog")) == 0 and week_saved(tab) == mine
+  }
+
+  tab.reload()
+  expect tab.is_visible("3 lessons to fix")
+  ask_to_go_back(tab)
+  tab.click("Discard my changes")
+  expect tab.is_visible("4 lessons to fix")
+  tab.click("Undo")
+  expect tab.is_visible("3 lessons to fix") and tab.is_disabled("Undo")
+}
+
+test "going back to the original week can be undone" {
+  tab = move_chemistry()
+  ask_to_go_back(tab)
+  tab.click("Discard my changes")
   expect tab.is_visible("4 lessons to fix")
   tab.click("Undo that")
   expect tab.is_visible("3 lessons to fix")
+}
+
+test "nothing is asked if the week is already the original" {
+  set_time_limit(120s)
+  tab = open_tab("/")
+  ask_to_go_back(tab)
+  expect tab.count(css("dialog")) == 0 and tab.is_disabled("Undo")
+  for _ in 0..2 { tab.click("Pin 7A PE on Mon 1") }
+  ask_to_go_back(tab)
+  expect tab.count(css("dialog")) == 0
+}
+
+test "a yes doesn't discard work that another tab saved unseen while it was being asked" {
+  set_time_limit(120s)
+  tab = move_chemistry()
+  theirs = tab.stored(:local, "timetable")
+  tab.click("Undo")
+  tab.click("Pin 8B Chemistry on Fri 3")
+  ask_to_go_back(tab)
+  tab.store(:local, "timetable", theirs, is_heard: false)
+  tab.click("Discard my changes")
+  expect tab.stored(:local, "timetable") == theirs and tab.is_visible("3 lessons to fix")
 }
 
 test "the download has every lesson as it now stands, whatever the filter" {
