@@ -55,6 +55,26 @@ test "an edit is kept even if its first key is still down" {
   expect lessons_shown(tab)[0] == "Chemistry, Fri 2, 9B, Dr Okafor, Lab 1"
 }
 
+fn hold_then_release(tab: BrowserTab, keys: [Str]) {
+  for key in keys { tab.key_down(key) }
+  for key in keys { tab.key_up(key) }
+}
+
+test "a surname that's typed quickly picks that teacher" {
+  set_time_limit(180s)
+  (first, second, last, name) = each(
+    ("b", "e", "enter", "Miss Bell"),
+    ("k", "a", "enter", "Mr Nakamura"),
+    ("k", "o", "tab", "Ms Kowalski"),
+  )
+  tab = open_tab("/")
+  search(tab, "11a chemistry friday")
+  tab.click(in_row("11A", "Dr Okafor"))
+  tab.press("escape")
+  hold_then_release(tab, [first, second, last])
+  expect lessons_shown(tab) == ["Chemistry, Fri 2, 11A, {name}, Lab 1"]
+}
+
 test "in each column, overlapping keys make the same edit as separate ones" {
   set_time_limit(240s)
   (cell, letters) = each(("Chemistry", "p"), ("11A", "8b"), ("Dr Okafor", "ms"), ("Lab 1", "g"))
