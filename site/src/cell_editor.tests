@@ -1,4 +1,5 @@
 import test_tabs { BrowserTab, css, in_row, open_tab }
+import ./columns { lesson_columns }
 import ./reading { lessons_shown, pick, search, week_saved }
 
 with test_tabs
@@ -92,6 +93,40 @@ test "in each column, overlapping keys make the same edit as separate ones" {
     expect week_saved(tab) == wanted
     tab.click("Undo")
     tab.click(in_row("11A", cell))
+  }
+}
+
+// Each key comes up once `lag` more have gone down, or else at the end.
+fn type_with_lag(tab: BrowserTab, keys: [Text], lag: Size) {
+  for at in 0..keys.size + lag {
+    if at < keys.size { tab.key_down(keys[at]) }
+    if at >= lag { tab.key_up(keys[at - lag]) }
+  }
+}
+
+test "however the keys overlap, a cell takes the first name that matches what was typed" {
+  set_time_limit(240s)
+  (field, cell, words) = each(
+    ("subject", "Chemistry", "okafor friday"),
+    ("class", "11A", "okafor friday"),
+    ("teacher", "Dr Okafor", "chemistry friday"),
+    ("room", "Lab 1", "okafor friday"),
+  )
+  options = lesson_columns.first_where(it => it.field == field)?.options else panic("it's a column")
+  tab = open_tab("/")
+  search(tab, words)
+  tab.click(in_row("Fri 2", cell))
+  tab.press("escape")
+
+  // The start and the end of every name, since some letters begin no name.
+  pieces = options.flat_map(it => [it.label[..2], it.label[it.label.size - 2..]])
+  for at, typed in Set.of(pieces.map(it => it.trim().lower_ascii())).keys() {
+    letters = List.filled_by(typed.size, n => "{typed[n..n + 1]}")
+    if Set.of(letters).size < letters.size { continue }  // A key can't overlap itself.
+    ending: List<Text> = if at % 2 == 0 { ["enter"] } else { ["tab", "left"] }
+    type_with_lag(tab, letters + ending, 1 + at % 3)
+    expect tab.texts(css(".lesson-grid td[aria-selected=true]"))
+      == [matching(options, typed)[0].label]
   }
 }
 
