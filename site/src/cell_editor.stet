@@ -1,4 +1,5 @@
 // Editing a cell in place: a field to type in, over a list that says who's free in that period.
+import browser
 import extra/data_table { FilterOption }
 import extra/data_table/grid
 import widgets/combobox
@@ -11,9 +12,20 @@ import ./school { Class, Room, Teacher }
 import ./sheet
 import ./wording { lesson_name }
 
+// What an edit that begins now starts with.
+var first_letter = ""
+
+// The grid keeps the key that begins an edit to itself, so this hears it on its way there.
+pub fn listen_for_first_letter(grid_box: HTMLElement) {
+  grid_box.on_keydown(
+    event => @first_letter = if event.key.char_count() == 1 { event.key } else { "" },
+    capture: true,
+  )
+  grid_box.on_click(_ => @first_letter = "", capture: true)
+}
+
 pub view CellEditor(cursor: grid.cursor<Row>, editing: grid.Editing<Row>) {
-  var typed = letter_guessed_from(editing)
-  var keys_heard = Set.of([letter_guessed_from(editing)])
+  var typed = @first_letter
   live current = sheet.cell_text(editing.record, editing.column.field)
   live matches = matching(editing.options, @typed)
   live list = combobox.choices(
@@ -30,17 +42,11 @@ pub view CellEditor(cursor: grid.cursor<Row>, editing: grid.Editing<Row>) {
 
   // Escape and Tab go on to the grid, which ends the edit.
   fn press(event: KeyEvent) {
-    @keys_heard.add(event.key.lower_ascii())
     match event.key {
       "Escape" => {}
       "Tab" => if @list.active is some(at) { cursor.set_text(@matches[at].value) }
       else => if @list.press(event) { event.stop_propagation() }
     }
-  }
-
-  // If the grid's guess didn't give the first key away, this field only hears it come up.
-  fn release(key: Str) {
-    if key.char_count() == 1 and not @keys_heard.has(key.lower_ascii()) { @typed = "{key}{@typed}" }
   }
 
   // The grid guesses a value from the first letter. That's put back, so that leaving the field
@@ -67,7 +73,6 @@ pub view CellEditor(cursor: grid.cursor<Row>, editing: grid.Editing<Row>) {
       value={edit @typed}
       on.input={@list.start_over()}
       on.keydown={press(event)}
-      on.keyup={release(event.key)}
       on.blur={_ = cursor.keep()}
     />
     <combobox.Listbox list={@list} no_options="Nothing has that name." popup_class="choices">
@@ -76,15 +81,6 @@ pub view CellEditor(cursor: grid.cursor<Row>, editing: grid.Editing<Row>) {
       }
     </combobox.Listbox>
   </div>
-}
-
-// The grid keeps the key that begins an edit to itself, but guesses a value that starts with it.
-// This is empty if there's no sign of such a guess.
-fn letter_guessed_from(editing: grid.Editing<Row>) -> Text {
-  guess = editing.options.first_where(it => it.value == editing.text)
-    else panic("an edit begins with one of its column's values")
-  if guess.label == sheet.cell_text(editing.record, editing.column.field) { return "" }
-  guess.label.first_bytes(1).lower_ascii()
 }
 
 view Choice(editing: grid.Editing<Row>, option: FilterOption, is_current: Bool) {

@@ -140,6 +140,16 @@ test "the first letter is typed once, whether or not any name starts with it" {
   }
 }
 
+test "a letter that began no edit isn't typed into the next one" {
+  set_time_limit(120s)
+  tab = open_editor("Dr Okafor")
+  for key in ["escape", "left", "left", "k"] { tab.press(key) }
+  tab.click(in_row("11A", "Lab 1"))
+  expect tab.value("New room") == ""
+  for key in ["g", "escape", "enter"] { tab.press(key) }
+  expect tab.value("New room") == ""
+}
+
 test "an edit that's left half done, or matches nothing, changes nothing" {
   tab = open_editor("Lab 1")
   for key in ["g", "escape", "g", "z", "enter", "g"] { tab.press(key) }

@@ -1,8 +1,9 @@
 // The table of every lesson, with its toolbar.
+import browser
 import icons { Icon }
 import extra/data_table
 import extra/data_table/grid
-import ./cell_editor { CellEditor }
+import ./cell_editor { CellEditor, listen_for_first_letter }
 import ./cells { Cell }
 import ./desk
 import ./sheet { Grouping }
@@ -16,6 +17,7 @@ pub view LessonTable() {
       label="Lessons"
       class="lesson-grid"
       cell={Cell}
+      on.mount={listen_for_first_letter(element)}
     >
       view editor(editing) {
         <CellEditor cursor={sheet.cursor} editing={editing}/>
