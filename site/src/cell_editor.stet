@@ -4,7 +4,7 @@ import extra/data_table { FilterOption }
 import extra/data_table/grid
 import widgets/combobox
 import ./availability { availability_of }
-import ./columns { matching }
+import ./columns { matching, named_in_full }
 import ./desk
 import ./lesson { Resource }
 import ./rows { Row }
@@ -49,13 +49,18 @@ pub view CellEditor(cursor: grid.cursor<Row>, editing: grid.Editing<Row>) {
     }
   }
 
-  // The grid guesses a value from the first letter. That's put back, so that leaving the field
-  // without picking changes nothing.
-  task show_choices {
-    if editing.options.first_where(it => it.label == @current) is some(option) {
-      cursor.set_text(option.value)
-    }
+  // However the cell is left, the grid keeps the value that it was last given. That's the cell's
+  // own, unless another name has been typed in full.
+  fn set_value_to_keep() {
+    option = named_in_full(editing.options, @typed)
+      else named_in_full(editing.options, @current)
+      else panic("a cell shows one of its column's names")
+    cursor.set_text(option.value)
+  }
 
+  // The grid has guessed a value from the first letter, which mustn't be kept.
+  task show_choices {
+    set_value_to_keep()
     @list.open()
   }
 
@@ -71,7 +76,10 @@ pub view CellEditor(cursor: grid.cursor<Row>, editing: grid.Editing<Row>) {
       aria-activedescendant={@list.active_id}
       placeholder={@current}
       value={edit @typed}
-      on.input={@list.start_over()}
+      on.input={
+        set_value_to_keep()
+        @list.start_over()
+      }
       on.keydown={press(event)}
       on.blur={_ = cursor.keep()}
     />

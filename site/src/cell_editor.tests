@@ -1,6 +1,8 @@
 import test_tabs { BrowserTab, css, in_row, open_tab }
 import ./columns { lesson_columns }
+import ./examples { stranded_chemistry }
 import ./reading { lessons_shown, pick, search, week_saved }
+import ./sample { sample_week }
 
 with test_tabs
 
@@ -155,6 +157,48 @@ test "an edit that's left half done, or matches nothing, changes nothing" {
   for key in ["g", "escape", "g", "z", "enter", "g"] { tab.press(key) }
   tab.click("Search lessons")
   expect tab.is_focused("Search lessons")
+  expect lessons_shown(tab)[0] == untouched and tab.is_disabled("Undo")
+}
+
+test "clicking away keeps a name that's typed in full, as one step" {
+  set_time_limit(120s)
+  tab = open_tab("/")
+  search(tab, "lab friday")
+  tab.click(in_row("11A", "Lab 1"))
+  tab.type("New room", "lab 2")
+  tab.click("Search lessons")
+  expect tab.is_focused("Search lessons")
+  expect tab.texts(css(".lesson-grid tr:has(.badge.danger) .subject-tag"))
+    == ["Physics", "Chemistry"]
+  expect tab.is_visible("9B Physics") and week_saved(tab).lessons[stranded_chemistry].room == :lab_2
+  tab.click("Undo")
+  expect week_saved(tab) == sample_week and tab.is_disabled("Undo")
+}
+
+test "a full name is kept by a click on another cell too, which then opens" {
+  set_time_limit(120s)
+  tab = open_editor("Dr Okafor")
+  tab.type("New teacher", " MISS bell ")
+  tab.click(in_row("8B", "Chemistry"))
+  expect tab.is_focused("New subject")
+  tab.press("escape")
+  expect lessons_shown(tab)[..2]
+    == ["Chemistry, Fri 2, 11A, Miss Bell, Lab 1", "Chemistry, Fri 3, 8B, Dr Okafor, Lab 1"]
+}
+
+test "clicking away drops anything but a full name, and Escape drops that too" {
+  set_time_limit(120s)
+  tab = open_editor("Lab 1")
+  for typed in ["lab", "gy", "lab 22"] {
+    tab.type("New room", typed)
+    tab.click("Search lessons")
+    expect tab.count(css(".cell-editor")) == 0
+    tab.click(in_row("11A", "Lab 1"))
+  }
+
+  tab.type("New room", "lab 2")
+  tab.press("escape")
+  tab.click("Search lessons")
   expect lessons_shown(tab)[0] == untouched and tab.is_disabled("Undo")
 }
 

@@ -37,3 +37,8 @@ pub fn matching(options: [FilterOption], typed: Str) -> List<FilterOption> {
     (not label.starts_with(wanted), not " {label}".contains(" {wanted}"))
   })
 }
+
+// The value whose whole name has been typed, ignoring case and outer spaces.
+pub fn named_in_full(options: [FilterOption], typed: Str) -> FilterOption? {
+  options.first_where(it => it.label.equals_no_case_ascii(typed.trim()))
+}

@@ -15,3 +15,18 @@ test "the start of any name, or of a word in one, leads to a name that starts th
     }
   }
 }
+
+test "a name is typed in full only if nothing is missing or added" {
+  for options in [subjects, classes, teachers, rooms] {
+    for meant in options {
+      name = meant.label
+      for typed in [name, name.lower_ascii(), "  {name.upper_ascii()} "] {
+        expect named_in_full(options, typed) == meant
+      }
+
+      for typed in ["", "{name[1..]}", "{name[..name.size - 1]}", "{name}x"] {
+        expect named_in_full(options, typed) is none
+      }
+    }
+  }
+}
