@@ -31,7 +31,7 @@ Undo goes back up to 1,000 steps. The week is saved in the browser, but those st
 8. A chain may give a class the same subject twice in a day. Its preview names every such repeat, and its offer in the list counts them. Repeats neither refuse a chain nor change the order of the offers.
 9. The original week never replaces your readable saved work unless you confirm it, or reach it by your own edits, Undo or Redo. Going back to it asks first, unless the week is already the original, and is one step to undo.
 10. How fast you type never makes a cell take a different name. Leaving a cell keeps what you typed if it's exactly one of the choices, ignoring case and outer spaces. Anything else is dropped, and Escape always drops it.
-11. In a window up to 1,120 pixels wide, the alternatives and the preview cover the page, and nothing behind them takes a tap or the focus. A tap on the dimmed part only closes the alternatives. In a wider one, the table stays usable beside them.
+11. In a window up to 1,120 pixels wide, the alternatives and the preview cover the page, and nothing behind them takes a tap or the focus. The last change's notice goes as they open, and a tap on the dimmed part only closes them. In a wider one, the table stays usable beside them.
 12. In a search, the whole words of a numbered room or a period, such as "Room 1", "lab 2", "Fri 2" or "Friday 2", match just that room or period. Each other word has to be somewhere in the lesson's row.
 
 ## What's proved
@@ -81,8 +81,7 @@ A saved week is checked when it's read. If it's damaged, parts a block of electi
 
 ## Stet's parts
 
-Both tables are extra/data_table, and the main one uses its grid. The page also uses the starter's look, extra/undo, icons, and the combobox, dialog, menus, shortcuts, toasts and tooltips widgets. Three that might have fitted are left out:
+Both tables are extra/data_table, and the main one uses its grid. The page also uses the starter's look, extra/undo, icons, and the combobox, dialog, menus, shortcuts, toasts and tooltips widgets. Two that might have fitted are left out:
 
 - The five-by-five calendars aren't data tables, since they have no records to sort or filter.
-- On a phone, the alternatives aren't a `dialog.Sheet`. That's modal, and on a wide screen the same panel has to leave the table usable.
 - The two columns aren't extra/panes, since they have to stack on a narrow screen.

@@ -2,13 +2,12 @@ import widgets/dialog
 import widgets/shortcuts { Command }
 import widgets/toasts
 import widgets/tooltips
-import ./alternatives_panel { AlternativesPanel }
 import ./desk
 import ./glance { Glance }
 import ./lesson_table { LessonTable }
 import ./masthead { Masthead }
+import ./panels { Panels }
 import ./planner
-import ./preview { Preview }
 import ./revisions { Revisions }
 import ./timetable { Timetable }
 import ./to_fix { ToFix }
@@ -23,7 +22,14 @@ claim never uses Storage.set except [desk.save]
 
 // No handler goes back to the original week without a yes, or changes the week by another way.
 claim before desk.start_over() { dialog.confirm returned true }
-claim never uses desk.commit except [desk.revise, desk.toggle_pin, desk.set_time_off, desk.start_over]
+
+claim never uses desk.commit except [
+  desk.revise,
+  desk.toggle_pin,
+  desk.set_time_off,
+  desk.start_over,
+]
+
 claim never uses Revisions.advance except [desk.commit, Revisions.move]
 
 type Shortcut = undo | redo | back
@@ -61,10 +67,7 @@ view Page() {
     <main class="workspace">
       <LessonTable/>
       <Overview/>
-      if planner.opened is some(id) {
-        <AlternativesPanel key={id} id={id}/>
-      }
-      if planner.chosen is some(offer) { <Preview key={offer.chain.to} offer={offer}/> }
+      <Panels on.key={press(value)}/>
     </main>
     <dialog.ConfirmDialog/>
     <toasts.ToastList/>

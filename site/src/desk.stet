@@ -147,6 +147,8 @@ pub fn redo() {
   announce("{@versions.current.change}.", offers_undo: true)
 }
 
+pub fn withdraw_announcement() { announce.stop() }
+
 // Restarting takes the last toast away, so its button can't reverse some later change.
 action announce(news: Text, offers_undo: Bool) {
   restart if running

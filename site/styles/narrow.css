@@ -1,25 +1,25 @@
 /* With no room for two columns, the overview goes above the table. The alternatives then rise from
-   the bottom of the screen, and a preview fills it. */
+   the bottom of the screen, and a preview fills it. panels.stet has the same width. */
 
 @media (max-width: 1120px) {
   .app { height: auto; gap: 10px; padding: 10px }
   .workspace { grid-template: "side" auto "table" 92dvh / minmax(0, 1fr); gap: 10px }
-
-  .alternatives {
-    position: fixed;
-    inset: auto 0 0;
-    z-index: 10;
-    max-width: 520px;
-    max-height: 80dvh;
-    margin-inline: auto;
-    border-radius: 18px 18px 0 0;
-    box-shadow: 0 0 0 100vmax rgb(0 0 0 / 30%);
-  }
-
-  .preview { position: fixed; inset: 0; z-index: 11; border-radius: 0 }
-  .workspace:has(.preview) .alternatives { visibility: hidden }
   .app:has(.preview) .toasts { --toasts-inset: 10px 10px auto auto }
 }
+
+.alternatives-sheet, .preview-screen { padding: 0; border: 0; overflow: hidden }
+
+.alternatives-sheet {
+  max-width: 520px !important; /* A sheet sets its own, inline. */
+  max-height: 80dvh;
+  border-radius: 18px 18px 0 0;
+}
+
+.alternatives-sheet .alternatives { max-height: inherit; border-radius: inherit }
+
+.preview-screen { width: 100%; max-width: none; height: 100%; max-height: none; margin: 0 }
+.preview-screen, .preview-screen .preview { border-radius: 0 }
+.preview-screen .preview { height: 100% }
 
 @media (width > 1120px) {
   .workspace:has(.alternatives) .overview { visibility: hidden }
