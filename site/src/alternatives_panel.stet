@@ -4,6 +4,7 @@ import ./alternatives { Alternative }
 import ./desk
 import ./lesson { Lesson, LessonId, companions_of }
 import ./planner
+import ./steps { new_repeats }
 import ./subject_tag { SubjectIcon }
 import ./timetable { Obstacle }
 import ./week { Period }
@@ -130,6 +131,10 @@ view Offer(offer: Alternative, takes_focus: Bool) {
         </span>
         <ChainLength offer={offer}>{lesson_count(offer.length())}</ChainLength>
         <span class="story">{story_of(offer.chain, desk.week.lessons)}</span>
+        repeats = new_repeats(offer.chain, desk.week.lessons).size
+        if repeats > 0 {
+          <span class="repeats warning">{repeats.with_noun("repeat", "repeats")}</span>
+        }
       }
     </button>
   </li>

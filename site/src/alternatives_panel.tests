@@ -14,6 +14,22 @@ test "a period cell offers the shortest chain first, and says what each disturbs
   expect squares[Int(Period.tue4)] == "4" and squares[Int(Period.fri2)] == "Now"
 }
 
+test "an offer counts its repeats, which don't change the order" {
+  tab = open_tab("/")
+  tab.click(css(".flagged", showing: "7B Chemistry"))
+  expect tab.texts(css(".possible strong")) == ["Thu 3", "Wed 3", "Thu 2", "Tue 1", "Tue 4"]
+  expect tab.texts(css(".possible .length"))
+    == ["8 lessons", "10 lessons", "12 lessons", "13 lessons", "14 lessons"]
+  expect tab.texts(css(".offer .repeats"))
+    == ["1 repeat", "2 repeats", "8 repeats", "4 repeats", "4 repeats"]
+}
+
+test "an offer with no repeats says nothing of them" {
+  tab = open_chemistry()
+  expect not tab.has_text(css("#offer-tue4"), "repeat")
+  expect tab.has_text(css("#offer-tue1"), "2 repeats")
+}
+
 test "each refused chain names its culprit" {
   tab = open_chemistry()
   reasons = tab.texts(css(".refused .story"))

@@ -114,7 +114,7 @@ view Verdict(offer: Alternative) {
         </li>
         repeats = new_repeats(offer.chain, desk.week.lessons)
         if not repeats.is_empty() {
-          <li class="warning"><Icon name={icons.info}/>{repeat_warning(repeats)}</li>
+          <li class="warning"><Icon name={icons.info}/><span>{repeat_warning(repeats)}</span></li>
         }
       }
       if offer.obstacle is some(:pinned(id)) {

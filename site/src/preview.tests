@@ -1,4 +1,4 @@
-import test_tabs { BrowserTab, css }
+import test_tabs { BrowserTab, css, open_tab, wait }
 import ./reading { chain_shown, choose, lessons_shown, open_chemistry, search, week_saved }
 import ./sample { sample_week }
 
@@ -98,6 +98,43 @@ test "a preview warns of a subject that would come twice in a day" {
   choose(tab, "Tue 1")
   expect tab.texts(css(".verdict .warning"))
     == ["More than once in a day: 10B English (Tue), 8B Maths (Tue)."]
+}
+
+test "a preview names every repeat" {
+  tab = open_tab("/")
+  tab.click(css(".flagged", showing: "7B Chemistry"))
+  choose(tab, "Thu 2")
+  named =
+    tab.texts(css(".verdict .warning"))[0].replace("More than once in a day: ", "").replace(".", "")
+  expect named.split_text(", ").list().sorted() == [
+    "10A+B Art (Thu)",
+    "10A+B Drama (Thu)",
+    "10A+B Music (Thu)",
+    "11A+B Art (Fri)",
+    "11A+B Drama (Fri)",
+    "11A+B Music (Fri)",
+    "11B English (Thu)",
+    "7B English (Fri)",
+  ]
+}
+
+test "on a phone, the sample's longest warning shows whole, with Back and Move in reach" {
+  set_time_limit(120s)
+  tab = open_tab("/")
+  search(tab, "11a+b drama tuesday")
+  tab.click("Move 11A+B Drama on Tue 3")
+  expect tab.has_text(css(".offer", showing: "Thu 3"), "12 repeats")
+  choose(tab, "Thu 3")
+  for (width, height) in [(390, 800), (320, 568), (800, 360)] {
+    tab.resize(width, height)
+    wait(1s)
+    (words, room) =
+      (tab.bounding_box(css(".verdict .warning span")), tab.bounding_box(css(".verdict .warning")))
+    expect words.y >= 0.0 and words.height <= room.height
+    for button in [tab.bounding_box("Back"), tab.bounding_box(css(".verdict .primary"))] {
+      expect button.x + button.width <= F64(width) and button.y + button.height <= F64(height)
+    }
+  }
 }
 
 test "a refused chain marks every culprit, and names the first" {

@@ -77,13 +77,7 @@ pub fn refusal(obstacle: Obstacle, chain: Chain, lessons: [Lesson]) -> Text {
 
 pub fn repeat_warning(repeats: [Repeat]) -> Text {
   names = repeats.map(it => "{it.class.label} {it.subject.label} ({it.day.short})")
-  listed = if names.size <= 4 {
-    names.join(", ")
-  } else {
-    "{names[..3].join(", ")} and {names.size - 3} others"
-  }
-
-  "More than once in a day: {listed}."
+  "More than once in a day: {names.join(", ")}."
 }
 
 // `problems` are all of one lesson's.

@@ -43,8 +43,8 @@ test "a clash names all that's double-booked" {
     == "Clash: Mme Dubois, Room 5; Mme Dubois is off"
 }
 
-test "a long list of repeats is cut short" {
+test "a long list of repeats is given in full" {
   repeats = Day.all.map(day => Repeat { class: :y7a, subject: :pe, day })
   expect repeat_warning(repeats)
-    == "More than once in a day: 7A PE (Mon), 7A PE (Tue), 7A PE (Wed) and 2 others."
+    == "More than once in a day: 7A PE (Mon), 7A PE (Tue), 7A PE (Wed), 7A PE (Thu), 7A PE (Fri)."
 }

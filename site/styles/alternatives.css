@@ -28,7 +28,7 @@
 
 .offer {
   display: grid;
-  grid-template-columns: 44px minmax(0, 1fr) auto;
+  grid-template-columns: 3.15em minmax(0, 1fr) auto;
   align-items: center;
   gap: 4px 8px;
   width: 100%;
@@ -51,6 +51,9 @@
   line-height: 1.35;
 }
 
+.offer:has(.repeats) .story { grid-column: 1 / -2 }
+.offer .repeats { place-self: start center; font-size: 0.78rem; font-weight: 700 }
+
 .length {
   white-space: nowrap;
   padding: 1px 9px;
@@ -60,7 +63,7 @@
 }
 
 .refused .offer {
-  grid-template-columns: 44px auto 1fr;
+  grid-template-columns: 3.15em auto 1fr;
   padding-block: 6px;
   border-color: transparent;
 }

@@ -36,4 +36,12 @@
 .verdict ul { display: grid; flex: 1 1 280px; gap: 4px; margin: 0; padding: 0 }
 .verdict li { display: flex; gap: 8px; margin: 0; font-weight: 600 }
 .verdict li svg { flex: none; margin-top: 2px }
-.verdict .warning { max-height: 4.5em; overflow-y: auto; font-size: 0.82rem; font-weight: 400 }
+
+/* It only scrolls where it would otherwise crowd out the chain and the buttons. */
+.verdict .warning {
+  align-items: start;
+  max-height: 35dvh;
+  overflow-y: auto;
+  font-size: 0.82rem;
+  font-weight: 400;
+}
