@@ -1,5 +1,5 @@
 import test_tabs { css, in_row, open_tab }
-import ./reading { filter_by, lessons_shown, search }
+import ./reading { choose, filter_by, lessons_shown, pick, search }
 
 with test_tabs
 
@@ -24,6 +24,43 @@ test "filters narrow the table, and a header sorts it" {
   expect tab.texts(css(".lesson-count")) == ["4 of 262 lessons"]
   tab.click("Show all")
   expect tab.texts(css(".lesson-count")) == ["262 lessons"]
+}
+
+test "a search for a numbered room or a period finds just that, and other words narrow it" {
+  set_time_limit(120s)
+  tab = open_tab("/")
+  for (words, count) in [
+    ("Room 1", 21),
+    ("lab 1", 20),
+    ("Fri 2", 10),
+    ("friday 2", 10),
+    ("maths room 3", 20),
+    ("okafor friday", 4),
+    ("room 1 room 2", 0),
+    ("lab 1 tue 2", 1),
+  ] {
+    search(tab, words)
+    expect tab.texts(css(".lesson-count")) == ["{count} of 262 lessons"]
+  }
+
+  expect lessons_shown(tab) == ["Chemistry, Tue 2, 10A, Dr Okafor, Lab 1"]
+  tab.click("Show all")
+  expect tab.texts(css(".lesson-count")) == ["262 lessons"] and tab.value("Search lessons") == ""
+}
+
+test "under such a search, edits and previews are of the right lessons" {
+  set_time_limit(120s)
+  tab = open_tab("/")
+  search(tab, "fri 2")
+  tab.click(in_row("11A", "Lab 1"))
+  pick(tab, "Pool")
+  expect lessons_shown(tab).filter(it => it.ends_with("Pool"))
+    == ["Chemistry, Fri 2, 11A, Dr Okafor, Pool"]
+  tab.click("Undo")
+  tab.click("Move 11A Chemistry on Fri 2")
+  choose(tab, "Tue 4")
+  expect tab.texts(css("tr:has([aria-label='Hidden by your filter']) .move"))
+    == ["Tue 4 → Fri 2", "Tue 4 → Fri 2"]
 }
 
 test "a form's lessons include its year's electives" {

@@ -1,5 +1,5 @@
 // How the table is sorted, filtered and grouped, and where its cursor is.
-import extra/data_table
+import extra/data_table { Query }
 import extra/data_table/cells { Cell }
 import extra/data_table/grid
 import widgets/toasts
@@ -8,6 +8,7 @@ import ./desk
 import ./lesson { LessonId }
 import ./planner
 import ./rows { Row, Status }
+import ./searching { named_in }
 import ./wording { elective_note }
 
 pub table Grouping | label: Str | field: Str {
@@ -19,12 +20,20 @@ pub table Grouping | label: Str | field: Str {
 
 pub var grouping = Grouping.ungrouped
 
+var query = Query {}
+live named = named_in(@query.search)
+
+// The table goes on to search these for each word, and to filter them.
+live candidates = @named.narrow(desk.rows)
+
 pub live table = data_table.table(
-  desk.rows,
+  @candidates,
   row => "{row.id}",
   lesson_columns,
+  @query,
   default_sort: "period",
   is_paged: false,
+  on.query: @query = value,
 )
 
 pub live cursor = grid.cursor(
@@ -55,7 +64,8 @@ fn open_cell(row: Row) {
 
 // Returns false if the row is filtered out or folded away.
 pub fn go_to(id: LessonId, field: Str) -> ignorable Bool {
-  line = @cursor.lines.find_where(it => it.position() == id) else return false
+  position = @candidates.find_where(row => row.id == id) else return false
+  line = @cursor.lines.find_where(it => it.position() == position) else return false
   column = @table.visible_columns.find_where(it => it.field == field) else panic("no such column")
   @cursor.go_to(Cell { line, column })
   true
@@ -77,5 +87,5 @@ pub fn cell_text(row: Row, field: Str) -> Text { @table.cell_text(row, field) }
 
 pub fn focus() { Window.focus(@cursor.id) }
 
-// Whether the search or the filters leave the lesson out. Its id is also its row's position.
-pub fn hides(id: LessonId) -> Bool { not @table.positions.has(id) }
+// Whether the search or the filters leave the lesson out.
+pub fn hides(id: LessonId) -> Bool { not @table.positions.any(at => @candidates[at].id == id) }
