@@ -50,6 +50,7 @@ These hold for any week of this school's teachers, rooms and classes. They take 
 **Previews**
 
 - A preview gathers exactly the lessons that Move then moves, once each, and every chain that nothing refuses can be accepted (gathering.stet). Each row has its own lesson's details (rows.stet). The proof makes the same calls as the page, none of which is given the filter. That the page makes them, for the lesson and period that you chose, is only tested.
+- Whenever a chain leaves a form with a subject in several periods of a day, and in more than before, that's among the repeats that are found (steps.stet). That none is found falsely, and that the preview and the offer show them all, is only tested.
 - The lessons that are found beside an elective are all the rest of its block (lesson.stet).
 
 **Edits and flags**

@@ -1,8 +1,8 @@
 // A chain as a person would tell it: what displaces what, and over whom.
 import ./chain { Chain }
 import ./lesson { Lesson, LessonId, Resource, are_side_by_side, shared_resources }
-import ./school { Class, Subject }
-import ./week { Day }
+import ./school { Class, Subject, all_forms }
+import ./week { Day, Period }
 
 // One lesson, or one block of electives. Only the first step has no cause.
 pub data Step { members: List<LessonId>, cause: Cause? }
@@ -72,9 +72,37 @@ pub data Repeat { class: Class, subject: Subject, day: Day }
 
 // The repeats that the chain would bring about, leaving out those that the week already has.
 pub fn new_repeats(chain: Chain, lessons: [Lesson]) -> List<Repeat> {
+  require every id in chain.members { id < lessons.size }
+
+  // No form gains a repeat that isn't named, in any subject on any day.
+  claim every form in all_forms {
+    every subject: Subject {
+      every day: Day {
+        if periods_with(form, subject, day, chain.applied_to(lessons))
+            > max(1, periods_with(form, subject, day, lessons)) {
+          result.any(it => it.class.overlaps(form) and it.subject == subject and it.day == day)
+        }
+      }
+    }
+  }
+
   after = chain.applied_to(lessons)
   var repeats = List<Repeat>()
-  for id in chain.members {
+  for at, id in chain.members {
+    invariant every done in chain.members[..at] {
+      every form in all_forms {
+        if after[done].class.overlaps(form)
+            and times_that_day(form, after[done], after)
+              > max(1, times_that_day(form, after[done], lessons)) {
+          repeats.has(Repeat {
+            class: after[done].class,
+            subject: after[done].subject,
+            day: after[done].period.day,
+          })
+        }
+      }
+    }
+
     moved = after[id]
     repeat = Repeat { class: moved.class, subject: moved.subject, day: moved.period.day }
     is_new = moved.class.forms().any(
@@ -83,11 +111,43 @@ pub fn new_repeats(chain: Chain, lessons: [Lesson]) -> List<Repeat> {
     if is_new and not repeats.has(repeat) { repeats.push(repeat) }
   }
 
+  // A repeat can only be gained where one of the chain's lessons arrives.
+  prove every form in all_forms {
+    every subject: Subject {
+      every day: Day {
+        if periods_with(form, subject, day, after) > periods_with(form, subject, day, lessons) {
+          any id in chain.members {
+            after[id].class.overlaps(form)
+              and after[id].subject == subject
+              and after[id].period.day == day
+          }
+        }
+      }
+    }
+  }
+
   repeats
+}
+
+// In how many of a day's periods the form has the subject.
+spec fn periods_with(form: Class, subject: Subject, day: Day, lessons: [Lesson]) -> Int {
+  day.periods().count(
+    period => lessons.any(
+      it => it.period == period and it.subject == subject and it.class.overlaps(form)
+    )
+  )
 }
 
 // This counts periods, since a pupil takes just one of the lessons that are side by side.
 fn times_that_day(form: Class, like: Lesson, lessons: [Lesson]) -> Int {
+  claim result == periods_with(form, like.subject, like.period.day, lessons)
+
   taken = lessons.filter(it => it.subject == like.subject and it.class.overlaps(form))
+  prove every period: Period {
+    taken.any(it => it.period == period) == lessons.any(
+      it => it.period == period and it.subject == like.subject and it.class.overlaps(form)
+    )
+  }
+
   like.period.day.periods().count(period => taken.any(it => it.period == period))
 }
