@@ -68,13 +68,14 @@ These hold for any week of this school's teachers, rooms and classes. They take 
 **Saving**
 
 - No handler saves unless the check for another tab's work has said yes (app.stet). That this check finds such work is only tested, and it can miss a save in the same few milliseconds.
+- The function that goes back to the original week is only called after a yes to a question, and the compiler checks that only it, edits, pins, time off and moves add a step (app.stet). The question's words, and when it's left unasked, are only tested.
 - A week that's read from storage has the original's number of lessons and its blocks of electives, each in one period. Any such week that the JSON reader accepts, with its blocks numbered as before, is opened (saved_week.stet).
 
 ## What's only tested
 
 No proof says what's in the page's vars, in desk.stet, planner.stet and sheet.stet. So it's only tested that each button makes the right call once, that an edit, a paste, a pin or time off is one step, and that a preview follows a week that changes under it. After every event in a page test, a `tested claim` checks that the week on show is the last that this tab saved or read, unless saving failed.
 
-All that the page draws and says is only tested too: the table, the editors and who they say is free, the preview with its picture and its reasons, the flags, the wording of refusals, the warning of repeats, saving and the download. So is the sample week. Page tests read these back. Generated sessions of edits and moves are checked against a plain count of bookings, and mixes of changes, undos and redos against a plain list. On generated weeks, flags and warnings of repeats are compared with plain searches.
+All that the page draws and says is only tested too: the table, searching, the editors and who they say is free, the preview with its picture and its reasons, the flags, the wording of refusals, the warning of repeats, what covers a narrow screen, saving and the download. So is the sample week. Page tests read these back. Generated sessions of edits and moves are checked against a plain count of bookings, and mixes of changes, undos and redos against a plain list. The start and end of every name are typed with overlapping keys. On generated weeks, flags and warnings of repeats are compared with plain searches.
 
 ## What's checked as it runs
 
