@@ -17,7 +17,7 @@ Larkfield School is invented. It has 262 lessons, 16 teachers, two busy labs, an
 - **Sort** by a header, and search, filter or group from the toolbar.
 - **The keys** are a spreadsheet's, with copy and paste. Enter opens a cell or shows its whole note, Escape goes back, and Ctrl+Z or ⌘Z undoes.
 
-Undo goes back up to 1,000 steps. The week is saved in the browser, but those steps aren't, and a change in another tab clears them. A tab that was asleep during such a change catches up when you next try one there, and asks you to try again. The ⋯ menu downloads a CSV file, or goes back to the original week. You can't add or remove lessons, staff or rooms. A browser that's killed may lose the last minute's changes.
+Undo goes back up to 1,000 steps. The week is saved in the browser, but those steps aren't, and a change in another tab clears them. A tab that was asleep during such a change catches up when you next try one there, and asks you to try again. The ⋯ menu downloads a CSV file, or goes back to the original week. You can't add or remove lessons, staff or rooms. Saved weeks stay in local storage, so a browser that's killed may lose the last minute's changes.
 
 ## The rules
 
@@ -30,7 +30,7 @@ Undo goes back up to 1,000 steps. The week is saved in the browser, but those st
 7. An ordinary lesson that's given the class 10A+B or 11A+B takes the whole year, and doesn't become an elective. Blocks can't be made or changed.
 8. A chain may give a class the same subject twice in a day. Its preview names every such repeat, and its offer in the list counts them. Repeats neither refuse a chain nor change the order of the offers.
 9. The original week never replaces your readable saved work unless you confirm it, or reach it by your own edits, Undo or Redo. Going back to it asks first, unless the week is already the original, and is one step to undo.
-10. How fast you type never makes a cell take a different name. Leaving a cell keeps what you typed if it's exactly one of the choices, ignoring case and outer spaces. Anything else is dropped, and Escape always drops it.
+10. How fast you type never makes a cell take a different name. Enter or Tab takes the highlighted choice. Leaving a cell in another way keeps what you typed if it's exactly one of the choices, ignoring case and outer spaces, as one step to undo. Anything else is dropped, and Escape always drops it.
 11. In a window up to 1,120 pixels wide, the alternatives and the preview cover the page, and nothing behind them takes a tap or the focus. The last change's notice goes as they open, and a tap on the dimmed part only closes them. In a wider one, the table stays usable beside them.
 12. In a search, the whole words of a numbered room or a period, such as "Room 1", "lab 2", "Fri 2" or "Friday 2", match just that room or period. Each other word has to be somewhere in the lesson's row.
 

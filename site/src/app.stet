@@ -20,7 +20,7 @@ claim never uses Timetable.of
 claim before desk.save() { desk.check_up_to_date returned true }
 claim never uses Storage.set except [desk.save]
 
-// No handler goes back to the original week without a yes, or changes the week by another way.
+// No handler goes back to the original week without a yes, or adds a step to undo by another way.
 claim before desk.start_over() { dialog.confirm returned true }
 
 claim never uses desk.commit except [
