@@ -108,3 +108,13 @@ test "at any width, the toolbar and the line under the table stay clear of the c
     }
   }
 }
+
+test "the first click on a table that's partly off the screen reaches its cell" {
+  set_time_limit(120s)
+  tab = open_tab("/")
+  tab.resize(900, 800)
+  tab.hover("Pin 7B English on Mon 1")
+  tab.pointer_down()
+  tab.pointer_up()
+  expect tab.is_visible("Pinned 7B English.")
+}
