@@ -17,13 +17,28 @@ pub view LessonTable() {
       label="Lessons"
       class="lesson-grid"
       cell={Cell}
-      on.mount={listen_for_first_letter(element)}
+      on.mount={
+        listen_for_first_letter(element)
+        focus_without_scrolling(element)
+      }
     >
       view editor(editing) {
         <CellEditor cursor={sheet.cursor} editing={editing}/>
       }
     </grid.Grid>
   </section>
+}
+
+// The grid takes the focus as a button goes down. If that scrolled the page, the click would miss.
+fn focus_without_scrolling(grid_box: HTMLElement) {
+  grid_box.on_mousedown(
+    event => if sheet.cursor.editing is none {
+      cells =
+        event.target?.as<browser.Element>()?.closest("[role=grid]")?.as<HTMLElement>() else return
+      cells.focus(prevent_scroll: true)
+    },
+    capture: true,
+  )
 }
 
 view Toolbar() {
