@@ -13,6 +13,7 @@ Larkfield School is invented. It has 262 lessons, 16 teachers, two busy labs, an
 
 - **Click a period,** or a lesson in the list to fix. Every other period is offered, shortest chain first, with what it would disturb or why it's refused.
 - **Choose one** to preview it. The chain is drawn between its two periods and its rows are gathered, including any that your filter hides. Nothing changes until you press Move.
+- **Plan a fix,** in the list to fix, works out a run of chains for all the flagged lessons, and previews it. Open any of its chains to see its picture and its reasons. Nothing changes until you accept.
 - **Click a subject, class, teacher or room** to edit it. The choices say who's free then. The pin keeps a lesson in its period, and Time off marks when a teacher is away.
 - **Sort** by a header, and search, filter or group from the toolbar.
 - **The keys** are a spreadsheet's, with copy and paste. Enter opens a cell or shows its whole note, Escape goes back, and Ctrl+Z or ⌘Z undoes.
@@ -31,8 +32,15 @@ Undo goes back up to 1,000 steps. The week is saved in the browser, but those st
 8. A chain may give a class the same subject twice in a day. Its preview names every such repeat, and its offer in the list counts them. Repeats neither refuse a chain nor change the order of the offers.
 9. The original week never replaces your readable saved work unless you confirm it, or reach it by your own edits, Undo or Redo. Going back to it asks first, unless the week is already the original, and is one step to undo.
 10. How fast you type never makes a cell take a different name. Enter or Tab takes the highlighted choice. Leaving a cell in another way keeps what you typed if it's exactly one of the choices, ignoring case and outer spaces, as one step to undo. Anything else is dropped, and Escape always drops it.
-11. In a window up to 1,120 pixels wide, the alternatives and the preview cover the page, and nothing behind them takes a tap or the focus. The last change's notice goes as they open, and a tap on the dimmed part only closes them. In a wider one, the table stays usable beside them.
+11. In a window up to 1,120 pixels wide, the alternatives, the preview and a plan cover the page, and nothing behind them takes a tap or the focus. The last change's notice goes as they open, and a tap on the dimmed part only closes them. In a wider one, the table stays usable beside them.
 12. In a search, the whole words of a numbered room or a period, such as "Room 1", "lab 2", "Fri 2" or "Friday 2", match just that room or period. Each other word has to be somewhere in the lesson's row.
+13. A plan is a run of chains, each of which you could accept by hand in the week that the earlier ones leave. It grows in turns, until nothing is flagged or no turn is left. A turn is the shortest chain that moves a flagged lesson. If there's none, it's the two chains in a row, of least total length, whose second does. A tie goes to the turn that brings fewer repeats, counted from the week before it to the week after it. The same week always gives the same plan.
+14. **A plan isn't always the best one.** It never goes back on a turn or looks more than two chains ahead, so another run may move fewer lessons, bring fewer repeats or fix more.
+15. A plan only changes periods. It never flags a lesson that wasn't flagged, moves a pinned lesson or parts electives, and every lesson that it moves ends unflagged.
+16. A plan's preview gathers each lesson that ends in another period, once, whatever the filter, and names the repeats that the final week has gained over today's. Each lesson that stays flagged gets the first reason that applies: it's pinned, it's in the time off of a teacher who has more lessons than working periods, or no way was found in two chains.
+17. Accepting a plan gives exactly the week that its preview showed, as one step to undo. A plan with no chains can't be accepted. If the week changes under an open plan, here or in another tab, it's worked out again. Opening a lesson's alternatives closes it.
+18. Planning one teacher's day takes two seconds at most. However long a plan takes, the page says that it's working, and Back or Escape gives up.
+19. In a chain's picture, each label is on its own line, just before the lesson that the line leads to. No other line runs behind it.
 
 ## What's proved
 
