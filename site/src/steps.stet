@@ -73,23 +73,20 @@ pub data Repeat { class: Class, subject: Subject, day: Day }
 // The repeats that the chain would bring about, leaving out those that the week already has.
 pub fn new_repeats(chain: Chain, lessons: [Lesson]) -> List<Repeat> {
   require every id in chain.members { id < lessons.size }
+  claim names_every_repeat(result, lessons, chain.applied_to(lessons))
 
-  // No form gains a repeat that isn't named, in any subject on any day.
-  claim every form in all_forms {
-    every subject: Subject {
-      every day: Day {
-        if periods_with(form, subject, day, chain.applied_to(lessons))
-            > max(1, periods_with(form, subject, day, lessons)) {
-          result.any(it => it.class.overlaps(form) and it.subject == subject and it.day == day)
-        }
-      }
-    }
-  }
+  repeats_gained(lessons, chain.applied_to(lessons), chain.members)
+}
 
-  after = chain.applied_to(lessons)
+// The same for any number of chains, which turn `lessons` into `after` by moving just `movers`.
+pub fn repeats_gained(lessons: [Lesson], after: [Lesson], movers: [LessonId]) -> List<Repeat> {
+  require after.size == lessons.size and every id in movers { id < lessons.size }
+  proved require every id, was in lessons { movers.has(id) or after[id] == was }
+  claim names_every_repeat(result, lessons, after)
+
   var repeats = List<Repeat>()
-  for at, id in chain.members {
-    invariant every done in chain.members[..at] {
+  for at, id in movers {
+    invariant every done in movers[..at] {
       every form in all_forms {
         if after[done].class.overlaps(form)
             and times_that_day(form, after[done], after)
@@ -116,7 +113,7 @@ pub fn new_repeats(chain: Chain, lessons: [Lesson]) -> List<Repeat> {
     every subject: Subject {
       every day: Day {
         if periods_with(form, subject, day, after) > periods_with(form, subject, day, lessons) {
-          any id in chain.members {
+          any id in movers {
             after[id].class.overlaps(form)
               and after[id].subject == subject
               and after[id].period.day == day
@@ -127,6 +124,20 @@ pub fn new_repeats(chain: Chain, lessons: [Lesson]) -> List<Repeat> {
   }
 
   repeats
+}
+
+// No form gains a repeat that isn't named, in any subject on any day.
+pub spec fn names_every_repeat(named: [Repeat], before: [Lesson], after: [Lesson]) -> Bool {
+  every form in all_forms {
+    every subject: Subject {
+      every day: Day {
+        if periods_with(form, subject, day, after)
+            > max(1, periods_with(form, subject, day, before)) {
+          named.any(it => it.class.overlaps(form) and it.subject == subject and it.day == day)
+        }
+      }
+    }
+  }
 }
 
 // In how many of a day's periods the form has the subject.

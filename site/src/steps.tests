@@ -27,6 +27,15 @@ test "a repeat is only mentioned if the chain brings it about" {
   expect new_repeats(follow(repeating, 2, :mon3), repeating).is_empty()
 }
 
+test "over several chains, a repeat only counts if it's still there at the end" {
+  repeating = follow(short_chain, 2, :mon2).applied_to(short_chain)
+  kept = follow(repeating, 2, :mon3).applied_to(repeating)
+  expect repeats_gained(short_chain, kept, [2])
+    == [Repeat { class: :y8b, subject: :french, day: :monday }]
+  taken_away = follow(repeating, 5, :wed1).applied_to(repeating)
+  expect repeats_gained(short_chain, taken_away, [2, 5]).is_empty()
+}
+
 test "a form's own lesson repeats its year's elective" {
   lessons = with_electives + [taught(:history, :y10a, :haddad, :room_6, :mon1)]
   expect new_repeats(follow(lessons, 4, :fri2), lessons)
