@@ -41,6 +41,21 @@ pub fn problems_in(week: Timetable) -> List<Problem> {
   found
 }
 
+// The lessons that are in some problem.
+pub fn flagged_in(week: Timetable) -> List<LessonId> {
+  claim every id in result { id < week.lessons.size }
+  claim every id in 0..week.lessons.size { result.has(id) == not week.can_be_taught(id) }
+  claim result.all_distinct(id => id)
+
+  problems = problems_in(week)
+  var found = List<LessonId>()
+  for id in 0..week.lessons.size {
+    if problems.any(problem => problem.involves(id)) { found.push(id) }
+  }
+
+  found
+}
+
 spec fn is_real(problem: Problem, week: Timetable) -> Bool {
   match problem {
     :stranded(id) =>
