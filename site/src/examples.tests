@@ -3,7 +3,7 @@ import ./lesson { Lesson, LessonId }
 import ./sample { sample_week }
 import ./school { Class, Room, Subject, Teacher }
 import ./timetable { TimeOff, Timetable }
-import ./week { Period }
+import ./week { Day, Period }
 
 pub fn taught(
   subject: Subject,
@@ -43,6 +43,31 @@ pub fn week_of(lessons: [Lesson], time_off: [TimeOff] = []) -> Timetable {
 pub const stranded_chemistry: LessonId = sample_week.lessons.find_where(
   it => it.teacher == :okafor and it.period == :fri2
 ) else panic("the sample has that lesson")
+
+pub fn lesson_at(week: Timetable, class: Class, period: Period) -> LessonId {
+  week.lessons.find_where(it => it.class == class and it.period == period)
+    else panic("the class has a lesson then")
+}
+
+// The original week, with Dr Okafor's Friday cleared by hand.
+pub const fitted_week: Timetable = cleared_by_hand()
+
+fn cleared_by_hand() -> Timetable {
+  var week = sample_week
+  moves: List<(Class, Period, Period)> =
+    [(:y11a, :fri2, :tue4), (:y8b, :fri3, :wed4), (:y7b, :fri4, :thu3), (:y10a, :fri5, :thu2)]
+  for (class, from, to) in moves {
+    week.move(lesson_at(week, class, from), to) catch _ { panic("each chain is clear") }
+  }
+
+  week
+}
+
+pub fn with_day_off(teacher: Teacher, day: Day) -> Timetable {
+  var week = fitted_week
+  week.set_time_off(teacher, day.periods(), true)
+  week
+}
 
 pub type SampleId = Int where 0 <= it < 262
 
