@@ -1,0 +1,134 @@
+// Plans, judged turn by turn against trying every move and every pair of moves by hand.
+import ./examples { Pick, week_of, with_day_off }
+import ./lesson { Lesson }
+import ./problems { problems_in }
+import ./school { Class, Room, Subject, Teacher }
+import ./timetable { TimeOff, Timetable }
+import ./turns { plan_for }
+import ./week { Day, Period }
+
+fn ids(week: Timetable) -> List<Size> { List.filled_by(week.lessons.size, id => id) }
+
+fn flagged(week: Timetable) -> List<Size> {
+  problems = problems_in(week)
+  ids(week).filter(id => problems.any(it => it.involves(id)))
+}
+
+fn moved(before: Timetable, after: Timetable) -> List<Size> {
+  ids(before).filter(id => before.lessons[id] != after.lessons[id])
+}
+
+// Every week that one accepted move of one of these lessons leads to.
+fn by_hand(week: Timetable, lessons: [Size]) -> List<Timetable> {
+  var found = List<Timetable>(), next = week
+  for id in lessons {
+    for to in Period.all {
+      if to == week.lessons[id].period or week.is_off(week.lessons[id].teacher, to) { continue }
+      next.move(id, to) catch _ { continue }
+      if not found.has(next) { found.push(next) }
+      next = week
+    }
+  }
+
+  found
+}
+
+fn sittings(form: Class, like: Lesson, week: Timetable) -> Int {
+  alike = week.lessons.filter(
+    it => it.subject == like.subject
+      and it.period.day == like.period.day
+      and it.class.forms().has(form)
+  )
+  Set.of(alike.map(it => it.period)).size
+}
+
+fn repeats(before: Timetable, after: Timetable) -> Int {
+  repeating = moved(before, after)
+    .map(id => after.lessons[id])
+    .filter(
+      it => it.class.forms().any(
+        form => sittings(form, it, after) > 1
+          and sittings(form, it, after) > sittings(form, it, before)
+      )
+    )
+  Set.of(repeating.map(it => (it.class, it.subject, it.period.day))).size
+}
+
+// A turn's length and repeats, and the weeks after each of its chains.
+data Outcome { cost: (Int, Int), weeks: List<Timetable> }
+
+fn every_turn(week: Timetable) -> List<Outcome> {
+  if flagged(week).is_empty() { return [] }
+  var turns = by_hand(week, flagged(week))
+    .map(end => Outcome { cost: (moved(week, end).size, repeats(week, end)), weeks: [end] })
+  if not turns.is_empty() { return turns }
+  for middle in by_hand(week, ids(week)) {
+    for end in by_hand(middle, flagged(middle)) {
+      length = moved(week, middle).size + moved(middle, end).size
+      turns.push(Outcome { cost: (length, repeats(week, end)), weeks: [middle, end] })
+    }
+  }
+
+  turns
+}
+
+fn expect_best_turns(start: Timetable) {
+  plan = plan_for(start)
+  weeks = plan.stages.map(it => it.week) + [plan.after]
+  expect weeks[0] == start and plan.repeats().size == repeats(start, plan.after)
+  var at = 0
+  loop {
+    turns = every_turn(weeks[at])
+    best = turns.min_by(it => it.cost) else break
+    taken = weeks[at + 1..at + 1 + best.weeks.size]
+    expect turns.any(it => it.cost == best.cost and it.weeks == taken)
+    at += taken.size
+  }
+
+  expect at == plan.stages.size
+}
+
+const open_periods: List<Period> = [:mon1, :mon2, :tue1, :tue2]
+
+data Placing { class: Pick, teacher: Pick, room: Pick, period: Pick, extra: Pick }
+
+// Everyone is off outside four periods, so chains are scarce and room has to be made.
+fn small_week(placings: [Placing], days_off: [(Pick, Pick)]) -> Timetable {
+  lessons = placings.map(it => {
+    (class, period) = (Class.all[Int(Class.y9a) + it.class % 5], open_periods[it.period % 4])
+    Lesson {
+      subject: Subject.all[it.extra % 2],
+      class,
+      teacher: Teacher.all[it.teacher % 5],
+      room: Room.all[it.room],
+      period,
+      block: if class.is_mixed { some(Int(period)) } else { none },
+      is_pinned: it.extra == 5,
+    }
+  })
+
+  var time_off = days_off.map(((teacher, period)) => TimeOff {
+    teacher: Teacher.all[teacher % 5],
+    period: open_periods[period % 4],
+  })
+
+  for teacher in Teacher.all[..5] {
+    for period in Period.all {
+      if not open_periods.has(period) { time_off.push(TimeOff { teacher, period }) }
+    }
+  }
+
+  week_of(lessons, time_off)
+}
+
+test "in a small week, each turn is the best there is, and the plan stops when there's none" (
+  placings: [Placing; 10],
+  days_off: [(Pick, Pick); 5],
+) {
+  expect_best_turns(small_week(placings, days_off))
+}
+
+test "so it is whichever day any of the school's teachers gives up" {
+  set_time_limit(120s)
+  expect_best_turns(with_day_off(each(Teacher.all), each(Day.all)))
+}
