@@ -2,6 +2,7 @@
 import extra/undo
 import ./chain { follow }
 import ./lesson { LessonId }
+import ./plan { Plan }
 import ./timetable { Obstacle, Timetable }
 import ./week { Period }
 
@@ -33,7 +34,7 @@ pub fn Revisions.advance(edit self, take week: Timetable, change: Str) {
   @history.record(replace(edit @current, Version { week, change }))
 }
 
-// Moves a lesson with its whole chain, as one change. It's the page's only way to do that.
+// Moves a lesson with its whole chain, as one change.
 pub fn Revisions.move(edit self, start: LessonId, to: Period, change: Str) fails Obstacle {
   require start < @current.week.lessons.size
   spec before = old @current.week
@@ -59,6 +60,22 @@ pub fn Revisions.move(edit self, start: LessonId, to: Period, change: Str) fails
   var next = @current.week
   next.move(start, to)
   @advance(next, change)
+}
+
+// Takes a plan's final week, as one change. Returns false if the plan is empty or for another week.
+pub fn Revisions.accept(edit self, plan: Plan, change: Str) -> Bool {
+  spec before = old @current.week
+  claim result == (plan.before == before and not plan.stages.is_empty())
+  claim if not result { identical(self, old self) }
+
+  // It adds just one step, so one undo restores the whole week.
+  claim if result { identical(@current.week, plan.after) }
+  claim if result { identical(self, (old self).advanced(plan.after, change)) }
+  claim if result { identical(@undone().current.week, before) }
+
+  if plan.before != @current.week or plan.stages.is_empty() { return false }
+  @advance(plan.after, change)
+  true
 }
 
 pub fn Revisions.undo(edit self) {

@@ -45,3 +45,15 @@ test "past 1,000 steps, only the oldest are forgotten" {
 
   expect not revisions.can_undo()
 }
+
+test "a plan is one step, and is only accepted in the week that it was made for" {
+  start = week_of(short_chain)
+  var revisions = Revisions(start), plan = Plan(start)
+  expect not revisions.accept(plan, "Empty") and not revisions.can_undo()
+  plan.add(0, :tue1)
+  plan.add(5, :wed1)
+  expect revisions.accept(plan, "Planned") and revisions.current.week == plan.after
+  expect not revisions.accept(plan, "Stale") and revisions.current.change == "Planned"
+  revisions.undo()
+  expect revisions.current.week == start and not revisions.can_undo()
+}
