@@ -5,6 +5,7 @@
 @import "./styles/panels.css";
 @import "./styles/alternatives.css";
 @import "./styles/preview.css";
+@import "./styles/plan.css";
 @import "./styles/picture.css";
 @import "./styles/overview.css";
 @import "./styles/narrow.css";

@@ -7,13 +7,17 @@ import ./glance { Glance }
 import ./lesson_table { LessonTable }
 import ./masthead { Masthead }
 import ./panels { Panels }
+import ./plan { Plan }
 import ./planner
 import ./revisions { Revisions }
 import ./timetable { Timetable }
 import ./to_fix { ToFix }
+import ./turns { plan_for }
 
 // No handler can move a chain without recording it as one change, or build a week of its own.
-claim never uses Timetable.move except [Revisions.move]
+// Planning moves chains in copies of the week, and only gives back a Plan.
+claim never uses Timetable.move except [Revisions.move, plan_for]
+claim never uses Plan.add except [plan_for]
 claim never uses Timetable.of
 
 // No handler saves over another tab's work without looking for it first.
@@ -30,7 +34,7 @@ claim never uses desk.commit except [
   desk.start_over,
 ]
 
-claim never uses Revisions.advance except [desk.commit, Revisions.move]
+claim never uses Revisions.advance except [desk.commit, Revisions.move, Revisions.accept]
 
 type Shortcut = undo | redo | back
 

@@ -5,6 +5,7 @@ import widgets/dialog
 import widgets/toasts
 import ./chain { follow }
 import ./lesson { Lesson, LessonId }
+import ./plan { Plan }
 import ./problems { Problem, problems_in }
 import ./revisions { Revisions }
 import ./rows { Row, edited, rows_of }
@@ -13,7 +14,7 @@ import ./saved_week { read_saved }
 import ./school { Teacher }
 import ./timetable { Timetable }
 import ./week { Period }
-import ./wording { lesson_count, lesson_name, move_summary, refusal }
+import ./wording { lesson_count, lesson_name, move_summary, plan_summary, refusal }
 
 live saved = storage.slot(
   "timetable",
@@ -63,6 +64,15 @@ pub fn move(id: LessonId, to: Period) {
   }
 
   save_and_announce(known)
+}
+
+// Returns false if the week is no longer the one that the plan was made for.
+pub fn accept(plan: Plan) -> Bool {
+  if not check_up_to_date() { return false }
+  known = Set.of(@problems)
+  if not @versions.accept(plan, "Fixed {plan_summary(plan)}") { return false }
+  save_and_announce(known)
+  true
 }
 
 // A paste can edit many rows at once.

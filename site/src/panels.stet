@@ -4,6 +4,7 @@ import widgets/dialog
 import ./alternatives_panel { AlternativesPanel }
 import ./desk
 import ./lesson { LessonId }
+import ./plan_preview { PlanPreview }
 import ./planner
 import ./preview { Preview }
 
@@ -21,6 +22,7 @@ task follow_window {
 
 // A key never leaves a dialog, so `on.key` passes it on for the page's shortcuts.
 pub view Panels(on.key: KeyEvent) {
+  if planner.is_planning { <PlanPreview/> }
   id = planner.opened else return
 
   if @is_narrow {

@@ -1,9 +1,13 @@
 // The lesson whose period is open, and the alternative that's being previewed. Only an id and a
 // period are kept, and the rest follows the timetable, so a preview is never out of date.
+// A plan of the whole fix can be open instead.
+import worker
 import ./alternatives { Alternative, alternatives_for }
 import ./desk
 import ./lesson { LessonId }
+import ./plan { Plan }
 import ./sheet
+import ./turns { plan_for }
 import ./week { Period }
 
 pub var opened: LessonId? = none
@@ -17,8 +21,37 @@ pub live offered: List<Alternative> = if @opened is some(id) {
 
 pub live chosen: Alternative? = @offered.first_where(it => it.chain.to == @destination)
 
+pub var is_planning = false
+pub var has_worker_failed = false
+var worked_out: Plan? = none
+
+// This is none while the plan for today's week is being worked out.
+pub live plan: Plan? = if @worked_out is some(it) and it.before == desk.week { it } else { none }
+
+// Stopping this also ends its worker.
+task work_out_plan {
+  run while @is_planning
+  restart on desk.week
+
+  @has_worker_failed = false
+  week = copy desk.week
+  @worked_out = await worker.run(() => plan_for(week))
+  @has_worker_failed = @worked_out is none
+}
+
+pub fn open_plan() { (@opened, @destination, @is_planning) = (none, none, true) }
+
+pub fn accept_plan() {
+  if @plan is some(shown) and desk.accept(shown) { close_plan() }
+}
+
+fn close_plan() {
+  (@is_planning, @worked_out) = (false, none)
+  if desk.problems.is_empty() { sheet.focus() } else { Window.focus("plan-a-fix") }
+}
+
 pub fn open(id: LessonId) {
-  (@opened, @destination) = (id, none)
+  (@opened, @destination, @is_planning) = (id, none, false)
   sheet.go_to(id, "period")
 }
 
@@ -31,9 +64,11 @@ pub fn accept() {
   close()
 }
 
-// Leaves the preview for the alternatives, or the alternatives for the table.
+// Leaves the preview for the alternatives, or the alternatives or a plan for the table.
 pub fn go_back() {
-  if @chosen is some(offer) {
+  if @is_planning {
+    close_plan()
+  } else if @chosen is some(offer) {
     Window.focus("offer-{offer.chain.to.name}")
     @destination = none
   } else if @opened is not none {

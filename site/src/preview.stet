@@ -7,15 +7,16 @@ import ./alternatives_panel { ObstacleIcon }
 import ./chain { Chain }
 import ./chain_picture { ChainPicture }
 import ./desk
+import ./lesson { LessonId }
 import ./planner
 import ./rows { Row, gather }
 import ./sheet
-import ./steps { Step, new_repeats, steps_of }
+import ./steps { Repeat, Step, new_repeats, steps_of }
 import ./subject_tag { SubjectTag }
 import ./wording { lesson_count, lesson_name, reason_for_move, refusal, repeat_warning }
 
 // The rows stay in the chain's order, so no column sorts.
-const chain_columns: List<Column> = [
+pub const chain_columns: List<Column> = [
   column("subject", "Subject", sortable: false, width: 165),
   column("period", "Move", sortable: false, width: 172),
   column("class", "Class", sortable: false, width: 78),
@@ -38,8 +39,6 @@ pub view Preview(offer: Alternative) {
 }
 
 view Heading(chain: Chain) {
-  hidden = chain.members.count(id => sheet.hides(id))
-
   <header class="panel-heading">
     <hgroup>
       <h2>
@@ -47,12 +46,18 @@ view Heading(chain: Chain) {
       </h2>
       <p>"This is a preview. Nothing has moved yet."</p>
     </hgroup>
-    if hidden > 0 {
-      <span class="badge hidden-count">
-        <Icon name={icons.eye_off}/>"Includes {hidden} hidden by your filter"
-      </span>
-    }
+    <HiddenCount gathered={chain.members}/>
   </header>
+}
+
+pub view HiddenCount(gathered: List<LessonId>) {
+  hidden = gathered.count(id => sheet.hides(id))
+
+  if hidden > 0 {
+    <span class="badge hidden-count">
+      <Icon name={icons.eye_off}/>"Includes {hidden} hidden by your filter"
+    </span>
+  }
 }
 
 view ChainTable(chain: Chain, steps: List<Step>) {
@@ -71,7 +76,7 @@ view ChainTable(chain: Chain, steps: List<Step>) {
   </data_table.Table>
 }
 
-view GatheredSubject(row: Row) {
+pub view GatheredSubject(row: Row) {
   <SubjectTag subject={row.subject}/>
   if sheet.hides(row.id) {
     <span
@@ -112,10 +117,7 @@ view Verdict(offer: Alternative) {
         <li class="success">
           <Icon name={icons.circle_check}/>"These all fit, with no clash of teacher, class or room."
         </li>
-        repeats = new_repeats(offer.chain, desk.week.lessons)
-        if not repeats.is_empty() {
-          <li class="warning"><Icon name={icons.info}/><span>{repeat_warning(repeats)}</span></li>
-        }
+        <RepeatWarning repeats={new_repeats(offer.chain, desk.week.lessons)}/>
       }
       if offer.obstacle is some(:pinned(id)) {
         <li>
@@ -132,4 +134,10 @@ view Verdict(offer: Alternative) {
       </button>
     }
   </footer>
+}
+
+pub view RepeatWarning(repeats: List<Repeat>) {
+  if not repeats.is_empty() {
+    <li class="warning"><Icon name={icons.info}/><span>{repeat_warning(repeats)}</span></li>
+  }
 }

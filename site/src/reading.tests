@@ -1,6 +1,6 @@
 // Steps that the page tests share, and ways to read back what the page shows.
 import json
-import test_tabs { BrowserTab, css, open_tab, role, wait }
+import test_tabs { BrowserTab, becomes_true, css, open_tab, role, wait }
 import ./timetable { Timetable }
 
 // The rows that are drawn, each as "subject, period, class, teacher, room".
@@ -8,6 +8,9 @@ pub fn lessons_shown(tab: BrowserTab) -> List<Text> { rows_shown(tab, ".lesson-g
 
 // The preview's rows, which also say why each lesson moves.
 pub fn chain_shown(tab: BrowserTab) -> List<Text> { rows_shown(tab, ".chain-table", 6) }
+
+// A plan's gathered rows.
+pub fn moves_shown(tab: BrowserTab) -> List<Text> { rows_shown(tab, ".moved-table", 5) }
 
 fn rows_shown(tab: BrowserTab, selector: Str, width: Size) -> List<Text> {
   cell = "{selector} tr:has(.subject-tag) td"
@@ -43,3 +46,19 @@ pub fn open_chemistry() -> BrowserTab {
 }
 
 pub fn pick(tab: BrowserTab, choice: Str) { tab.click(css("[role=option] span", text: choice)) }
+
+pub fn open_week(week: Timetable) -> BrowserTab {
+  tab = open_tab("/")
+  tab.store(:local, "timetable", json.encode(week))
+  tab.reload()
+  tab
+}
+
+pub fn plan_a_fix(tab: BrowserTab) {
+  tab.click(css("#plan-a-fix"))
+  await_plan(tab)
+}
+
+pub fn await_plan(tab: BrowserTab) {
+  expect becomes_true(10s, () => tab.count(css(".plan .verdict li")) > 0)
+}

@@ -27,7 +27,12 @@ pub view ToFix() {
     ) {
       <StickyNote/>
     }
-    <h2>"{lesson_count(@flagged.size)} to fix"</h2>
+    <div class="row">
+      <h2>"{lesson_count(@flagged.size)} to fix"</h2>
+      <button id="plan-a-fix" class="primary small end" on.click={planner.open_plan()}>
+        <Icon name={icons.route}/>"Plan a fix"
+      </button>
+    </div>
     <ul class="offers">
       for row in @flagged[..min(most_listed, @flagged.size)] { <Flagged row={row}/> }
     </ul>

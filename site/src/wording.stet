@@ -1,13 +1,17 @@
 // The sentences that explain chains and problems.
 import ./chain { Chain }
+import ./leftovers { why_left }
 import ./lesson { Lesson, LessonId, Resource, shared_resources }
+import ./plan { Plan }
 import ./problems { Problem }
 import ./steps { Repeat, Step, steps_of }
-import ./timetable { Obstacle }
+import ./timetable { Obstacle, Timetable }
 
 pub const elective_note = "An elective, which moves with those beside it"
 
 pub fn lesson_name(it: Lesson) -> Text { "{it.class.label} {it.subject.label}" }
+
+pub fn lesson_and_period(it: Lesson) -> Text { "{lesson_name(it)} on {it.period.label()}" }
 
 pub fn lesson_count(count: Int) -> Text { count.with_noun("lesson", "lessons") }
 
@@ -60,6 +64,23 @@ pub fn reason_for_move(id: LessonId, told: [Step], lessons: [Lesson]) -> Text {
 pub fn move_summary(chain: Chain, lessons: [Lesson]) -> Text {
   moved = "Moved {lesson_name(lessons[chain.members[0]])} to {chain.to.label()}"
   if chain.members.size == 1 { moved } else { "{moved}, in a chain of {chain.members.size}" }
+}
+
+// This follows "Fixes" or "Fixed".
+pub fn plan_summary(plan: Plan) -> Text {
+  chains = plan.stages.size.with_noun("chain", "chains")
+  "{lesson_count(plan.fixed().size)} in {chains}, moving {lesson_count(plan.moved().size)}"
+}
+
+pub fn reason_left(id: LessonId, week: Timetable) -> Text {
+  match why_left(id, week) {
+    :pinned => "It's pinned."
+    :overbooked(lessons, working_periods) => {
+      periods = working_periods.with_noun("working period", "working periods")
+      "{week.lessons[id].teacher.label} has {lesson_count(lessons)} and {periods}."
+    }
+    :no_way_found => "No way was found in two chains."
+  }
 }
 
 pub fn refusal(obstacle: Obstacle, chain: Chain, lessons: [Lesson]) -> Text {
