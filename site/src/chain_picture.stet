@@ -1,8 +1,8 @@
 // A chain drawn as a zigzag between its two periods. The table under it says the same in words.
 import ./chain { Chain }
-import ./desk
 import ./steps { Step }
 import ./subject_tag { SubjectIcon }
+import ./timetable { Timetable }
 import ./week { Period }
 import ./wording { lesson_name, resource_name }
 import ./zigzag { columns_needed, spots_for }
@@ -10,7 +10,7 @@ import ./zigzag { columns_needed, spots_for }
 const least_column_pixels = 56
 const most_column_pixels = 120
 
-pub view ChainPicture(chain: Chain, steps: List<Step>) {
+pub view ChainPicture(chain: Chain, steps: List<Step>, week: Timetable) {
   live spots = spots_for(steps)
   live width = columns_needed(@spots)
   live percents = @spots.map(spot => 100.0 * F64(spot.column) / F64(@width))
@@ -36,7 +36,7 @@ pub view ChainPicture(chain: Chain, steps: List<Step>) {
               label={resource_name(cause.resource)}
             />
           }
-          <Node step={step} chain={chain} left={@percents[at]}/>
+          <Node step={step} chain={chain} week={week} left={@percents[at]}/>
         </div>
       }
     </div>
@@ -56,13 +56,13 @@ view Link(from: F64, to: F64, is_rising: Bool, label: Text) {
   <span class="link-label" style.left="{from + (to - from) * 0.68}%">{label}</span>
 }
 
-view Node(step: Step, chain: Chain, left: F64) {
-  first = desk.week.lessons[step.members[0]]
-  is_culprit = step.members.any(id => desk.week.obstacle_at(id, chain) is not none)
+view Node(step: Step, chain: Chain, week: Timetable, left: F64) {
+  first = week.lessons[step.members[0]]
+  is_culprit = step.members.any(id => week.obstacle_at(id, chain) is not none)
 
   <div class="node" class.culprit={is_culprit} style.left="{left}%">
     <span class="node-icons">
-      for id in step.members { <SubjectIcon subject={desk.week.lessons[id].subject}/> }
+      for id in step.members { <SubjectIcon subject={week.lessons[id].subject}/> }
     </span>
     <span class="node-name">
       if step.members.size == 1 {

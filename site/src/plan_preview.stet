@@ -1,14 +1,17 @@
 // A plan of the whole fix, in the table's place: what it leaves, its chains, and all that it moves.
 import icons { Icon }
 import extra/data_table
+import ./alternatives { Alternative }
+import ./alternatives_panel { ChainLength }
 import ./desk
-import ./plan { Plan }
+import ./plan { Plan, Stage }
 import ./planner
-import ./preview { GatheredSubject, HiddenCount, RepeatWarning, chain_columns }
+import ./preview { ChainDetails, GatheredSubject, HiddenCount, RepeatWarning, chain_columns }
 import ./problems { flagged_in }
+import ./rows { rows_of }
 import ./sheet
 import ./subject_tag { SubjectIcon }
-import ./wording { lesson_and_period, lesson_count, plan_summary, reason_left }
+import ./wording { lesson_and_period, lesson_count, plan_summary, purpose_of, reason_left }
 
 const moved_columns = chain_columns.filter(column => column.field != "reason")
 
@@ -27,7 +30,10 @@ pub view PlanPreview() {
     <div class="preview-body">
       if planner.plan is some(plan) {
         <Leftovers plan={plan}/>
-        if not plan.stages.is_empty() { <MovedTable plan={plan}/> }
+        if not plan.stages.is_empty() {
+          <Chains plan={plan}/>
+          <MovedTable plan={plan}/>
+        }
       }
     </div>
     <Verdict/>
@@ -60,6 +66,43 @@ view Leftovers(plan: Plan) {
       </li>
     }
   </ul>
+}
+
+view Chains(plan: Plan) {
+  <h3>"Chains, in order"</h3>
+  <ol class="stages">
+    for at, stage in plan.stages key at {
+      <PlannedChain number={at + 1} stage={stage} purpose={purpose_of(at, plan.stages)}/>
+    }
+  </ol>
+}
+
+view PlannedChain(number: Int, stage: Stage, purpose: Text) {
+  var is_open = false
+
+  chain = stage.chain
+
+  <li>
+    <button class="plain stage" aria-expanded={@is_open} on.click={@is_open = not @is_open}>
+      <span class="stage-number">"{number}"</span>
+      <span class="flagged-text">
+        <strong>{purpose}</strong>
+        <small>"Between {chain.from.label()} and {chain.to.label()}"</small>
+      </span>
+      <ChainLength offer={Alternative { chain, obstacle: none }}>
+        "Chain of {chain.members.size}"
+      </ChainLength>
+      <Icon name={icons.chevron_down}/>
+    </button>
+    if @is_open {
+      <ChainDetails
+        chain={chain}
+        week={stage.week}
+        rows={rows_of(stage.week, [], stage.week)}
+        motive={if stage.fixed.is_empty() { purpose } else { "It's flagged" }}
+      />
+    }
+  </li>
 }
 
 view MovedTable(plan: Plan) {

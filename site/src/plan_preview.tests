@@ -1,7 +1,10 @@
 import test_tabs { BrowserTab, css, in_row, open_tab, wait }
 import ./examples { fitted_week, lesson_at, with_day_off }
 import ./lesson { Lesson }
-import ./reading { await_plan, moves_shown, open_week, pick, plan_a_fix, search, week_saved }
+import ./reading {
+  await_plan, chain_shown, lessons_shown, moves_shown, open_week, pick, plan_a_fix, search,
+  week_saved,
+}
 import ./sample { sample_week }
 import ./timetable { Timetable }
 
@@ -10,6 +13,12 @@ with test_tabs
 fn headline_of(tab: BrowserTab) -> Text { tab.texts(css(".plan h2")).join("") }
 
 fn left_shown(tab: BrowserTab) -> List<Text> { tab.texts(css(".leftovers li")) }
+
+fn purposes(tab: BrowserTab) -> List<Text> { tab.texts(css(".stage strong")) }
+
+fn lengths(tab: BrowserTab) -> Text {
+  tab.texts(css(".stage .length")).join(", ").replace("Chain of ", "")
+}
 
 // Accepts the plan, and compares its rows with all that changed.
 fn expect_accept_matches_preview(tab: BrowserTab, before: Timetable) {
@@ -36,6 +45,7 @@ test "a plan gathers all that it moves, changes nothing until accepted, and is o
   search(tab, "okafor")
   plan_a_fix(tab)
   expect headline_of(tab) == "Fixes 4 lessons in 4 chains, moving 16 lessons"
+  expect lengths(tab) == "2, 2, 4, 8"
   expect moves_shown(tab).size == 16 and tab.is_visible("Includes 12 hidden by your filter")
   expect moves_shown(tab).has("Chemistry, Fri 2 → Tue 4, 11A, Dr Okafor, Lab 1")
   expect moves_shown(tab).has("Chemistry, Fri 4 → Thu 3, 7B, Dr Okafor, Lab 1")
@@ -62,6 +72,7 @@ test "a pinned lesson stays, until undoing the pin has the plan worked out again
   tab.click("Pin 7B Chemistry on Fri 4")
   plan_a_fix(tab)
   expect headline_of(tab) == "Fixes 3 lessons in 3 chains, moving 8 lessons"
+  expect lengths(tab) == "2, 2, 4"
   expect left_shown(tab) == ["7B Chemistry on Fri 4 It's pinned."]
   expect tab.texts(css(".verdict li")) == ["This leaves 1 lesson to fix."]
   tab.press("ctrl+z")
@@ -77,6 +88,7 @@ test "a plan that leaves a lesson flagged says why, and can still be accepted" {
   tab = open_week(week)
   plan_a_fix(tab)
   expect headline_of(tab) == "Fixes 3 lessons in 4 chains, moving 20 lessons"
+  expect lengths(tab) == "4, 12, 2, 2"
   expect left_shown(tab)
     == ["11A French on Wed 5 Mme Dubois has 21 lessons and 20 working periods."]
   expect_accept_matches_preview(tab, week)
@@ -108,4 +120,68 @@ test "a plan with no chains has nothing to accept, and Escape leaves it" {
   expect tab.texts(css(".verdict button")) == ["Back"]
   tab.press("escape")
   expect tab.count(css(".plan")) == 0 and tab.is_disabled("Undo")
+}
+
+test "each chain says what it's for, and opens as it would be at its turn" {
+  set_time_limit(120s)
+  tab = open_week(with_day_off(:bell, :monday))
+  expect tab.texts(css(".flagged"))[0] == "8A Music Mon 1 · Miss Bell is off No chain"
+  plan_a_fix(tab)
+  expect lengths(tab) == "2, 2, 2"
+    and purposes(tab)
+      == ["Fixes 7B Music on Mon 2", "Makes room for 8A Music on Mon 1", "Fixes 8A Music on Mon 1"]
+  expect tab.texts(css(".verdict .warning")) == ["More than once in a day: 7B Maths (Mon)."]
+  expect chain_shown(tab).is_empty()
+  for purpose in purposes(tab)[..2] { tab.click(css(".stage strong", text: purpose)) }
+  expect chain_shown(tab) == [
+    "Music, Mon 2 → Fri 3, 7B, Miss Bell, Music room, It's flagged",
+    "English, Fri 3 → Mon 2, 7B, Mrs Fraser, Room 1, Frees 7B for Music",
+    "English, Mon 1 → Fri 5, 7B, Mrs Fraser, Room 1, Makes room for 8A Music on Mon 1",
+    "Maths, Fri 5 → Mon 1, 7B, Ms Chen, Room 4, Frees 7B for English",
+  ]
+  expect tab.texts(css(".node")) == ["7B Music", "7B English", "7B English", "7B Maths"]
+  tab.click("Accept plan")
+  expect tab.is_visible("The week fits!")
+}
+
+test "a lesson that moves twice is gathered once, and each chain has it where it is by then" {
+  set_time_limit(120s)
+  week = with_day_off(:price, :thursday)
+  tab = open_week(week)
+  plan_a_fix(tab)
+  expect headline_of(tab) == "Fixes 3 lessons in 5 chains, moving 23 lessons"
+  expect lengths(tab) == "2, 2, 7, 4, 9"
+  expect tab.texts(css(".verdict .warning"))[0].split_text(", ").list().size == 9
+  expect moves_shown(tab).filter(row => row.starts_with("Maths") and row.contains("11A"))
+    == ["Maths, Tue 5 → Thu 3, 11A, Mr Abara, Room 3"]
+  for subject in ["Art", "Music", "Drama"] {
+    for move in ["Thu 3 → Fri 5, 10A+B", "Thu 2 → Tue 5, 11A+B"] {
+      expect moves_shown(tab).count(row => row.starts_with("{subject}, {move}")) == 1
+    }
+  }
+
+  expect_accept_matches_preview(tab, week)
+  tab.click("Undo")
+  plan_a_fix(tab)
+  for number in 1..=5 { tab.click(css(".stage-number", text: "{number}")) }
+  maths = chain_shown(tab).filter(row => row.starts_with("Maths") and row.contains("11A, Mr Abara"))
+  expect maths.map(row => row.cut_text(", 11A").0)
+    == ["Maths, Tue 5 → Thu 2", "Maths, Thu 2 → Thu 3"]
+  expect tab.count(css(".culprit, .blocked")) == 0
+}
+
+test "one chain fixes both lessons of a clash, and the edit that caused it stays" {
+  set_time_limit(120s)
+  tab = open_week(fitted_week)
+  expect tab.is_visible("The week fits!") and not tab.is_visible("Plan a fix")
+  search(tab, "11a chemistry tuesday")
+  tab.click(in_row("11A", "Lab 1"))
+  pick(tab, "Lab 2")
+  week = week_saved(tab)
+  plan_a_fix(tab)
+  expect headline_of(tab) == "Fixes 2 lessons in 1 chain, moving 4 lessons"
+  expect purposes(tab) == ["Fixes 8A Biology on Tue 4, 11A Chemistry on Tue 4"]
+  expect moves_shown(tab).has("Biology, Tue 4 → Thu 2, 8A, Mrs Moss, Lab 2")
+  expect_accept_matches_preview(tab, week)
+  expect lessons_shown(tab) == ["Chemistry, Tue 4, 11A, Dr Okafor, Lab 2"]
 }

@@ -11,9 +11,10 @@ import ./lesson { LessonId }
 import ./planner
 import ./rows { Row, gather }
 import ./sheet
-import ./steps { Repeat, Step, new_repeats, steps_of }
+import ./steps { Repeat, new_repeats, steps_of }
 import ./subject_tag { SubjectTag }
-import ./wording { lesson_count, lesson_name, reason_for_move, refusal, repeat_warning }
+import ./timetable { Timetable }
+import ./wording { lesson_count, lesson_name, reason_for_move, refusal, repeat_warning, your_move }
 
 // The rows stay in the chain's order, so no column sorts.
 pub const chain_columns: List<Column> = [
@@ -26,13 +27,10 @@ pub const chain_columns: List<Column> = [
 ]
 
 pub view Preview(offer: Alternative) {
-  live steps = steps_of(offer.chain, desk.week.lessons)
-
   <section class="preview sheet-of-paper" aria-label="Preview">
     <Heading chain={offer.chain}/>
     <div class="preview-body">
-      <ChainPicture chain={offer.chain} steps={@steps}/>
-      <ChainTable chain={offer.chain} steps={@steps}/>
+      <ChainDetails chain={offer.chain} week={desk.week} rows={desk.rows}/>
     </div>
     <Verdict offer={offer}/>
   </section>
@@ -60,16 +58,22 @@ pub view HiddenCount(gathered: List<LessonId>) {
   }
 }
 
-view ChainTable(chain: Chain, steps: List<Step>) {
-  live gathered = gather(steps, desk.rows)
+// A chain's picture and its reasons. `rows` are all of the week's, and `motive` is why the first
+// lesson moves.
+pub view ChainDetails(chain: Chain, week: Timetable, rows: List<Row>, motive: Text = your_move) {
+  live steps = steps_of(chain, week.lessons)
+  live gathered = gather(@steps, rows)
   live table = data_table.table(@gathered, row => "{row.id}", chain_columns, is_paged: false)
 
+  <ChainPicture chain={chain} steps={@steps} week={week}/>
   <data_table.Table table={@table} label="Lessons in the chain" class="chain-table">
     view cell(row, field) {
       match field {
         "subject" => <GatheredSubject row={row}/>
-        "period" => <Move row={row} chain={chain}/>
-        "reason" => <span class="reason">{reason_for_move(row.id, steps, desk.week.lessons)}</span>
+        "period" => <Move row={row} chain={chain} week={week}/>
+        "reason" => <span class="reason">
+          {reason_for_move(row.id, @steps, week.lessons, motive)}
+        </span>
         else => "{sheet.cell_text(row, field)}"
       }
     }
@@ -90,14 +94,14 @@ pub view GatheredSubject(row: Row) {
   }
 }
 
-view Move(row: Row, chain: Chain) {
-  obstacle = desk.week.obstacle_at(row.id, chain)
+view Move(row: Row, chain: Chain, week: Timetable) {
+  obstacle = week.obstacle_at(row.id, chain)
 
   <span class="move" class.blocked={obstacle is not none}>
     "{row.period.label()} → "
     <strong>{chain.opposite(row.period).label()}</strong>
     if obstacle is some(culprit) {
-      why = refusal(culprit, chain, desk.week.lessons)
+      why = refusal(culprit, chain, week.lessons)
       <span class="row-mark" role="img" tabindex="0" aria-label={why} data-tip={why}>
         <ObstacleIcon obstacle={culprit}/>
       </span>

@@ -2,12 +2,13 @@
 import ./chain { Chain }
 import ./leftovers { why_left }
 import ./lesson { Lesson, LessonId, Resource, shared_resources }
-import ./plan { Plan }
+import ./plan { Plan, Stage }
 import ./problems { Problem }
 import ./steps { Repeat, Step, steps_of }
 import ./timetable { Obstacle, Timetable }
 
 pub const elective_note = "An elective, which moves with those beside it"
+pub const your_move = "Your move"
 
 pub fn lesson_name(it: Lesson) -> Text { "{it.class.label} {it.subject.label}" }
 
@@ -42,12 +43,17 @@ pub fn story_of(chain: Chain, lessons: [Lesson]) -> Text {
   if untold == 0 { "{story}." } else { "{story}, and moves {untold} more." }
 }
 
-pub fn reason_for_move(id: LessonId, told: [Step], lessons: [Lesson]) -> Text {
+pub fn reason_for_move(
+  id: LessonId,
+  told: [Step],
+  lessons: [Lesson],
+  motive: Str = your_move,
+) -> Text {
   step =
     told.first_where(it => it.members.has(id)) else panic("each member of a chain is in a step")
   leader = step.leader(lessons)
   if id != leader { return "Stays beside {lessons[leader].subject.label}" }
-  cause = step.cause else return "Your move"
+  cause = step.cause else return motive
   mover = told[cause.step]
 
   // "Frees 11A for 11A French" would say the class twice.
@@ -70,6 +76,17 @@ pub fn move_summary(chain: Chain, lessons: [Lesson]) -> Text {
 pub fn plan_summary(plan: Plan) -> Text {
   chains = plan.stages.size.with_noun("chain", "chains")
   "{lesson_count(plan.fixed().size)} in {chains}, moving {lesson_count(plan.moved().size)}"
+}
+
+// What a plan's chain is for. One that makes room does so for the lesson that starts the next.
+pub fn purpose_of(at: Size, stages: [Stage]) -> Text {
+  stage = stages[at]
+  if stage.fixed.is_empty() {
+    next = stages[at + 1]
+    return "Makes room for {lesson_and_period(next.week.lessons[next.chain.members[0]])}"
+  }
+
+  "Fixes {stage.fixed.map(id => lesson_and_period(stage.week.lessons[id])).join(", ")}"
 }
 
 pub fn reason_left(id: LessonId, week: Timetable) -> Text {

@@ -29,3 +29,28 @@
   border-radius: 12px;
   background: var(--warning-soft);
 }
+
+.stages { display: grid; grid-template-columns: minmax(0, 1fr); gap: 6px; margin: 0 16px; padding: 0 }
+
+.stages > li {
+  margin: 0;
+  border: 1px solid var(--border);
+  border-radius: 12px;
+  list-style: none;
+}
+
+.stage {
+  display: flex;
+  align-items: center;
+  gap: 10px;
+  width: 100%;
+  padding: 6px 11px;
+  border-radius: inherit;
+  text-align: start;
+  white-space: normal;
+  cursor: pointer;
+}
+
+.stage:hover, .stage[aria-expanded="true"] { background: var(--selected) }
+.stage[aria-expanded="true"] > svg { rotate: 180deg }
+.stage-number { min-width: 1.2em; color: var(--muted-foreground); font-weight: 700; text-align: center }
