@@ -1,4 +1,4 @@
-// Where the alternatives and the preview go. They're beside the table and in its place, unless the
+// Where the alternatives and the previews go. They're beside the table and in its place, unless the
 // window is narrow. There they cover the page, so they're dialogs.
 import widgets/dialog
 import ./alternatives_panel { AlternativesPanel }
@@ -22,7 +22,10 @@ task follow_window {
 
 // A key never leaves a dialog, so `on.key` passes it on for the page's shortcuts.
 pub view Panels(on.key: KeyEvent) {
-  if planner.is_planning { <PlanPreview/> }
+  if planner.is_planning {
+    if @is_narrow { <CoveringPlan on.key={on.key(value)}/> } else { <PlanPreview/> }
+  }
+
   id = planner.opened else return
 
   if @is_narrow {
@@ -56,4 +59,17 @@ view Covering(id: LessonId, on.key: KeyEvent) {
       <Preview key={offer.chain.to} offer={offer}/>
     </dialog.Dialog>
   }
+}
+
+view CoveringPlan(on.key: KeyEvent) {
+  task clear_the_way { desk.withdraw_announcement() }
+
+  <dialog.Dialog
+    class="preview-screen"
+    aria-label="Plan"
+    on.keydown={on.key(event)}
+    on.close={planner.go_back()}
+  >
+    <PlanPreview/>
+  </dialog.Dialog>
 }

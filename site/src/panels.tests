@@ -1,5 +1,9 @@
 import test_tabs { BrowserTab, css, in_row, open_tab, wait }
-import ./reading { choose, lessons_shown, open_chemistry, pick, search, week_saved }
+import ./examples { fitted_week }
+import ./reading {
+  await_plan, choose, open_week, plan_a_fix, lessons_shown, open_chemistry, pick, search,
+  week_saved,
+}
 import ./sample { sample_week }
 
 with test_tabs
@@ -81,4 +85,40 @@ test "the alternatives follow the window's width, and leave a wide one's table u
   pick(tab, "Gym")
   expect lessons_shown(tab)[1] == "Chemistry, Fri 3, 8B, Dr Okafor, Gym"
   expect tab.texts(css(".alternatives h2")) == ["Move 11A Chemistry"]
+}
+
+test "on a phone, a plan covers the page, with Back and Accept in reach" {
+  set_time_limit(180s)
+  tab = open_week(fitted_week)
+  tab.resize(390, 800)
+  tab.click("Time off")
+  tab.type("Whose time off", "Ms Price (Drama)")
+  for button in ["Off on Thursday", "Done"] { tab.click(button) }
+  plan_a_fix(tab)
+  expect tab.texts(css(":modal h2")) == ["Fixes 3 lessons in 5 chains, moving 23 lessons"]
+  for button in [tab.bounding_box("Back"), tab.bounding_box("Accept plan")] {
+    expect button.x >= 0.0 and button.x + button.width <= 390.0
+    expect button.y >= 0.0 and button.y + button.height <= 800.0
+  }
+
+  tab.click(css(".stage-number", text: "5"))
+  expect not tab.overflows_horizontally(css(".preview-body"))
+  expect_focus_stays_in(tab, ".plan")
+  tab.click("Accept plan")
+  expect tab.is_visible("The week fits!") and tab.count(css(":modal")) == 0
+}
+
+test "on a phone, the keys still undo under a plan, and leave it" {
+  set_time_limit(120s)
+  tab = open_after_a_move(390)
+  tab.press("escape")
+  plan_a_fix(tab)
+  tab.focus("Accept plan")
+  tab.press("ctrl+z")
+  await_plan(tab)
+  expect tab.texts(css(":modal h2")) == ["Fixes 4 lessons in 4 chains, moving 16 lessons"]
+  expect tab.count(css(".plan:focus-within")) == 1
+  tab.press("escape")
+  expect tab.count(css(".plan")) == 0 and tab.is_focused("Plan a fix")
+  expect week_saved(tab) == sample_week
 }

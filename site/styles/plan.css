@@ -10,6 +10,8 @@
   text-transform: uppercase;
 }
 
+.plan .verdict { align-items: end }
+.plan .verdict ul { align-self: center }
 .plan small { color: var(--muted-foreground); line-height: inherit }
 
 .leftovers {
@@ -38,6 +40,8 @@
   border-radius: 12px;
   list-style: none;
 }
+
+.stages .chain-table { border-radius: 0 0 12px 12px }
 
 .stage {
   display: flex;

@@ -7,6 +7,8 @@
 .preview-body { flex: 1; overflow-y: auto }
 .hidden-count { background: var(--card) }
 
+/* A data table otherwise reaches 10 pixels past each side, and the preview would scroll sideways. */
+.chain-table { margin-inline: 0; padding-inline: 0 }
 .chain-table :is(td, th):first-child { padding-inline-start: 16px }
 .chain-table .reason { color: var(--muted-foreground); font-size: 0.82rem }
 
