@@ -28,7 +28,7 @@ pub view AlternativesPanel(id: LessonId) {
         <span><Icon name={icons.pin}/>"Pin"</span>
       </p>
       <h3>"Shortest first"</h3>
-      if @possible.is_empty() { <p class="alert warning">{advice_when_stuck(moving)}</p> }
+      if @possible.is_empty() { <AdviceWhenStuck id={id}/> }
       <ol class="offers possible">
         for rank, offer in @possible key offer.chain.to {
           <Offer offer={offer} takes_focus={rank == 0}/>
@@ -44,9 +44,30 @@ pub view AlternativesPanel(id: LessonId) {
   </aside>
 }
 
-fn advice_when_stuck(moving: Lesson) -> Text {
-  if moving.is_pinned { return "This lesson is pinned, so it stays where it is." }
-  "Every chain is refused. Choose one to see what stops it, or move another lesson first."
+view AdviceWhenStuck(id: LessonId) {
+  row = desk.rows[id]
+
+  <div class="alert warning advice">
+    if row.is_pinned {
+      <p>"This lesson is pinned, so it stays where it is."</p>
+    } else if row.status.needs_fixing {
+      <p>"Every chain is refused. Choose one to see what stops it."</p>
+    } else {
+      <p>
+        "Every chain is refused. Choose one to see what stops it, or move another lesson first."
+      </p>
+    }
+    if row.status.needs_fixing {
+      <p>
+        <button class="link" on.click={planner.open_plan()}>"Plan a fix"</button>
+        if row.is_pinned {
+          " looks for other lessons to move."
+        } else {
+          " looks for another chain to make room."
+        }
+      </p>
+    }
+  </div>
 }
 
 view Heading(moving: Lesson, takes_focus: Bool) {

@@ -1,5 +1,6 @@
 import test_tabs { css, in_row, open_tab }
-import ./reading { filter_by, open_chemistry, search }
+import ./examples { with_day_off }
+import ./reading { await_plan, filter_by, open_chemistry, open_week, search }
 
 with test_tabs
 
@@ -43,6 +44,30 @@ test "a pinned lesson has nowhere to go" {
   tab.click("Move 7A PE on Mon 1")
   expect tab.is_visible("This lesson is pinned, so it stays where it is.")
   expect tab.texts(css(".story")) == List.filled(24, "7A PE is pinned to Mon 1.")
+}
+
+test "a flagged lesson that has no chain points to Plan a fix" {
+  set_time_limit(120s)
+  tab = open_week(with_day_off(:bell, :monday))
+  tab.resize(each(1280, 390), 800)
+  tab.click(css(".flagged", showing: "8A Music"))
+  expect tab.texts(css(".advice p")) == [
+    "Every chain is refused. Choose one to see what stops it.",
+    "Plan a fix looks for another chain to make room.",
+  ]
+  tab.click(css(".advice button"))
+  await_plan(tab)
+  expect tab.is_visible("Makes room for 8A Music on Mon 1") and tab.count(css(".alternatives")) == 0
+  expect tab.is_focused("Back")
+}
+
+test "so does a pinned one, but only if it's flagged" {
+  tab = open_chemistry()
+  tab.click("Pin 11A Chemistry on Fri 2")
+  pinned = "This lesson is pinned, so it stays where it is."
+  expect tab.texts(css(".advice p")) == [pinned, "Plan a fix looks for other lessons to move."]
+  for button in ["Time off", "Off on Friday", "Done"] { tab.click(button) }
+  expect tab.texts(css(".advice p")) == [pinned]
 }
 
 test "an elective names the lessons that go with it" {

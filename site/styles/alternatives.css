@@ -23,6 +23,9 @@
 
 .legend span { display: inline-flex; align-items: center; gap: 4px }
 
+.advice { display: grid; gap: 6px }
+.advice .link { font-weight: 700 }
+
 .offers { display: grid; gap: 6px }
 .offers.refused { gap: 0 }
 
