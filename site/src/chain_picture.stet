@@ -5,7 +5,7 @@ import ./subject_tag { SubjectIcon }
 import ./timetable { Timetable }
 import ./week { Period }
 import ./wording { lesson_name, resource_name }
-import ./zigzag { columns_needed, spots_for }
+import ./zigzag { Corner, columns_needed, gap_height, line_between, spots_for }
 
 const least_column_pixels = 56
 const most_column_pixels = 120
@@ -26,13 +26,13 @@ pub view ChainPicture(chain: Chain, steps: List<Step>, week: Timetable) {
       style.max-width="{@width * most_column_pixels}px"
     >
       for at, step in steps key at {
-        is_upper = @spots[at].is_upper
-        <div class="step" class.upper={is_upper} style.animation-delay="{at * 60}ms">
+        subject = week.lessons[step.leader(week.lessons)].subject
+        <div class="step subject-{subject.name}" class.upper={@spots[at].is_upper} style.animation-delay="{at * 60}ms">
           if step.cause is some(cause) {
             <Link
-              from={@percents[cause.step]}
-              to={@percents[at]}
-              is_rising={is_upper}
+              corners={line_between(@spots[cause.step], @spots[at])}
+              width={@width}
+              left={@percents[at]}
               label={resource_name(cause.resource)}
             />
           }
@@ -47,13 +47,12 @@ view LaneName(from: Period, to: Period) {
   <span>"{from.label()} → "<strong>{to.label()}</strong></span>
 }
 
-// `from` and `to` are percentages of the width. The label is nearer the end, where the links from
-// one cause have spread apart.
-view Link(from: F64, to: F64, is_rising: Bool, label: Text) {
-  (start, end) = if is_rising { (100, 0) } else { (0, 100) }
-
-  <svg class="link-line"><line x1="{from}%" y1="{start}%" x2="{to}%" y2="{end}%"/></svg>
-  <span class="link-label" style.left="{from + (to - from) * 0.68}%">{label}</span>
+// A line and its label have the color of the lesson that they lead to.
+view Link(corners: List<Corner>, width: Int, left: F64, label: Text) {
+  <svg class="link-line" viewBox="0 0 {width} {gap_height}" preserveAspectRatio="none">
+    <polyline points={corners.map(it => "{it.column},{it.y}").join(" ")}/>
+  </svg>
+  <span class="link-label" style.left="{left}%">{label}</span>
 }
 
 view Node(step: Step, chain: Chain, week: Timetable, left: F64) {

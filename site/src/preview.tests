@@ -152,12 +152,28 @@ test "the picture has each lesson in its lane, linked by what it shares with the
   expect tab.texts(css(".step.upper .node")) == ["11A Chemistry", "11B French"]
   expect tab.texts(css(".step:not(.upper) .node")) == ["11A French", "11B PE"]
   expect tab.texts(css(".link-label")) == ["11A", "Mme Dubois", "11B"]
-  ends = ["x1", "y1", "x2", "y2"].map(
-    name => tab.attribute(css(".step.upper .link-line line"), name) else ""
-  )
-  expect ends == ["40%", "100%", "60%", "0%"]
+  expect tab.attribute(css(".step.upper .link-line"), "viewBox") == "0 0 5 104"
+  expect tab.attribute(css(".step.upper polyline"), "points") == "2,120 3,120 3,74 3,30 3,0"
   choose(tab, "Mon 5")
   expect tab.texts(css(".node.culprit")).has("11A English")
+}
+
+test "in a branching chain, each label is by its own lesson, in the room that other lines leave" {
+  set_time_limit(120s)
+  tab = open_chemistry()
+  tab.resize(each(1400, 390), 800)
+  choose(tab, "Mon 5")
+  wait(2s)
+  gap = tab.bounding_box(css(".step:nth-child(2) .link-line"))
+  for number in 2..=tab.count(css(".step")) {
+    step = ".step:nth-child({number})"
+    (label, node) =
+      (tab.bounding_box(css("{step} .link-label")), tab.bounding_box(css("{step} .node-icons")))
+    expect (label.x + label.width / 2.0 - node.x - node.width / 2.0).abs() < 1.0
+    top = if node.y < gap.y { gap.y } else { gap.y + gap.height - 30.0 }
+    expect top <= label.y and label.y + label.height <= top + 30.0
+    expect label.width < 100.0
+  }
 }
 
 test "a pin that refuses a chain can be taken out from its preview" {

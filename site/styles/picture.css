@@ -1,8 +1,9 @@
-/* A chain's picture: two lanes, and the gap that its links cross. */
+/* A chain's picture: two lanes, and the gap that its links cross. zigzag.stet has the gap's
+   height, and keeps other lines out of the 30 pixels beside each lane where a label is. */
 
 .chain-picture {
   --lane: 64px;
-  --crossing: 76px;
+  --crossing: 104px;
   --bands: linear-gradient(
     var(--desk) var(--lane),
     var(--card) 0 calc(var(--lane) + var(--crossing)),
@@ -38,16 +39,23 @@
 .step > * { position: absolute }
 
 .link-line { top: var(--lane); width: 100%; height: var(--crossing); overflow: visible }
-.link-line line { stroke: var(--ring); stroke-width: 2.5; stroke-linecap: round; opacity: 0.45 }
+
+.link-line polyline {
+  fill: none;
+  stroke: var(--subject-mark);
+  stroke-width: 2.5;
+  stroke-linejoin: round;
+  vector-effect: non-scaling-stroke;
+}
 
 .link-label {
-  top: calc(var(--lane) + var(--crossing) * 0.68);
+  top: calc(var(--lane) + var(--crossing) - 15px);
   z-index: 1;
   padding: 0 6px;
-  border: 1px solid color-mix(in srgb, var(--ring) 45%, transparent);
+  border: 2px solid var(--subject-mark);
   border-radius: 99px;
   background: var(--card);
-  color: var(--primary-text);
+  color: var(--subject-ink);
   font-size: 0.7rem;
   font-weight: 600;
   line-height: 1.5;
@@ -57,6 +65,7 @@
 
 .node {
   top: calc(var(--lane) + var(--crossing));
+  z-index: 1;
   display: flex;
   flex-direction: column;
   align-items: center;
@@ -65,7 +74,7 @@
   translate: -50% 0;
 }
 
-.upper .link-label { top: calc(var(--lane) + var(--crossing) * 0.32) }
+.upper .link-label { top: calc(var(--lane) + 15px) }
 .upper .node { top: 0; flex-direction: column-reverse }
 
 .node-icons { display: flex; gap: 2px; border-radius: 10px; font-size: 1.15rem }
