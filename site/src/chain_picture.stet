@@ -27,7 +27,11 @@ pub view ChainPicture(chain: Chain, steps: List<Step>, week: Timetable) {
     >
       for at, step in steps key at {
         subject = week.lessons[step.leader(week.lessons)].subject
-        <div class="step subject-{subject.name}" class.upper={@spots[at].is_upper} style.animation-delay="{at * 60}ms">
+        <div
+          class="step subject-{subject.name}"
+          class.upper={@spots[at].is_upper}
+          style.animation-delay="{at * 60}ms"
+        >
           if step.cause is some(cause) {
             <Link
               corners={line_between(@spots[cause.step], @spots[at])}

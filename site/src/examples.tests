@@ -54,8 +54,9 @@ pub const fitted_week: Timetable = cleared_by_hand()
 
 fn cleared_by_hand() -> Timetable {
   var week = sample_week
-  moves: List<(Class, Period, Period)> =
-    [(:y11a, :fri2, :tue4), (:y8b, :fri3, :wed4), (:y7b, :fri4, :thu3), (:y10a, :fri5, :thu2)]
+  moves: List<(Class, Period, Period)> = [
+    (:y11a, :fri2, :tue4), (:y8b, :fri3, :wed4), (:y7b, :fri4, :thu3), (:y10a, :fri5, :thu2),
+  ]
   for (class, from, to) in moves {
     week.move(lesson_at(week, class, from), to) catch _ { panic("each chain is clear") }
   }

@@ -7,7 +7,9 @@ import ./timetable { Timetable }
 pub fn lessons_shown(tab: BrowserTab) -> List<Text> { rows_shown(tab, ".lesson-grid", 5) }
 
 // The preview's rows, which also say why each lesson moves.
-pub fn chain_shown(tab: BrowserTab) -> List<Text> { rows_shown(tab, ".chain-table:not(.moved-table)", 6) }
+pub fn chain_shown(tab: BrowserTab) -> List<Text> {
+  rows_shown(tab, ".chain-table:not(.moved-table)", 6)
+}
 
 // A plan's gathered rows.
 pub fn moves_shown(tab: BrowserTab) -> List<Text> { rows_shown(tab, ".moved-table", 5) }

@@ -1,7 +1,7 @@
 // Choosing a plan's chains, a turn at a time. Each turn fixes a lesson and flags none, so the turns
 // run out.
 import ./chain { Chain, follow }
-import ./lesson { LessonId }
+import ./lesson { Lesson, LessonId }
 import ./plan { Plan, moved_between }
 import ./problems { flagged_in }
 import ./steps { repeats_gained }
@@ -15,7 +15,13 @@ fn Turn.length(self) -> Int { @chains.sum(chain => chain.members.size) }
 
 fn Turn.repeat_count(self, week: Timetable) -> Size {
   var after = week.lessons
-  for chain in @chains { after = chain.applied_to(after) }
+  for chain in @chains {
+    invariant after.size == week.lessons.size
+      and every id, was in week.lessons { after[id] == Lesson { ..was, period: after[id].period } }
+
+    after = chain.applied_to(after)
+  }
+
   repeats_gained(week.lessons, after, moved_between(week.lessons, after)).size
 }
 

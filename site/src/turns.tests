@@ -1,5 +1,4 @@
 import ./examples { fitted_week, lesson_at, with_day_off }
-import ./lesson { Lesson }
 import ./sample { sample_week }
 import ./wording { lesson_name, repeat_warning }
 
