@@ -42,7 +42,7 @@ fn sittings(form: Class, like: Lesson, week: Timetable) -> Int {
   Set.of(alike.map(it => it.period)).size
 }
 
-fn repeats(before: Timetable, after: Timetable) -> Int {
+fn repeats(before: Timetable, after: Timetable) -> Set<(Class, Subject, Day)> {
   repeating = moved(before, after)
     .map(id => after.lessons[id])
     .filter(
@@ -51,7 +51,7 @@ fn repeats(before: Timetable, after: Timetable) -> Int {
           and sittings(form, it, after) > sittings(form, it, before)
       )
     )
-  Set.of(repeating.map(it => (it.class, it.subject, it.period.day))).size
+  Set.of(repeating.map(it => (it.class, it.subject, it.period.day)))
 }
 
 // A turn's length and repeats, and the weeks after each of its chains.
@@ -60,12 +60,12 @@ data Outcome { cost: (Int, Int), weeks: List<Timetable> }
 fn every_turn(week: Timetable) -> List<Outcome> {
   if flagged(week).is_empty() { return [] }
   var turns = by_hand(week, flagged(week))
-    .map(end => Outcome { cost: (moved(week, end).size, repeats(week, end)), weeks: [end] })
+    .map(end => Outcome { cost: (moved(week, end).size, repeats(week, end).size), weeks: [end] })
   if not turns.is_empty() { return turns }
   for middle in by_hand(week, ids(week)) {
     for end in by_hand(middle, flagged(middle)) {
       length = moved(week, middle).size + moved(middle, end).size
-      turns.push(Outcome { cost: (length, repeats(week, end)), weeks: [middle, end] })
+      turns.push(Outcome { cost: (length, repeats(week, end).size), weeks: [middle, end] })
     }
   }
 
@@ -75,7 +75,9 @@ fn every_turn(week: Timetable) -> List<Outcome> {
 fn expect_best_turns(start: Timetable) {
   plan = plan_for(start)
   weeks = plan.stages.map(it => it.week) + [plan.after]
-  expect weeks[0] == start and plan.repeats().size == repeats(start, plan.after)
+  expect weeks[0] == start
+  (named, gained) = (plan.repeats(), repeats(start, plan.after))
+  expect named.size == gained.size and named.all(it => gained.has((it.class, it.subject, it.day)))
   var at = 0
   loop {
     turns = every_turn(weeks[at])
