@@ -61,6 +61,15 @@ These hold for any week of this school's teachers, rooms and classes. They take 
 - Whenever a chain leaves a form with a subject in several periods of a day, and in more than before, that's among the repeats that are found (steps.stet). That none is found falsely, and that the preview and the offer show them all, is only tested.
 - The lessons that are found beside an elective are all the rest of its block (lesson.stet).
 
+**Plans**
+
+- Each of a plan's chains could be accepted by hand in the week that the earlier ones leave, and the last leaves the plan's final week (plan.stet).
+- A plan changes only periods. It moves no pinned lesson, parts no electives and flags no lesson that wasn't flagged, and every lesson that it moves ends unflagged (plan.stet, timetable.stet).
+- The lessons that it lists as moved are just those that differ in the final week, once each. Those that it lists as fixed are just those that were flagged and no longer are. No form gains a repeat that isn't found (plan.stet). That none is found falsely, and that the preview shows these lists, is only tested.
+- Accepting gives exactly the plan's final week, as one step, and one undo brings back the whole week before it. A plan is refused just when it has no chains or was made for another week (revisions.stet).
+- A lesson that's left is said to be pinned just when it is. Its teacher is only said to have too many lessons if it's in their time off, and the two numbers are right (leftovers.stet). That this reason is given whenever it applies is only tested.
+- All of that would hold for a plan that did nothing. **Choosing the chains is only tested** (turns.stet): that each turn is the shortest, how ties go, and that the plan stops just when no turn is left.
+
 **Edits and flags**
 
 - No move or edit parts a block of electives, or adds or removes a lesson. Editing a lesson changes no other lesson, no period and nobody's time off. Marking time off changes just the periods asked for, and no lesson (timetable.stet). An edit overwrites no detail that you left alone, even if another tab has changed it meanwhile (rows.stet). What a cell or a paste asks to change is only tested.
@@ -71,19 +80,21 @@ These hold for any week of this school's teachers, rooms and classes. They take 
 - Accepting a chain adds exactly one step, and one undo brings back the whole week before it. A refused chain adds none (revisions.stet).
 - After a run of changes, a run of undos brings back each earlier week in turn, provided that the history hasn't filled up (retracing.stet). That it's full at 1,000 steps, and then forgets just the oldest, is only tested.
 - Any number of redos takes back as many undos exactly, and the other way round (retracing.stet). A new change leaves nothing to redo (revisions.stet).
-- The compiler checks that no handler moves a chain except by the function that records it, or builds a week from a list of lessons (app.stet). Periods also change when a whole week is put back: by Undo or Redo, from storage, or by going back to the original.
+- The compiler checks that no handler moves a chain except by the function that records it, or in the planner's copies of the week, or builds a week from a list of lessons (app.stet). Periods also change when a whole week is put in place: by accepting a plan, by Undo or Redo, from storage, or by going back to the original.
 
 **Saving**
 
 - No handler saves unless the check for another tab's work has said yes (app.stet). That this check finds such work is only tested, and it can miss a save in the same few milliseconds.
-- The function that goes back to the original week is only called after a yes to a question, and the compiler checks that only it, edits, pins, time off and moves add a step (app.stet). The question's words, and when it's left unasked, are only tested.
+- The function that goes back to the original week is only called after a yes to a question, and the compiler checks that only it, edits, pins, time off, moves and plans add a step (app.stet). The question's words, and when it's left unasked, are only tested.
 - A week that's read from storage has the original's number of lessons and its blocks of electives, each in one period. Any such week that the JSON reader accepts, with its blocks numbered as before, is opened (saved_week.stet).
 
 ## What's only tested
 
-No proof says what's in the page's vars, in desk.stet, planner.stet and sheet.stet. So it's only tested that each button makes the right call once, that an edit, a paste, a pin or time off is one step, and that a preview follows a week that changes under it. After every event in a page test, a `tested claim` checks that the week on show is the last that this tab saved or read, unless saving failed.
+No proof says what's in the page's vars, in desk.stet, planner.stet and sheet.stet. So it's only tested that each button makes the right call once, that an edit, a paste, a pin or time off is one step, and that a preview or a plan follows a week that changes under it. After every event in a page test, a `tested claim` checks that the week on show is the last that this tab saved or read, unless saving failed.
 
-All that the page draws and says is only tested too: the table, searching, the editors and who they say is free, the preview with its picture and its reasons, the flags, the wording of refusals, the warning of repeats, what covers a narrow screen, saving and the download. So is the sample week. Page tests read these back. Generated sessions of edits and moves are checked against a plain count of bookings, and mixes of changes, undos and redos against a plain list. The start and end of every name are typed with overlapping keys. On generated weeks, flags and warnings of repeats are compared with plain searches.
+All that the page draws and says is only tested too: the table, searching, the editors and who they say is free, the preview with its picture and its reasons, the flags, the wording of refusals, the warning of repeats, what covers a narrow screen, saving and the download. So is the sample week. Page tests read these back. Generated sessions of edits and moves are checked against a plain count of bookings, and mixes of changes, undos and redos against a plain list. The start and end of every name are typed with overlapping keys. On generated weeks, flags and warnings of repeats are compared with plain searches. Each turn of a plan is compared with trying every move and every pair of moves, on small generated weeks and for each teacher giving up each day.
+
+Planning runs in a worker, and its speed was measured by hand in Chromium. One teacher's day took about 0.2 seconds, and weeks with 90 to 262 lessons flagged up to 1.5. With every lesson saved into one period it took about 4, and the page never paused for more than 0.2. If the worker's script can't be loaded, the page says so, which was also tried by hand.
 
 ## What's checked as it runs
 
@@ -91,7 +102,7 @@ A saved week is checked when it's read. If it's damaged, parts a block of electi
 
 ## Stet's parts
 
-Both tables are extra/data_table, and the main one uses its grid. The page also uses the starter's look, extra/undo, icons, and the combobox, dialog, menus, shortcuts, toasts and tooltips widgets. Two that might have fitted are left out:
+The tables are extra/data_table, and the main one uses its grid. The page also uses the starter's look, extra/undo, icons, and the combobox, dialog, menus, shortcuts, toasts and tooltips widgets. Two that might have fitted are left out:
 
 - The five-by-five calendars aren't data tables, since they have no records to sort or filter.
 - The two columns aren't extra/panes, since they have to stack on a narrow screen.
