@@ -9,11 +9,15 @@ A school's lessons in one editable table, where changing a period shows the whol
 
 Larkfield School is invented. It has 262 lessons, 16 teachers, two busy labs, and ten forms without a free period between them. The week fitted until Dr Okafor gave up Fridays, and now four chemistry lessons have to move.
 
+## An open question
+
+What should happen to a plan's chain that can't be made without an earlier one that you've left out? Moving its lessons anyway would cause a clash, and following it afresh would be a new chain. For now it's left out too, and says which chain it needs (rule 21).
+
 ## Using it
 
 - **Click a period,** or a lesson in the list to fix. Every other period is offered, shortest chain first, with what it would disturb or why it's refused.
 - **Choose one** to preview it. The chain is drawn between its two periods and its rows are gathered, including any that your filter hides. Nothing changes until you press Move.
-- **Plan a fix,** in the list to fix, works out a run of chains for all the flagged lessons, and previews it. Open any of its chains to see its picture and its reasons. Nothing changes until you accept.
+- **Plan a fix,** in the list to fix, works out a run of chains for all the flagged lessons, and previews it. Open any of its chains to see its picture and its reasons, or untick one to leave it out. Nothing changes until you accept.
 - **Click a subject, class, teacher or room** to edit it. The choices say who's free then. The pin keeps a lesson in its period, and Time off marks when a teacher is away.
 - **Sort** by a header, and search, filter or group from the toolbar.
 - **The keys** are a spreadsheet's, with copy and paste. Enter opens a cell or shows its whole note, Escape goes back, and Ctrl+Z or ⌘Z undoes.
@@ -37,10 +41,13 @@ Undo goes back up to 1,000 steps. The week is saved in the browser, but those st
 13. A plan is a run of chains, each of which you could accept by hand in the week that the earlier ones leave. It grows in turns, until nothing is flagged or no turn is left. A turn is the shortest chain that moves a flagged lesson. If there's none, it's the two chains in a row, of least total length, whose second does. A tie goes to the turn that brings fewer repeats, counted from the week before it to the week after it. The same week always gives the same plan.
 14. **A plan isn't always the best one.** It never goes back on a turn or looks more than two chains ahead, so another run may move fewer lessons, bring fewer repeats or fix more.
 15. A plan only changes periods. It never flags a lesson that wasn't flagged, moves a pinned lesson or parts electives, and every lesson that it moves ends unflagged.
-16. A plan's preview gathers each lesson that ends in another period, once, whatever the filter, and names the repeats that the final week has gained over today's. Each lesson that stays flagged gets the first reason that applies: it's pinned, it's in the time off of a teacher who has more lessons than working periods, or no way was found in two chains.
-17. Accepting a plan gives exactly the week that its preview showed, as one step to undo. A plan with no chains can't be accepted. If the week changes under an open plan, here or in another tab, it's worked out again. Opening a lesson's alternatives closes it.
+16. A plan's preview gathers each lesson that ends in another period, once, whatever the filter, and names the repeats that the final week has gained over today's. Each lesson that stays flagged gets the first reason that applies: its chain is left out (the whole plan would have fixed it), it's pinned, it's in the time off of a teacher who has more lessons than working periods, or no way was found in two chains.
+17. Accepting a plan gives exactly the week that its preview showed, as one step to undo. A plan with no chains, or none ticked, can't be accepted. If the week changes under an open plan, here or in another tab, it's worked out again. Opening a lesson's alternatives closes it.
 18. Planning one teacher's day takes two seconds at most. However long a plan takes, the page says that it's working, and Back or Escape gives up.
 19. In a chain's picture, each label is on its own line, just before the lesson that the line leads to. No other line runs behind it.
+20. Each of a plan's chains has a tick box. Accepting applies just the ticked chains, in their order, and the preview and the notice describe just those. A chain that's left out keeps its place and its number, is never applied, and has no new chain put in its place. Ticking starts no search, and adds nothing to Undo.
+21. A chain stays ticked only if it would still move the same lessons between the same periods, after the ticked chains before it. Otherwise it's left out too, and names the chains that it needs. Its box is disabled until it can be made again, and then goes back to how you had it. So rules 1 and 15 hold whatever you untick. A chain that only makes room stays ticked if you leave out the one that it makes room for.
+22. The ticks last while the plan is open, at any window size. A plan that's opened afresh, or worked out again, has every box ticked.
 
 ## What's proved
 
