@@ -1,10 +1,13 @@
 // Plans, judged turn by turn against trying every move and every pair of moves by hand.
 import ./examples { Pick, week_of, with_day_off }
 import ./lesson { Lesson }
+import ./plan { Plan }
 import ./problems { problems_in }
 import ./school { Class, Room, Subject, Teacher }
+import ./selection { select }
 import ./timetable { TimeOff, Timetable }
 import ./turns { plan_for }
+import ./wording { purpose_of }
 import ./week { Day, Period }
 
 fn ids(week: Timetable) -> List<Size> { List.filled_by(week.lessons.size, id => id) }
@@ -133,4 +136,51 @@ test "in a small week, each turn is the best there is, and the plan stops when t
 test "so it is whichever day any of the school's teachers gives up" {
   set_time_limit(120s)
   expect_best_turns(with_day_off(each(Teacher.all), each(Day.all)))
+}
+
+fn journeys(before: Timetable, after: Timetable) -> List<(Size, Period, Period)> {
+  moved(before, after).map(id => (id, before.lessons[id].period, after.lessons[id].period))
+}
+
+// Makes each chain that isn't left out by hand, and keeps it if it did just what was planned.
+fn expect_same_as_by_hand(whole: Plan, left_out: [Size]) {
+  chosen = select(whole, left_out)
+  listed = chosen.listed(whole)
+  weeks = whole.stages.map(it => it.week) + [whole.after]
+  var week = whole.before, made = List<Size>()
+  for at, stage in whole.stages {
+    var next = week
+    _ = next.move(stage.chain.members[0], stage.chain.to) catch _ {}
+    is_as_planned = journeys(week, next) == journeys(weeks[at], weeks[at + 1])
+    needed = chosen.needed_by(at, whole)
+    expect needed.is_empty() == is_as_planned and needed.all(it => it < at and not made.has(it))
+    if left_out.has(at) or not is_as_planned { continue }
+    still_flagged = flagged(next)
+    fixed = flagged(week).filter(id => not still_flagged.has(id))
+    expect listed[at].fixed == fixed
+    expect purpose_of(at, listed).starts_with("Fixes") == not fixed.is_empty()
+    week = next
+    made.push(at)
+  }
+
+  expect chosen.ticked == made and chosen.plan.after == week
+  known = problems_in(whole.before)
+  expect problems_in(week).all(problem => known.has(problem))
+}
+
+test "in a small week, any choice of chains is the same as making those by hand" (
+  placings: [Placing; 10],
+  days_off: [(Pick, Pick); 5],
+) {
+  whole = plan_for(small_week(placings, days_off))
+  positions: List<Size> = List.filled_by(whole.stages.size, at => at)
+  for mask in 0..1 << positions.size {
+    expect_same_as_by_hand(whole, positions.filter(at => (mask >> at) % 2 == 1))
+  }
+}
+
+test "so is leaving out any one chain, whichever day a teacher gives up" {
+  set_time_limit(120s)
+  whole = plan_for(with_day_off(each(Teacher.all), each(Day.all)))
+  for at in 0..whole.stages.size { expect_same_as_by_hand(whole, [at]) }
 }

@@ -1,6 +1,6 @@
 // A plan with some of its chains left out. The rest are added to a new Plan, so all that's claimed
 // of a plan holds for them too.
-import ./chain { follow }
+import ./chain { follow, forces }
 import ./plan { Plan, Stage }
 import ./timetable { Timetable }
 
@@ -62,4 +62,31 @@ fn is_unchanged_in(stage: Stage, week: Timetable) -> Bool {
 fn Selection.week_at(self, at: Size) -> read Timetable {
   turn = @ticked.count(earlier => earlier < at)
   if turn < @plan.stages.size { @plan.stages[turn].week } else { @plan.after }
+}
+
+// The left-out chains that this one can't be made without. Each would have fetched one of its
+// lessons, or taken another out of its way.
+pub fn Selection.needed_by(self, at: Size, whole: Plan) -> List<Size> {
+  chain = whole.stages[at].chain
+  planned = whole.stages[at].week.lessons
+  var needed = List<Size>()
+  for id, it in @week_at(at).lessons {
+    if it == planned[id] { continue }
+    is_in_the_way = chain.members.any(member => forces(planned[member], it, chain.from, chain.to))
+    if not is_in_the_way and not chain.members.has(id) { continue }
+    mover = whole.stages[..at].find_last_where(
+      stage => stage.chain.members.has(id) and stage.week.lessons[id] == it
+    ) else panic("the whole plan moved the lesson on from here")
+    if not needed.has(mover) { needed.push(mover) }
+  }
+
+  needed.sorted()
+}
+
+// All of the whole plan's stages, with each ticked one as it now is, since it may fix other
+// lessons.
+pub fn Selection.listed(self, whole: Plan) -> List<Stage> {
+  var stages = whole.stages
+  for turn, at in @ticked { stages[at] = @plan.stages[turn] }
+  stages
 }
