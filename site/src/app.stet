@@ -10,14 +10,15 @@ import ./panels { Panels }
 import ./plan { Plan }
 import ./planner
 import ./revisions { Revisions }
+import ./selection { select }
 import ./timetable { Timetable }
 import ./to_fix { ToFix }
 import ./turns { plan_for }
 
 // No handler can move a chain without recording it as one change, or build a week of its own.
-// Planning moves chains in copies of the week, and only gives back a Plan.
-claim never uses Timetable.move except [Revisions.move, plan_for]
-claim never uses Plan.add except [plan_for]
+// Planning, and leaving chains out, move chains in copies of the week, and only give back a Plan.
+claim never uses Timetable.move except [Revisions.move, plan_for, select]
+claim never uses Plan.add except [plan_for, select]
 claim never uses Timetable.of
 
 // No handler saves over another tab's work without looking for it first.

@@ -3,11 +3,17 @@ import ./lesson { LessonId }
 import ./timetable { Timetable }
 import ./week { Period }
 
-pub type Reason = pinned | overbooked(lessons: Int, working_periods: Int) | no_way_found
+pub type Reason =
+  | chain_left_out
+  | pinned
+  | overbooked(lessons: Int, working_periods: Int)
+  | no_way_found
 
-pub fn why_left(id: LessonId, week: Timetable) -> Reason {
+// `fixable` are the lessons that the plan fixes when no chain is left out.
+pub fn why_left(id: LessonId, week: Timetable, fixable: [LessonId]) -> Reason {
   require id < week.lessons.size
-  claim (result == :pinned) == week.lessons[id].is_pinned
+  claim (result == :chain_left_out) == fixable.has(id)
+  claim (result == :pinned) == (week.lessons[id].is_pinned and not fixable.has(id))
 
   // A teacher is only said to have too many lessons if that's so, and the numbers are right.
   claim if result is :overbooked(lessons, working_periods) {
@@ -18,6 +24,7 @@ pub fn why_left(id: LessonId, week: Timetable) -> Reason {
       and week.is_off(week.lessons[id].teacher, week.lessons[id].period)
   }
 
+  if fixable.has(id) { return :chain_left_out }
   it = week.lessons[id]
   if it.is_pinned { return :pinned }
   taught = week.lessons.count(other => other.teacher == it.teacher)

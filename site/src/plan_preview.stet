@@ -1,21 +1,27 @@
-// A plan of the whole fix, in the table's place: what it leaves, its chains, and all that it moves.
+// A plan of the whole fix, in the table's place: its chains, what it leaves, and all that it moves.
 import icons { Icon }
 import extra/data_table
 import ./alternatives { Alternative }
 import ./alternatives_panel { ChainLength }
 import ./desk
+import ./lesson { LessonId }
 import ./plan { Plan, Stage }
 import ./planner
 import ./preview { ChainDetails, GatheredSubject, HiddenCount, RepeatWarning, chain_columns }
 import ./problems { flagged_in }
 import ./rows { rows_of }
+import ./selection { Selection }
 import ./sheet
 import ./subject_tag { SubjectIcon }
-import ./wording { lesson_and_period, lesson_count, plan_summary, purpose_of, reason_left }
+import ./wording {
+  left_out_note, lesson_and_period, lesson_count, plan_summary, purpose_of, reason_left,
+}
 
 const moved_columns = chain_columns.filter(column => column.field != "reason")
 
-live is_working = planner.plan is none and not planner.has_worker_failed
+live has_chains = planner.whole_plan is some(whole) and not whole.stages.is_empty()
+live can_accept = planner.selection is some(it) and not it.ticked.is_empty()
+live is_working = planner.whole_plan is none and not planner.has_worker_failed
 
 pub view PlanPreview() {
   <section class="preview plan sheet-of-paper" aria-label="Plan" tabindex="-1">
@@ -25,15 +31,14 @@ pub view PlanPreview() {
         <h2>{headline()}</h2>
         <p>"This is a preview. Nothing has moved yet."</p>
       </hgroup>
-      if planner.plan is some(plan) { <HiddenCount gathered={plan.moved()}/> }
+      if planner.selection is some(it) { <HiddenCount gathered={it.plan.moved()}/> }
     </header>
     <div class="preview-body">
-      if planner.plan is some(plan) {
-        <Leftovers plan={plan}/>
-        if not plan.stages.is_empty() {
-          <Chains plan={plan}/>
-          <MovedTable plan={plan}/>
-        }
+      if planner.whole_plan is some(whole) and planner.selection is some(it) {
+        // The chains come first, so that what a tick changes doesn't push their boxes about.
+        if @has_chains { <Chains whole={whole} selection={it}/> }
+        <Leftovers plan={it.plan} fixable={whole.fixed()}/>
+        if @can_accept { <MovedTable plan={it.plan}/> }
       }
     </div>
     <Verdict/>
@@ -45,12 +50,16 @@ fn headline() -> Text {
     return "The planner couldn't be loaded. Go back, and try again."
   }
 
-  plan = planner.plan else return "Working out a plan…"
-  if not plan.stages.is_empty() { return "Fixes {plan_summary(plan)}" }
+  selection = planner.selection else return "Working out a plan…"
+  if @can_accept { return "Fixes {plan_summary(selection.plan)}" }
+  if @has_chains {
+    return "Every chain is left out, so there's nothing to accept"
+  }
+
   if desk.problems.is_empty() { "There's nothing to fix" } else { "This plan has no chains" }
 }
 
-view Leftovers(plan: Plan) {
+view Leftovers(plan: Plan, fixable: List<LessonId>) {
   live left = flagged_in(plan.after).sorted_by(id => Int(plan.after.lessons[id].period))
 
   if @left.is_empty() { return }
@@ -61,33 +70,66 @@ view Leftovers(plan: Plan) {
       <li>
         <SubjectIcon subject={it.subject}/>
         <span class="flagged-text">
-          <strong>{lesson_and_period(it)}</strong><small>{reason_left(id, plan.after)}</small>
+          <strong>{lesson_and_period(it)}</strong>
+          <small>{reason_left(id, plan.after, fixable)}</small>
         </span>
       </li>
     }
   </ul>
 }
 
-view Chains(plan: Plan) {
+view Chains(whole: Plan, selection: Selection) {
+  live stages = selection.listed(whole)
+
   <h3>"Chains, in order"</h3>
   <ol class="stages">
-    for at, stage in plan.stages key at {
-      <PlannedChain number={at + 1} stage={stage} purpose={purpose_of(at, plan.stages)}/>
+    for at, stage in @stages key at {
+      <PlannedChain
+        number={at + 1}
+        stage={stage}
+        purpose={purpose_of(at, @stages)}
+        is_ticked={selection.ticked.has(at)}
+        needed={selection.needed_by(at, whole)}
+        on.tick={planner.set_ticked(at, value)}
+      />
     }
   </ol>
 }
 
-view PlannedChain(number: Int, stage: Stage, purpose: Text) {
+view PlannedChain(
+  number: Int,
+  stage: Stage,
+  purpose: Text,
+  is_ticked: Bool,
+  needed: List<Size>,
+  on.tick: Bool,
+) {
   var is_open = false
 
   chain = stage.chain
 
-  <li>
+  <li class.left-out={not is_ticked}>
+    <label class="stage-tick">
+      <input
+        type="checkbox"
+        aria-label="Include chain {number}"
+        aria-describedby="stage-{number}"
+        checked={is_ticked}
+        disabled={not needed.is_empty()}
+        on.change={on.tick(checked)}
+      />
+    </label>
     <button class="plain stage" aria-expanded={@is_open} on.click={@is_open = not @is_open}>
       <span class="stage-number">"{number}"</span>
-      <span class="flagged-text">
+      <span id="stage-{number}" class="flagged-text">
         <strong>{purpose}</strong>
-        <small>"Between {chain.from.label()} and {chain.to.label()}"</small>
+        <small>
+          if is_ticked {
+            "Between {chain.from.label()} and {chain.to.label()}"
+          } else {
+            {left_out_note(needed)}
+          }
+        </small>
       </span>
       <ChainLength offer={Alternative { chain, obstacle: none }}>
         "Chain of {chain.members.size}"
@@ -127,21 +169,21 @@ view MovedTable(plan: Plan) {
 view Verdict() {
   <footer class="verdict">
     <ul role="status">
-      if planner.plan is some(plan) {
-        left = flagged_in(plan.after).size
+      if planner.selection is some(it) {
+        left = flagged_in(it.plan.after).size
         if left == 0 {
           <li class="success"><Icon name={icons.circle_check}/>"This leaves nothing to fix."</li>
         } else {
           <li><Icon name={icons.flag}/>"This leaves {lesson_count(left)} to fix."</li>
         }
-        <RepeatWarning repeats={plan.repeats()}/>
+        <RepeatWarning repeats={it.plan.repeats()}/>
       }
     </ul>
     <button autofocus on.click={planner.go_back()}>"Back"</button>
-    if @is_working {
-      <button class="primary" disabled>"Accept plan"</button>
-    } else if planner.plan is some(plan) and not plan.stages.is_empty() {
+    if @can_accept {
       <button class="primary" on.click={planner.accept_plan()}>"Accept plan"</button>
+    } else if @is_working or @has_chains {
+      <button class="primary" disabled>"Accept plan"</button>
     }
   </footer>
 }

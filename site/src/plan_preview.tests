@@ -3,7 +3,7 @@ import ./examples { fitted_week, lesson_at, with_day_off }
 import ./lesson { Lesson }
 import ./reading {
   await_plan, chain_shown, lessons_shown, moves_shown, open_week, pick, plan_a_fix, search,
-  week_saved,
+  ticks_shown, toggle_chain, week_saved,
 }
 import ./sample { sample_week }
 import ./timetable { Timetable }
@@ -184,4 +184,155 @@ test "one chain fixes both lessons of a clash, and the edit that caused it stays
   expect moves_shown(tab).has("Biology, Tue 4 → Thu 2, 8A, Mrs Moss, Lab 2")
   expect_accept_matches_preview(tab, week)
   expect lessons_shown(tab) == ["Chemistry, Tue 4, 11A, Dr Okafor, Lab 2"]
+}
+
+fn notes(tab: BrowserTab) -> List<Text> { tab.texts(css(".stage small")) }
+
+test "with a chain left out, the preview, the week and the notice have just the others" {
+  set_time_limit(120s)
+  tab = open_tab("/")
+  search(tab, "okafor")
+  plan_a_fix(tab)
+  expect ticks_shown(tab) == "xxxx" and tab.count(css(".left-out")) == 0
+  toggle_chain(tab, 4)
+  expect ticks_shown(tab) == "xxx-" and lengths(tab) == "2, 2, 4, 8"
+  expect tab.texts(css(".left-out .stage small")) == ["Left out"]
+  expect headline_of(tab) == "Fixes 3 lessons in 3 chains, moving 8 lessons"
+  expect moves_shown(tab).size == 8 and tab.is_visible("Includes 5 hidden by your filter")
+  expect tab.texts(css(".verdict li")) == ["This leaves 1 lesson to fix."]
+  expect left_shown(tab) == ["7B Chemistry on Fri 4 Its chain is left out."]
+  expect_accept_matches_preview(tab, sample_week)
+  expect tab.is_visible("Fixed 3 lessons in 3 chains, moving 8 lessons.")
+  expect tab.texts(css(".flagged strong")) == ["7B Chemistry"]
+  tab.click("Undo")
+  expect week_saved(tab) == sample_week and tab.is_disabled("Undo")
+}
+
+test "the keyboard leaves a chain out and puts it back, and a fresh plan has them all" {
+  set_time_limit(120s)
+  tab = open_tab("/")
+  plan_a_fix(tab)
+  tab.focus(css(".stages > li:nth-child(2) .stage"))
+  for key in ["tab", "space"] { tab.press(key) }
+  expect ticks_shown(tab) == "xx-x" and tab.is_focused("Include chain 3")
+  expect headline_of(tab) == "Fixes 3 lessons in 3 chains, moving 12 lessons"
+  expect tab.texts(css(".verdict .warning")) == ["More than once in a day: 7A English (Thu)."]
+  expect left_shown(tab) == ["11A Chemistry on Fri 2 Its chain is left out."]
+  expect tab.texts(css(".stage-number")) == ["1", "2", "3", "4"] and lengths(tab) == "2, 2, 4, 8"
+  expect tab.is_disabled("Undo") and tab.stored(:local, "timetable") is none
+  tab.press("space")
+  expect headline_of(tab) == "Fixes 4 lessons in 4 chains, moving 16 lessons"
+  tab.press("space")
+  expect ticks_shown(tab) == "xx-x"
+  tab.click("Back")
+  plan_a_fix(tab)
+  expect ticks_shown(tab) == "xxxx"
+}
+
+test "a pinned lesson keeps its own reason, and undoing the pin ticks every box" {
+  set_time_limit(120s)
+  tab = open_tab("/")
+  search(tab, "okafor friday")
+  tab.click("Pin 7B Chemistry on Fri 4")
+  plan_a_fix(tab)
+  toggle_chain(tab, 3)
+  expect headline_of(tab) == "Fixes 2 lessons in 2 chains, moving 4 lessons"
+  expect left_shown(tab)
+    == ["11A Chemistry on Fri 2 Its chain is left out.", "7B Chemistry on Fri 4 It's pinned."]
+  tab.press("ctrl+z")
+  await_plan(tab)
+  expect ticks_shown(tab) == "xxxx"
+}
+
+test "leaving a chain out may bring a repeat that the whole plan doesn't have" {
+  set_time_limit(120s)
+  week = with_day_off(:bell, :monday)
+  tab = open_week(week)
+  plan_a_fix(tab)
+  toggle_chain(tab, 1)
+  expect headline_of(tab) == "Fixes 1 lesson in 2 chains, moving 4 lessons"
+  expect tab.texts(css(".verdict .warning"))
+    == ["More than once in a day: 7B English (Fri), 7B Maths (Mon)."]
+  expect_accept_matches_preview(tab, week)
+  expect tab.texts(css(".flagged .flagged-text")) == ["7B Music Mon 2 · Miss Bell is off"]
+}
+
+test "the ticks last when the window is resized, and a finger works them" {
+  set_time_limit(120s)
+  tab = open_week(with_day_off(:dubois, :wednesday))
+  tab.resize(1440, 900)
+  plan_a_fix(tab)
+  toggle_chain(tab, 2)
+  for (width, height) in [(1440, 900), (390, 800)] {
+    tab.resize(width, height)
+    expect ticks_shown(tab) == "x-xx"
+    expect headline_of(tab) == "Fixes 2 lessons in 3 chains, moving 8 lessons"
+    expect tab.texts(css(".verdict .warning")) == ["More than once in a day: 9A English (Wed)."]
+    expect left_shown(tab) == [
+      "9A French on Wed 1 Its chain is left out.",
+      "11A French on Wed 5 Mme Dubois has 21 lessons and 20 working periods.",
+    ]
+  }
+
+  for button in [tab.bounding_box("Back"), tab.bounding_box("Accept plan")] {
+    expect button.x >= 0.0 and button.x + button.width <= 390.0
+    expect button.y >= 0.0 and button.y + button.height <= 800.0
+  }
+
+  // A tap so soon after the click, on a box that has been drawn afresh, would be a double press.
+  wait(1s)
+  tab.tap("Include chain 2")
+  expect ticks_shown(tab) == "xxxx" and chain_shown(tab).is_empty()
+
+  // A near miss counts too, and the box stays under the finger.
+  box = tab.bounding_box("Include chain 4")
+  for ticks in ["xxx-", "xxxx"] {
+    tab.finger_down(css(".stages > li:nth-child(4) .stage-tick"), 6.0, 10.0)
+    tab.finger_up()
+    expect ticks_shown(tab) == ticks and tab.bounding_box("Include chain 4") == box
+  }
+}
+
+test "with none ticked there's nothing to accept, but the list stays" {
+  set_time_limit(120s)
+  var week = fitted_week
+  id = lesson_at(week, :y11a, :tue4)
+  week.revise(id, Lesson { ..week.lessons[id], room: :lab_2 })
+  tab = open_week(week)
+  plan_a_fix(tab)
+  toggle_chain(tab, 1)
+  expect headline_of(tab) == "Every chain is left out, so there's nothing to accept"
+  expect left_shown(tab) == [
+    "8A Biology on Tue 4 Its chain is left out.",
+    "11A Chemistry on Tue 4 Its chain is left out.",
+  ]
+  expect tab.count(css(".moved-table")) == 0 and tab.is_disabled("Accept plan")
+  toggle_chain(tab, 1)
+  expect_accept_matches_preview(tab, week)
+  expect tab.is_visible("The week fits!")
+}
+
+test "a chain that needs a left-out one goes with it, says so, and comes back as it was" {
+  set_time_limit(120s)
+  week = with_day_off(:price, :thursday)
+  tab = open_week(week)
+  plan_a_fix(tab)
+  toggle_chain(tab, 2)
+  expect ticks_shown(tab) == "x-###"
+  toggle_chain(tab, 2)
+  expect ticks_shown(tab) == "xxxxx"
+  for number in [5, 2] { toggle_chain(tab, number) }
+  expect notes(tab)[1..] == [
+    "Left out",
+    "Left out: needs chain 2",
+    "Left out: needs chain 3",
+    "Left out: needs chain 4",
+  ]
+  toggle_chain(tab, 2)
+  expect ticks_shown(tab) == "xxxx-"
+  toggle_chain(tab, 2)
+  expect headline_of(tab) == "Fixes 1 lesson in 1 chain, moving 2 lessons"
+  expect left_shown(tab).map(it => it.ends_with("Its chain is left out.")) == [true, true]
+  expect_accept_matches_preview(tab, week)
+  expect tab.is_visible("2 lessons to fix")
 }

@@ -6,6 +6,7 @@ import ./alternatives { Alternative, alternatives_for }
 import ./desk
 import ./lesson { LessonId }
 import ./plan { Plan }
+import ./selection { Selection, select }
 import ./sheet
 import ./turns { plan_for }
 import ./week { Period }
@@ -25,15 +26,25 @@ pub var is_planning = false
 pub var has_worker_failed = false
 var worked_out: Plan? = none
 
+// The positions of the chains that have been unticked.
+var left_out: List<Size> = []
+
 // This is none while the plan for today's week is being worked out.
-pub live plan: Plan? = if @worked_out is some(it) and it.before == desk.week { it } else { none }
+pub live whole_plan: Plan? = if @worked_out is some(it) and it.before == desk.week {
+  it
+} else {
+  none
+}
+
+// What the preview shows, and accepting takes.
+pub live selection: Selection? = @whole_plan.map(whole => select(whole, @left_out))
 
 // Stopping this also ends its worker.
 task work_out_plan {
   run while @is_planning
   restart on desk.week
 
-  @has_worker_failed = false
+  (@has_worker_failed, @left_out) = (false, [])
   week = copy desk.week
   @worked_out = await worker.run(() => plan_for(week))
   @has_worker_failed = @worked_out is none
@@ -41,8 +52,13 @@ task work_out_plan {
 
 pub fn open_plan() { (@opened, @destination, @is_planning) = (none, none, true) }
 
+pub fn set_ticked(at: Size, is_ticked: Bool) {
+  @left_out.retain(other => other != at)
+  if not is_ticked { @left_out.push(at) }
+}
+
 pub fn accept_plan() {
-  if @plan is some(shown) and desk.accept(shown) { close_plan() }
+  if @selection is some(shown) and desk.accept(shown.plan) { close_plan() }
 }
 
 fn close_plan() {

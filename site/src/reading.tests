@@ -64,3 +64,14 @@ pub fn plan_a_fix(tab: BrowserTab) {
 pub fn await_plan(tab: BrowserTab) {
   expect becomes_true(10s, () => tab.count(css(".plan .verdict li")) > 0)
 }
+
+pub fn toggle_chain(tab: BrowserTab, number: Int) { tab.click("Include chain {number}") }
+
+// A plan's boxes in order, as "x" if ticked, "-" if not, and "#" if it's unticked and disabled.
+pub fn ticks_shown(tab: BrowserTab) -> Text {
+  marks = List.filled_by(tab.count(css(".stages > li")), at => {
+    box = "Include chain {at + 1}"
+    if tab.is_checked(box) { "x" } else if tab.is_disabled(box) { "#" } else { "-" }
+  })
+  marks.join("")
+}

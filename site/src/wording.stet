@@ -89,8 +89,17 @@ pub fn purpose_of(at: Size, stages: [Stage]) -> Text {
   "Fixes {stage.fixed.map(id => lesson_and_period(stage.week.lessons[id])).join(", ")}"
 }
 
-pub fn reason_left(id: LessonId, week: Timetable) -> Text {
-  match why_left(id, week) {
+// What's said of a chain that's left out. `needed` are the positions of those that it relies on.
+pub fn left_out_note(needed: [Size]) -> Text {
+  numbers = needed.map(at => "{at + 1}")
+  last = numbers.last() else return "Left out"
+  if numbers.size == 1 { return "Left out: needs chain {last}" }
+  "Left out: needs chains {numbers[..numbers.size - 1].join(", ")} and {last}"
+}
+
+pub fn reason_left(id: LessonId, week: Timetable, fixable: [LessonId]) -> Text {
+  match why_left(id, week, fixable) {
+    :chain_left_out => "Its chain is left out."
     :pinned => "It's pinned."
     :overbooked(lessons, working_periods) => {
       periods = working_periods.with_noun("working period", "working periods")

@@ -48,3 +48,9 @@ test "a long list of repeats is given in full" {
   expect repeat_warning(repeats)
     == "More than once in a day: 7A PE (Mon), 7A PE (Tue), 7A PE (Wed), 7A PE (Thu), 7A PE (Fri)."
 }
+
+test "a chain that's left out names all those that it needs, by their numbers" {
+  expect left_out_note([]) == "Left out" and left_out_note([0]) == "Left out: needs chain 1"
+  expect left_out_note([0, 2]) == "Left out: needs chains 1 and 3"
+  expect left_out_note([0, 2, 3]) == "Left out: needs chains 1, 3 and 4"
+}
