@@ -3,7 +3,9 @@ import json
 import test_tabs { css, open_tab, wait }
 import ./examples { fitted_week, with_day_off }
 import ./lesson { Lesson }
-import ./reading { await_plan, open_chemistry, open_week, plan_a_fix, week_saved }
+import ./reading {
+  await_plan, open_chemistry, open_week, plan_a_fix, ticks_shown, toggle_chain, week_saved,
+}
 
 with test_tabs
 
@@ -79,4 +81,50 @@ test "with every lesson flagged, the plan names them all" {
   plan_a_fix(tab)
   expect tab.is_visible("This leaves 262 lessons to fix.")
   expect tab.count(css(".leftovers li")) == 262
+}
+
+test "ticking starts no search, and pressing Plan a fix again keeps the ticks" {
+  set_time_limit(120s)
+  tab = open_tab("/")
+  plan_a_fix(tab)
+  always(
+    () => not tab.is_visible("Working out a plan…"),
+    () => {
+      toggle_chain(tab, 1)
+      plan_a_fix(tab)
+      wait(5s)
+    },
+  )
+
+  expect ticks_shown(tab) == "-xxx"
+}
+
+test "the ticks don't outlast a look at a lesson's alternatives, or an undo and a redo" {
+  set_time_limit(120s)
+  tab = open_chemistry()
+  reading.choose(tab, "Tue 4")
+  tab.click("Move 4 lessons")
+  plan_a_fix(tab)
+  toggle_chain(tab, 1)
+  tab.click(css(".flagged", showing: "8B Chemistry"))
+  tab.press("escape")
+  plan_a_fix(tab)
+  expect ticks_shown(tab) == "xxx"
+  toggle_chain(tab, 1)
+  for keys in ["ctrl+z", "ctrl+y"] { tab.press(keys) }
+  await_plan(tab)
+  expect ticks_shown(tab) == "xxx"
+}
+
+test "every box is ticked again after another tab's change, whether or not it was heard" {
+  set_time_limit(120s)
+  is_heard = each(true, false)
+  tab = open_tab("/")
+  plan_a_fix(tab)
+  toggle_chain(tab, 1)
+  theirs = with_day_off(:bell, :monday)
+  tab.store(:local, "timetable", json.encode(theirs), is_heard: is_heard)
+  if not is_heard { tab.click("Accept plan") }
+  wait(1s)
+  expect ticks_shown(tab) == "xxx" and week_saved(tab) == theirs
 }
