@@ -23,9 +23,18 @@ pub type Plan {
   }
   // Only periods change, and never a pinned lesson's.
   claim @after.lessons.size == @before.lessons.size and @after.time_off == @before.time_off
+  claim every stage in @stages {
+    stage.week.lessons.size == @before.lessons.size
+      and stage.week.time_off == @before.time_off
+      and every id in stage.chain.members { id < @before.lessons.size }
+  }
   claim every id, was in @before.lessons {
     @after.lessons[id] == Lesson { ..was, period: @after.lessons[id].period }
       and (not was.is_pinned or @after.lessons[id].period == was.period)
+  }
+  // A lesson that's in none of the chains stays where it is.
+  claim every id, was in @before.lessons {
+    @after.lessons[id] == was or @stages.any(stage => stage.chain.members.has(id))
   }
   // No lesson becomes flagged, and none that's moved ends flagged, even if it's moved back.
   claim every id, was in @before.lessons {
@@ -62,6 +71,11 @@ pub fn Plan.add(edit self, start: LessonId, to: Period) fails Obstacle {
   chain = follow(@after.lessons, start, to)
   fixed = fixed_between(@after, next)
   @stages.push(Stage { week: replace(edit @after, next), chain, fixed })
+}
+
+// The week that this many of the chains leave.
+pub fn Plan.week_after(self, count: Int) -> read Timetable {
+  if count < @stages.size { @stages[count].week } else { @after }
 }
 
 pub fn Plan.fixed(self) -> List<LessonId> { fixed_between(@before, @after) }

@@ -322,12 +322,8 @@ test "a chain that needs a left-out one goes with it, says so, and comes back as
   toggle_chain(tab, 2)
   expect ticks_shown(tab) == "xxxxx"
   for number in [5, 2] { toggle_chain(tab, number) }
-  expect notes(tab)[1..] == [
-    "Left out",
-    "Left out: needs chain 2",
-    "Left out: needs chain 3",
-    "Left out: needs chain 4",
-  ]
+  expect notes(tab)[1..]
+    == ["Left out", "Left out: needs chain 2", "Left out: needs chain 3", "Left out: needs chain 4"]
   toggle_chain(tab, 2)
   expect ticks_shown(tab) == "xxxx-"
   toggle_chain(tab, 2)

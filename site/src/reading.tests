@@ -73,5 +73,6 @@ pub fn ticks_shown(tab: BrowserTab) -> Text {
     box = "Include chain {at + 1}"
     if tab.is_checked(box) { "x" } else if tab.is_disabled(box) { "#" } else { "-" }
   })
+
   marks.join("")
 }
