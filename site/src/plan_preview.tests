@@ -241,7 +241,7 @@ test "a pinned lesson keeps its own reason, and undoing the pin ticks every box"
     == ["11A Chemistry on Fri 2 Its chain is left out.", "7B Chemistry on Fri 4 It's pinned."]
   tab.press("ctrl+z")
   await_plan(tab)
-  expect ticks_shown(tab) == "xxxx"
+  expect ticks_shown(tab) == "xxxx" and tab.count(css(".plan:focus-within")) == 1
 }
 
 test "leaving a chain out may bring a repeat that the whole plan doesn't have" {
