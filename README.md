@@ -73,9 +73,11 @@ These hold for any week of this school's teachers, rooms and classes. They take 
 - Each of a plan's chains could be accepted by hand in the week that the earlier ones leave, and the last leaves the plan's final week (plan.stet).
 - A plan changes only periods. It moves no pinned lesson, parts no electives and flags no lesson that wasn't flagged, and every lesson that it moves ends unflagged (plan.stet, timetable.stet).
 - The lessons that it lists as moved are just those that differ in the final week, once each. Those that it lists as fixed are just those that were flagged and no longer are. No form gains a repeat that isn't found (plan.stet). That none is found falsely, and that the preview shows these lists, is only tested.
+- All of that holds with any chains left out, since the ticked ones make a plan of their own. It has them in their order, and no other chain. None of them is one that you left out, and each moves the same lessons between the same periods as in the whole plan (selection.stet). A lesson that's in none of them stays where it is (plan.stet).
+- A chain that you didn't untick is dropped only if it could no longer be made as it was planned. With none unticked, you get the whole plan (selection.stet). Which chains a dropped one is said to need, and that the boxes, the preview and Accept plan all use the same ticks, are only tested.
 - Accepting gives exactly the plan's final week, as one step, and one undo brings back the whole week before it. A plan is refused just when it has no chains or was made for another week (revisions.stet).
-- A lesson that's left is said to be pinned just when it is. Its teacher is only said to have too many lessons if it's in their time off, and the two numbers are right (leftovers.stet). That this reason is given whenever it applies is only tested.
-- All of that would hold for a plan that did nothing. **Choosing the chains is only tested** (turns.stet): that each turn is the shortest, how ties go, and that the plan stops just when no turn is left.
+- A lesson that's left is said to have its chain left out just when it's in the list of those to be fixed, and otherwise to be pinned just when it is. That the page gives it the whole plan's list is only tested. Its teacher is only said to have too many lessons if it's in their time off, and the two numbers are right (leftovers.stet). That this reason is given whenever it applies is only tested.
+- All of this would hold for a planner that did nothing. **Choosing the chains is only tested** (turns.stet): that each turn is the shortest, how ties go, and that the plan stops just when no turn is left.
 
 **Edits and flags**
 
@@ -87,7 +89,7 @@ These hold for any week of this school's teachers, rooms and classes. They take 
 - Accepting a chain adds exactly one step, and one undo brings back the whole week before it. A refused chain adds none (revisions.stet).
 - After a run of changes, a run of undos brings back each earlier week in turn, provided that the history hasn't filled up (retracing.stet). That it's full at 1,000 steps, and then forgets just the oldest, is only tested.
 - Any number of redos takes back as many undos exactly, and the other way round (retracing.stet). A new change leaves nothing to redo (revisions.stet).
-- The compiler checks that no handler moves a chain except by the function that records it, or in the planner's copies of the week, or builds a week from a list of lessons (app.stet). Periods also change when a whole week is put in place: by accepting a plan, by Undo or Redo, from storage, or by going back to the original.
+- The compiler checks that no handler moves a chain except by the function that records it, or in the copies of the week that are used to plan and to leave chains out, or builds a week from a list of lessons (app.stet). Periods also change when a whole week is put in place: by accepting a plan, by Undo or Redo, from storage, or by going back to the original.
 
 **Saving**
 
@@ -97,11 +99,13 @@ These hold for any week of this school's teachers, rooms and classes. They take 
 
 ## What's only tested
 
-No proof says what's in the page's vars, in desk.stet, planner.stet and sheet.stet. So it's only tested that each button makes the right call once, that an edit, a paste, a pin or time off is one step, and that a preview or a plan follows a week that changes under it. After every event in a page test, a `tested claim` checks that the week on show is the last that this tab saved or read, unless saving failed.
+No proof says what's in the page's vars, in desk.stet, planner.stet and sheet.stet. So it's only tested that each button makes the right call once, that an edit, a paste, a pin or time off is one step, that a preview or a plan follows a week that changes under it, and how long a plan's ticks last. After every event in a page test, a `tested claim` checks that the week on show is the last that this tab saved or read, unless saving failed.
 
-All that the page draws and says is only tested too: the table, searching, the editors and who they say is free, the preview with its picture and its reasons, the flags, the wording of refusals, the warning of repeats, what covers a narrow screen, saving and the download. So is the sample week. Page tests read these back. Generated sessions of edits and moves are checked against a plain count of bookings, and mixes of changes, undos and redos against a plain list. The start and end of every name are typed with overlapping keys. On generated weeks, flags and warnings of repeats are compared with plain searches. Each turn of a plan is compared with trying every move and every pair of moves, on small generated weeks and for each teacher giving up each day.
+All that the page draws and says is only tested too: the table, searching, the editors and who they say is free, the preview with its picture and its reasons, the flags, the wording of refusals, the warning of repeats, what covers a narrow screen, saving and the download. So is the sample week. Page tests read these back. Generated sessions of edits and moves are checked against a plain count of bookings, and mixes of changes, undos and redos against a plain list. The start and end of every name are typed with overlapping keys. On generated weeks, flags and warnings of repeats are compared with plain searches. Each turn of a plan is compared with trying every move and every pair of moves, on small generated weeks and for each teacher giving up each day. Leaving chains out is compared with making the rest by hand, for every choice of boxes in the small weeks and each single box in the others.
 
-Planning runs in a worker, and its speed was measured by hand in Chromium. One teacher's day took about 0.2 seconds, and weeks with 90 to 262 lessons flagged up to 1.5. With every lesson saved into one period it took about 4, and the page never paused for more than 0.2. If the worker's script can't be loaded, the page says so, which was also tried by hand.
+Planning runs in a worker, and its speed was measured by hand in Chromium. One teacher's day took about 0.2 seconds, and plans of up to 142 chains under 4. With every lesson saved into one period it took about 11, and the page never paused for more than 0.5. If the worker's script can't be loaded, the page says so, which was also tried by hand.
+
+A tick is worked out in the page, and was timed by hand too. The preview followed in about 0.1 seconds in the original week, and 0.3 at most in plans of up to 142 chains. With every lesson saved into one period, and 244 chains, it took 1.5.
 
 ## What's checked as it runs
 
