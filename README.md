@@ -51,51 +51,60 @@ Undo goes back up to 1,000 steps. The week is saved in the browser, but those st
 
 ## What's proved
 
-These hold for any week of this school's teachers, rooms and classes. They take each class's year, and each period's day, from the tables in school.stet and week.stet. The files are in site/src.
+The proofs are about the functions that work things out. **It's only tested that the page gives them the lesson, period, edit or ticks that you chose, and shows their answers rightly.** They hold for any week of this school's teachers, rooms and classes, and trust the tables of years and days in school.stet and week.stet. The files are in site/src.
 
 **Chains**
 
 - Following a chain always ends. It takes in every lesson that's displaced, once each (chain.stet).
-- A chain moves no lesson that could have stayed. Any swap between its two periods that gets the lesson there, with no new clash and no block parted, moves all of the chain's lessons (shortest.stet). A way round through a third period, or another room, may still be shorter.
+- A chain moves no lesson that could have stayed: no smaller swap between its two periods gets the lesson there without a new clash or parted electives (shortest.stet). A way round through a third period, or another room, may still be shorter.
 - After a move, no lesson that moved shares its teacher, room or pupils with another in its period, is in its teacher's time off, or is pinned. The chain's lessons swap periods, and nothing else changes (timetable.stet).
-- A move is refused only for a pin, time off or a carried clash, and then changes nothing (timetable.stet).
+- A move is refused only for a pin, time off or a clash that it would carry to another period, and then changes nothing (timetable.stet).
 - Every other period is offered once, with the chain that a move would follow. Those that can be accepted come first, shortest first (alternatives.stet).
-- The culprit that a refused offer or move gives really is one, and both give the same (alternatives.stet, timetable.stet). Which of several is chosen, and the sentence that names it, are only tested.
+- The culprit that a refused offer or move gives really is one, and both give the same (alternatives.stet, timetable.stet). Which of several is chosen is only tested.
 
 **Previews**
 
-- A preview gathers exactly the lessons that Move then moves, once each, and every chain that nothing refuses can be accepted (gathering.stet). Each row has its own lesson's details (rows.stet). The proof makes the same calls as the page, none of which is given the filter. That the page makes them, for the lesson and period that you chose, is only tested.
-- Whenever a chain leaves a form with a subject in several periods of a day, and in more than before, that's among the repeats that are found (steps.stet). That none is found falsely, and that the preview and the offer show them all, is only tested.
-- The lessons that are found beside an elective are all the rest of its block (lesson.stet).
+- A preview gathers exactly the lessons that Move then moves, once each, whatever the filter. Every chain that nothing refuses can be accepted (gathering.stet).
+- Each row has its own lesson's details (rows.stet).
+- No repeat is missed, for a chain or for a plan. A repeat is a form having a subject in several periods of a day, and in more than before (steps.stet, plan.stet). That there are no false warnings is only tested.
+- The lessons that are named beside an elective are just those that are taught side by side with it (lesson.stet).
 
 **Plans**
 
+**Choosing a plan's chains is only tested** (turns.stet): that each turn is the shortest, how ties go, and that it stops just when no turn is left. What follows says that a plan is safe, and would also hold for a plan that fixed nothing.
+
 - Each of a plan's chains could be accepted by hand in the week that the earlier ones leave, and the last leaves the plan's final week (plan.stet).
 - A plan changes only periods. It moves no pinned lesson, parts no electives and flags no lesson that wasn't flagged, and every lesson that it moves ends unflagged (plan.stet, timetable.stet).
-- The lessons that it lists as moved are just those that differ in the final week, once each. Those that it lists as fixed are just those that were flagged and no longer are. No form gains a repeat that isn't found (plan.stet). That none is found falsely, and that the preview shows these lists, is only tested.
-- All of that holds with any chains left out, since the ticked ones make a plan of their own. It has them in their order, and no other chain. None of them is one that you left out, and each moves the same lessons between the same periods as in the whole plan (selection.stet). A lesson that's in none of them stays where it is (plan.stet).
-- A chain that you didn't untick is dropped only if it could no longer be made as it was planned. With none unticked, you get the whole plan (selection.stet). Which chains a dropped one is said to need, and that the boxes, the preview and Accept plan all use the same ticks, are only tested.
+- It gathers just the lessons that end in another period, once each (plan.stet). "Still flagged" has just those that are flagged in its final week (problems.stet). How many lessons it says it fixes, and which ones each chain is said to fix or make room for, are only tested.
 - Accepting gives exactly the plan's final week, as one step, and one undo brings back the whole week before it. A plan is refused just when it has no chains or was made for another week (revisions.stet).
-- A lesson that's left is said to have its chain left out just when it's in the list of those to be fixed, and otherwise to be pinned just when it is. That the page gives it the whole plan's list is only tested. Its teacher is only said to have too many lessons if it's in their time off, and the two numbers are right (leftovers.stet). That this reason is given whenever it applies is only tested.
-- All of this would hold for a planner that did nothing. **Choosing the chains is only tested** (turns.stet): that each turn is the shortest, how ties go, and that the plan stops just when no turn is left.
+- A lesson that stays flagged is only said to be pinned if it is. Its teacher is only said to have too many lessons if that's so, with the right numbers, and the lesson is in their time off (leftovers.stet). That "Its chain is left out" goes to just the lessons that the whole plan would have fixed, and that a teacher with too many lessons is always named, are only tested.
+
+**Leaving chains out**
+
+- All that's proved of a plan holds whatever you untick (selection.stet).
+- Just the ticked chains are applied, in their order, and each moves the same lessons between the same periods as in the whole plan (selection.stet). A lesson that's in none of them stays where it is (plan.stet).
+- A chain that you untick is never applied. Any other is dropped only if it can no longer be made as it was planned, and with none unticked, you get the whole plan (selection.stet). Which chains a dropped one is said to need is only tested.
 
 **Edits and flags**
 
-- No move or edit parts a block of electives, or adds or removes a lesson. Editing a lesson changes no other lesson, no period and nobody's time off. Marking time off changes just the periods asked for, and no lesson (timetable.stet). An edit overwrites no detail that you left alone, even if another tab has changed it meanwhile (rows.stet). What a cell or a paste asks to change is only tested.
-- Every clash, and every lesson in time off, is found, and nothing else is (problems.stet). A row is flagged just when its lesson is in one of those, and one that's in both has both statuses (rows.stet). The flag's words, and the statuses Changed and Settled, are only tested.
+- No move or edit parts electives that are taught side by side, or adds or removes a lesson. Editing a lesson changes no other lesson, no period and nobody's time off. Marking time off changes just the periods asked for, and no lesson (timetable.stet).
+- An edit overwrites no detail that you left alone, even if another tab has changed it meanwhile (rows.stet). Nothing is proved about whether what you type or paste is kept (rule 10).
+- Every clash, and every lesson in time off, is found, and nothing else is (problems.stet). A row is flagged just when its lesson has one of those problems, and one with both has both statuses (rows.stet). The flag's words, and the statuses Changed and Settled, are only tested.
 
 **Undo**
 
 - Accepting a chain adds exactly one step, and one undo brings back the whole week before it. A refused chain adds none (revisions.stet).
-- After a run of changes, a run of undos brings back each earlier week in turn, provided that the history hasn't filled up (retracing.stet). That it's full at 1,000 steps, and then forgets just the oldest, is only tested.
+- After a run of changes, a run of undos brings back each earlier week in turn, provided that the history hasn't filled up (retracing.stet). That it doesn't fill before 1,000 steps, and then forgets just the oldest, is only tested.
 - Any number of redos takes back as many undos exactly, and the other way round (retracing.stet). A new change leaves nothing to redo (revisions.stet).
-- The compiler checks that no handler moves a chain except by the function that records it, or in the copies of the week that are used to plan and to leave chains out, or builds a week from a list of lessons (app.stet). Periods also change when a whole week is put in place: by accepting a plan, by Undo or Redo, from storage, or by going back to the original.
+- The page can't move a chain in your week without adding a step to undo. Only moves, plans, edits, pins, time off and going back to the original week add a step (app.stet).
 
 **Saving**
 
-- No handler saves unless the check for another tab's work has said yes (app.stet). That this check finds such work is only tested, and it can miss a save in the same few milliseconds.
-- The function that goes back to the original week is only called after a yes to a question, and the compiler checks that only it, edits, pins, time off, moves and plans add a step (app.stet). The question's words, and when it's left unasked, are only tested.
-- A week that's read from storage has the original's number of lessons and its blocks of electives, each in one period. Any such week that the JSON reader accepts, with its blocks numbered as before, is opened (saved_week.stet).
+That each change is saved, and reads back as it was written, is only tested.
+
+- The page never saves without having checked for another tab's work (app.stet). That it checks just before the save, and finds such work, is only tested. It can miss a save in the same few milliseconds.
+- "Go back to the original week" only takes effect after a yes to a question (app.stet). The question's words, and when it's left unasked, are only tested. A save that's damaged or deleted gives way to the original week without a question.
+- A saved week is opened only if it has the original's number of lessons and the same electives side by side. One that can be read, with its lessons and electives numbered as before, is never thrown out (saved_week.stet).
 
 ## What's only tested
 
