@@ -50,3 +50,51 @@ These may be as you want them, but each could cost someone work.
 - **Of two changes made in two tabs in the same millisecond, one is lost,** as README.md warns. That happened 10 times in 10, with no message, but it took a script to do it.
 - **Clearing the site's data also resets a tab that's open.** It goes to the original week with no message and no Undo, though it held the last copy. With a damaged save, an open tab keeps its week and says so.
 - **Ctrl+Z does nothing while Time off is open,** though it works in the alternatives and in a plan.
+
+## 2027-01-08, at 6c8cceb
+
+A second review, of what the first didn't try. Five more bugs, all in working the table or Time off, and none in chains, plans or saving. Each was seen in the built page, in Chromium, with touch emulated. The code hasn't changed, so the three above still stand.
+
+### What was tried
+
+- **What the page says:** on six weeks with up to 39 random edits, every row's flag, 1,116 of the editors' choices, 246 weeks at a glance, and the rows and reasons of 864 previews matched a separate model. In those previews' pictures, no labels overlapped, and each had just its own line behind it (rule 19).
+- **Editing:** scrolling, sorting, regrouping or switching tabs during an edit; edits that move their own row; folded groups; copying and pasting blocks; an input method; a held Enter; and double clicks on choices, Move and Accept plan.
+- **The rest:** each sort and filter, scrolling to all 262 rows in each grouping, the Tab order, blocked storage, a phone on its side, dark mode and forced colors. 2,850 random clicks, keys and pastes raised no error, and left saves that could be read.
+
+### Bugs, worst first
+
+**1. A click can put the cursor on another lesson, which then takes your next edit.** It happens when the click ends an edit that moves its own row.
+
+- Input: in the original week, group by Teacher. Click Mr Abara in 11A Maths on Mon 3, and type "Ms Chen". Click the subject of 10A Maths on Mon 4, type "art", and press Enter.
+- Right answer: 11A Maths gets Ms Chen (rule 10), and 10A Maths, which was clicked, becomes Art.
+- What it did: 11A Maths gets Ms Chen, but **8A Maths on Mon 5** becomes Art. The notice does name 8A.
+- A search does it too. Search for "okafor friday", type "Mrs Moss" as the first teacher, and click the period or the pin of 8B Chemistry. Nothing opens or is pinned, and the cursor is on 7B Chemistry. This is like the Tab case above, but here you pointed at the lesson that you meant.
+
+**2. A double click on a room in the choices pins or unpins another lesson.**
+
+- Input: in the original week, search for "11a", and click Lab 2 in 11A Physics on Mon 1. Double-click the middle of the line for Gym.
+- Right answer: 11A Physics gets the Gym, and no other lesson changes.
+- What it did: it also **unpins 11A Maths on Mon 3**, whose row was hidden behind the list, so chains may now move it. The notice says "Unpinned 11A Maths", and the room takes a second undo. Hall pins 11A French, and Lab 1 unpins 11A English. Gym did the same at 1,280, 1,440 and 1,920 pixels wide. Elsewhere on a list, the second click opens another lesson's editor or alternatives.
+
+**3. The table's keys stop working after you look at another tab during an edit.**
+
+- Input: click Mrs Fraser in 7B English on Mon 1. Switch to another browser tab, as if to check a name, and come back. Type "joyce", and press Enter.
+- Right answer: the teacher becomes Mr Joyce. The keys do still work on coming back if no editor was open.
+- What it did: nothing. The cursor is still on the cell, but letters, Down, Enter and F2 are ignored until you click a cell. Tab jumps to Plan a fix.
+
+**4. On a small phone, Time off's Done button is covered by "Undo that".**
+
+- Input: at 360 by 640, open Time off and tap Mon. Then tap where Done was.
+- Right answer: Done stays in reach, and closes the dialog with Monday off.
+- What it did: the notice hides Done for six seconds after each change, and the tap undoes the day off. It's the same at 375 by 600. At 375 by 667 and 390 by 664, Done is covered but the tap does nothing. At 390 by 750 it's clear.
+
+**5. Most of the table's scroll bar is cut off.** This one loses nothing.
+
+- Input: open the page at 1,440 by 900, with scroll bars that take up room.
+- Right answer: a whole scroll bar, as the alternatives have, since the table has 262 rows.
+- What it did: 10 of its 15 pixels are beyond the card's edge, which leaves a sliver to see and drag.
+
+### For the owner to decide
+
+- **The shortest offer often changes nothing.** The first three offers for 7B English on Mon 1 each swap it with another 7B English that has the same teacher and room. Accept one, and 7B still has English on Mon 1, but both rows count as changed and say "Was …".
+- **A refused Delete doesn't say which lesson it means.** On the teacher of 7B English, it says "In english, Teacher: This can't be blank."
