@@ -1,7 +1,10 @@
 // Steps that the page tests share, and ways to read back what the page shows.
 import json
-import test_tabs { BrowserTab, becomes_true, css, open_tab, role, wait }
+import test_tabs { BrowserTab, becomes_true, css, open_blank_tab, open_tab, role, wait }
+import ./lesson { Lesson }
+import ./sample { sample_week }
 import ./timetable { Timetable }
+import ./wording { lesson_and_period }
 
 // The rows that are drawn, each as "subject, period, class, teacher, room".
 pub fn lessons_shown(tab: BrowserTab) -> List<Text> { rows_shown(tab, ".lesson-grid", 5) }
@@ -75,4 +78,58 @@ pub fn ticks_shown(tab: BrowserTab) -> Text {
   })
 
   marks.join("")
+}
+
+// A cell of a lesson that's named as in "7B English on Mon 1". Columns count from 1.
+pub fn cell(lesson: Str, column: Int) -> Text { css(cell_selector(lesson, column)) }
+
+pub fn button_in(lesson: Str, column: Int) -> Text {
+  css("{cell_selector(lesson, column)} > button")
+}
+
+fn cell_selector(lesson: Str, column: Int) -> Text {
+  ".lesson-grid tr:has([aria-label='Move {lesson}']) td:nth-child({column})"
+}
+
+pub fn is_cursor_on(tab: BrowserTab, lesson: Str, column: Int) -> Bool {
+  tab.attribute(css("[role=grid]"), "aria-activedescendant")
+    == tab.attribute(cell(lesson, column), "id")
+}
+
+pub fn type_keys(tab: BrowserTab, text: Str) {
+  for letter in text.chars {
+    tab.press(if letter == ' ' { "space" } else { "{letter}" })
+  }
+}
+
+// Every edit and pin in the saved week, as in "7B English on Mon 1: Mr Joyce", in sorted order.
+pub fn changes_saved(tab: BrowserTab) -> List<Text> {
+  var changes = List<Text>()
+  if tab.stored(:local, "timetable") is none { return changes }
+  for id, now in week_saved(tab).lessons {
+    was = sample_week.lessons[id]
+    for at, detail in details_of(now) {
+      if detail != details_of(was)[at] { changes.push("{lesson_and_period(was)}: {detail}") }
+    }
+  }
+
+  changes.sorted()
+}
+
+fn details_of(it: Lesson) -> List<Text> {
+  pin = if it.is_pinned { "pinned" } else { "unpinned" }
+  [it.subject.label, it.period.label(), it.class.label, it.teacher.label, it.room.label, pin]
+}
+
+pub fn expect_undone_in(tab: BrowserTab, steps: Int) {
+  for _ in 0..steps { tab.click("Undo") }
+  expect changes_saved(tab).is_empty() and tab.is_disabled("Undo")
+}
+
+pub fn open_at(width: Int, height: Int, has_touch: Bool = false) -> BrowserTab {
+  tab = open_blank_tab()
+  if has_touch { tab.add_touch_screen() }
+  tab.resize(width, height)
+  tab.visit("/")
+  tab
 }
