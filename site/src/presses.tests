@@ -1,5 +1,7 @@
-import test_tabs { BrowserTab, css }
-import ./reading { button_in, changes_saved, expect_undone_in, open_at, search, type_keys }
+import test_tabs { BrowserTab, css, wait }
+import ./reading {
+  button_in, cell, changes_saved, expect_undone_in, is_cursor_on, open_at, search, type_keys,
+}
 
 with test_tabs
 
@@ -38,4 +40,79 @@ test "a click that ends an edit opens the period that was pressed, in the table 
   tab.click(target)
   expect changes_saved(tab) == ["11A Chemistry on Fri 2: Mrs Moss"]
   expect tab.texts(css(".alternatives h2")) == ["Move 8B Chemistry"]
+}
+
+// Ways in which an edit can move other cells. Each gives one lesson a teacher, and presses another.
+table Upset        | width: Int | edited: Str              | teacher: Str | pressed: Str {
+  row_goes_down    | 1440       | "11A Maths on Mon 3"     | "Ms Chen"    | "8A Maths on Mon 5"
+  row_comes_up     | 1440       | "11B Chemistry on Mon 1" | "Mr Abara"   | "8A Music on Mon 1"
+  row_is_hidden    | 1440       | "11A Chemistry on Fri 2" | "Mrs Moss"   | "7B Chemistry on Fri 4"
+  list_above_grows | 900        | "7B English on Mon 1"    | "Mr Abara"   | "9A Maths on Mon 1"
+}
+
+fn arrange(tab: BrowserTab, upset: Upset) {
+  match upset {
+    :row_goes_down => tab.click("Group by Teacher")
+    :row_comes_up => {
+      search(tab, "mon 1")
+      tab.click("Teacher")
+    }
+    :row_is_hidden => search(tab, "okafor friday")
+    :list_above_grows => search(tab, "mon 1")
+  }
+}
+
+test "in every column, a press that ends an edit acts on its own cell, whatever the edit moves" {
+  set_time_limit(240s)
+  upset = each(Upset.all)
+  tab = open_at(upset.width, 900)
+  arrange(tab, upset)
+  first = "{upset.edited}: {upset.teacher}"
+  for at, outcome in ["Art", "", "10B", "Ms Price", "Pool", "pinned", ""] {
+    column = at + 1
+    tab.click(button_in(upset.edited, 4))
+    tab.type("New teacher", upset.teacher)
+    target = if column == 7 { cell(upset.pressed, 7) } else { button_in(upset.pressed, column) }
+    tab.click(target)
+    expect is_cursor_on(tab, upset.pressed, column)
+    if column == 2 {
+      expect tab.attribute(target, "aria-expanded") == "true"
+      tab.press("escape")
+    } else if column <= 5 {
+      tab.type(css(".cell-editor input"), outcome)
+      tab.press("enter")
+    }
+
+    var wanted: List<Text> = [first]
+    if not outcome.is_empty() { wanted.push("{upset.pressed}: {outcome}") }
+    expect changes_saved(tab) == wanted.sorted()
+    expect_undone_in(tab, wanted.size)
+  }
+}
+
+test "a click in the edited row opens its cell in view, though the row moves far" {
+  set_time_limit(120s)
+  tab = open_at(1440, 900)
+  tab.click("Group by Teacher")
+  tab.click(button_in("11A Maths on Mon 3", 4))
+  tab.type("New teacher", "Ms Price")
+  tab.click(button_in("11A Maths on Mon 3", 1))
+  expect tab.bounding_box("New subject").overlaps(tab.bounding_box(css(".lesson-grid")))
+  type_keys(tab, "art")
+  tab.press("enter")
+  expect changes_saved(tab) == ["11A Maths on Mon 3: Art", "11A Maths on Mon 3: Ms Price"]
+}
+
+test "the toast for an edit doesn't take the click that ends it" {
+  set_time_limit(120s)
+  tab = open_at(760, 700)
+  tab.click(button_in("7B English on Mon 1", 4))
+  tab.type("New teacher", "Mr Joyce")
+  tab.hover("Pin 9B Art on Mon 1")
+  pin = tab.bounding_box("Pin 9B Art on Mon 1")
+  tab.pointer_down()
+  wait(400ms)
+  expect tab.bounding_box(css(".toast")).overlaps(pin)
+  tab.pointer_up()
+  expect changes_saved(tab) == ["7B English on Mon 1: Mr Joyce", "9B Art on Mon 1: pinned"]
 }
