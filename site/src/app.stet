@@ -11,6 +11,7 @@ import ./plan { Plan }
 import ./planner
 import ./revisions { Revisions }
 import ./selection { select }
+import ./sheet
 import ./timetable { Timetable }
 import ./to_fix { ToFix }
 import ./turns { plan_for }
@@ -67,7 +68,7 @@ view Page() {
     if @listener.press(event, @commands) is some(shortcut) { run(shortcut) }
   }
 
-  <div class="app" on.keydown={press(event)}>
+  <div class="app" class.held-still={sheet.held is not none} on.keydown={press(event)}>
     <Masthead/>
     <main class="workspace">
       <LessonTable/>

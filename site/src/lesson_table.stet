@@ -6,6 +6,7 @@ import extra/data_table/grid
 import ./cell_editor { CellEditor, listen_for_first_letter }
 import ./cells { Cell }
 import ./desk
+import ./presses { watch_presses }
 import ./sheet { Grouping }
 
 pub view LessonTable() {
@@ -19,7 +20,7 @@ pub view LessonTable() {
       cell={Cell}
       on.mount={
         listen_for_first_letter(element)
-        focus_without_scrolling(element)
+        watch_presses()
       }
     >
       view editor(editing) {
@@ -27,18 +28,6 @@ pub view LessonTable() {
       }
     </grid.Grid>
   </section>
-}
-
-// The grid takes the focus as a button goes down. If that scrolled the page, the click would miss.
-fn focus_without_scrolling(grid_box: HTMLElement) {
-  grid_box.on_mousedown(
-    event => if sheet.cursor.editing is none {
-      cells =
-        event.target?.as<browser.Element>()?.closest("[role=grid]")?.as<HTMLElement>() else return
-      cells.focus(prevent_scroll: true)
-    },
-    capture: true,
-  )
 }
 
 view Toolbar() {

@@ -23,8 +23,13 @@ pub var grouping = Grouping.ungrouped
 var query = Query {}
 live named = named_in(@query.search)
 
+// The rows as they were when a press began that ends an edit.
+pub var held: List<Row>? = none
+
+pub live rows = @held else desk.rows
+
 // The table goes on to search these for each word, and to filter them.
-live candidates = @named.narrow(desk.rows)
+live candidates = @named.narrow(@rows)
 
 pub live table = data_table.table(
   @candidates,
@@ -43,6 +48,17 @@ pub live cursor = grid.cursor(
   on.edit: desk.revise(value),
   on.open: open_cell(value),
 )
+
+// The edit is kept as the button goes down, but no row moves until the click has been heard.
+pub action hold_still() {
+  restart if running
+
+  @held = desk.rows
+  await Window.wait_for(["mouseup", "contextmenu", "dragend", "blur"])
+  await sleep(0ms)
+  @held = none
+  if @cursor.editing is not none { Window.scroll_into_view(@cursor.editor_id) }
+}
 
 // A period can't be typed or pasted, since it only changes along with its chain.
 pub fn can_edit(row: Row, field: Str) -> Bool {

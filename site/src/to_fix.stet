@@ -12,7 +12,7 @@ import ./wording { lesson_count }
 // One paste can make every lesson clash, and each that's listed has 24 chains to follow.
 const most_listed = 8
 
-live flagged = desk.rows.filter(row => row.status.needs_fixing).sorted_by(row => Int(row.period))
+live flagged = sheet.rows.filter(row => row.status.needs_fixing).sorted_by(row => Int(row.period))
 
 pub view ToFix() {
   <section class="to-fix" aria-label="To fix">
@@ -70,7 +70,7 @@ view Flagged(row: Row) {
 }
 
 view AllClear() {
-  changed = desk.rows.count(row => row.status == :changed)
+  changed = sheet.rows.count(row => row.status == :changed)
 
   <div class="all-clear">
     <Icon name={icons.party_popper}/>

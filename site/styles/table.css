@@ -11,6 +11,9 @@
 
 .lessons .grid-news { margin-inline: 16px }
 
+/* The toast for an edit mustn't come between the halves of the click that ends it. */
+.held-still .toasts { pointer-events: none }
+
 .row-mark {
   margin-inline-start: 6px;
   color: var(--subject-ink);
