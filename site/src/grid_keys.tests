@@ -1,5 +1,7 @@
-import test_tabs { BrowserTab, css }
-import ./reading { button_in, cell, changes_saved, open_at, search, type_keys }
+import test_tabs { BrowserTab, css, wait }
+import ./reading {
+  button_in, cell, changes_saved, expect_undone_in, filter_by, open_at, pick, search, type_keys,
+}
 
 with test_tabs
 
@@ -24,4 +26,92 @@ test "what's typed after Tab goes to no lesson if the edit has hidden its own, a
     "What you typed went to no lesson, since 11A Chemistry had left your search or filter. "
       + "To choose one, click a cell, or press Up or Down.",
   ]
+}
+
+type Hider = search | last_in_search | filter | folded_group
+type Change = tab | shift_tab | enter | click_on_choice | paste | redo
+
+fn narrow_to_okafor(tab: BrowserTab, hider: Hider) {
+  match hider {
+    :search => search(tab, "okafor friday")
+    :last_in_search => search(tab, "okafor friday 11a")
+    :filter => filter_by(tab, "Status", "In time off")
+    :folded_group => {
+      search(tab, "lab friday")
+      tab.click("Group by Teacher")
+      tab.click(css(".table-group button", showing: "Mrs Moss"))
+    }
+  }
+}
+
+fn give_to_moss(tab: BrowserTab, change: Change) {
+  tab.click(button_in(chemistry, 4))
+  if change != :paste { tab.type("New teacher", "moss") }
+  match change {
+    :tab => tab.press("tab")
+    :shift_tab => tab.press("shift+tab")
+    :enter => tab.press("enter")
+    :click_on_choice => pick(tab, "Mrs Moss")
+    :paste => {
+      tab.press("escape")
+      tab.paste(css("[role=grid]"), "Mrs Moss")
+    }
+    :redo => for key in ["enter", "ctrl+z", "ctrl+y"] { tab.press(key) }
+  }
+}
+
+test "however the cursor's lesson is hidden, no key along its row changes another" {
+  set_time_limit(240s)
+  hider = each(Hider.all)
+  tab = open_at(1440, 900)
+  narrow_to_okafor(tab, hider)
+  for change in Change.all {
+    give_to_moss(tab, change)
+    expect tab.count(css(".toast[data-kind=warning]")) == 0
+    tab.paste(css("[role=grid]"), "Mrs Moss")
+
+    // These would edit the subject, and then pin the lesson.
+    for key in ["home", "a", "enter", "end", "left", "enter"] { tab.press(key) }
+    expect changes_saved(tab) == ["{chemistry}: Mrs Moss"]
+    why = if hider == :folded_group { "gone into a folded group" } else { "left your search" }
+    expect tab.has_text(css(".toasts"), "11A Chemistry had {why}")
+    expect_undone_in(tab, 1)
+    wait(7s)
+  }
+}
+
+test "a click on a lesson that its edit then hides leaves the keys with no other" {
+  set_time_limit(120s)
+  tab = open_at(1440, 900)
+  for (lesson, name) in [("7B English on Mon 1", "Mr Abara"), ("7A Art on Mon 2", "Mr Gill")] {
+    tab.click(button_in(lesson, 4))
+    tab.type("New teacher", name)
+    tab.press("enter")
+  }
+
+  filter_by(tab, "Status", "Clash")
+  tab.click(button_in("7B English on Mon 1", 4))
+  tab.type("New teacher", "Mrs Fraser")
+  tab.click(button_in("9A Maths on Mon 1", 1))
+  for key in ["p", "enter"] { tab.press(key) }
+  expect changes_saved(tab) == ["7A Art on Mon 2: Mr Gill"]
+  expect tab.has_text(css(".toasts"), "9A Maths had left your search or filter")
+}
+
+test "after its lesson is hidden, the cursor goes where it's next put, or comes back with it" {
+  set_time_limit(120s)
+  (step, lesson) = each(
+    ("up", chemistry),
+    ("down", "7B Chemistry on Fri 4"),
+    ("click", "7B Chemistry on Fri 4"),
+    ("ctrl+z", "8B Chemistry on Fri 3"),
+  )
+  tab = open_at(1440, 900)
+  search(tab, "okafor friday")
+  tab.click(button_in("8B Chemistry on Fri 3", 4))
+  for key in ["m", "o", "s", "tab"] { tab.press(key) }
+  if step == "click" { tab.click(cell(lesson, 5)) } else { tab.press(step) }
+  for key in ["g", "enter"] { tab.press(key) }
+  expect changes_saved(tab).filter(it => it != "8B Chemistry on Fri 3: Mrs Moss")
+    == ["{lesson}: Gym"]
 }
