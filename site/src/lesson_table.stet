@@ -6,11 +6,16 @@ import extra/data_table/grid
 import ./cell_editor { CellEditor, listen_for_first_letter }
 import ./cells { Cell }
 import ./desk
+import ./grid_keys { listen_while_lost }
 import ./presses { watch_presses }
 import ./sheet { Grouping }
 
 pub view LessonTable() {
-  <section class="lessons sheet-of-paper" aria-label="All lessons">
+  <section
+    class="lessons sheet-of-paper"
+    class.cursor-lost={sheet.lost is not none}
+    aria-label="All lessons"
+  >
     <Toolbar/>
     <grid.Grid
       table={sheet.table}
@@ -20,6 +25,7 @@ pub view LessonTable() {
       cell={Cell}
       on.mount={
         listen_for_first_letter(element)
+        listen_while_lost(element)
         watch_presses()
       }
     >

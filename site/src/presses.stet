@@ -11,6 +11,7 @@ fn begin_press(event: MouseEvent) {
   target = event.target?.as<browser.Element>() else return
   if is_in(target, ".cell-editor") { return }
   if sheet.cursor.editing is not none and is_in(target, ".workspace") { sheet.hold_still() }
+  if is_in(target, ".lesson-grid td") { sheet.forget_choice() }
 
   // The grid takes the focus as a button goes down. If that scrolled the page, the click would
   // miss.

@@ -14,6 +14,12 @@ pub fn lesson_name(it: Lesson) -> Text { "{it.class.label} {it.subject.label}" }
 
 pub fn lesson_and_period(it: Lesson) -> Text { "{lesson_name(it)} on {it.period.label()}" }
 
+pub fn lost_note(it: Lesson, is_folded: Bool) -> Text {
+  why = if is_folded { "had gone into a folded group" } else { "had left your search or filter" }
+  "What you typed went to no lesson, since {lesson_name(it)} {why}. "
+    + "To choose one, click a cell, or press Up or Down."
+}
+
 pub fn lesson_count(count: Int) -> Text { count.with_noun("lesson", "lessons") }
 
 pub fn resource_name(resource: Resource) -> Text {

@@ -14,6 +14,9 @@
 /* The toast for an edit mustn't come between the halves of the click that ends it. */
 .held-still .toasts { pointer-events: none }
 
+/* The cursor isn't shown on a lesson that nobody chose. */
+.cursor-lost .lesson-grid td.is-current { outline: none }
+
 .row-mark {
   margin-inline-start: 6px;
   color: var(--subject-ink);
