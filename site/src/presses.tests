@@ -116,3 +116,21 @@ test "the toast for an edit doesn't take the click that ends it" {
   tab.pointer_up()
   expect changes_saved(tab) == ["7B English on Mon 1: Mr Joyce", "9B Art on Mon 1: pinned"]
 }
+
+fn expect_nothing_open(tab: BrowserTab) {
+  expect tab.count(css(".cell-editor, .alternatives")) == 0 and tab.is_focused(css("[role=grid]"))
+}
+
+test "a double click on a choice leaves the lesson behind it alone" {
+  set_time_limit(120s)
+  physics = "11A Physics on Mon 1"
+  tab = open_at(1440, 900)
+  search(tab, "11a")
+  for (column, name) in [(5, "Gym"), (5, "Hall"), (4, "Dr Okafor")] {
+    tab.click(button_in(physics, column))
+    tab.double_click(css("[role=option]", showing: name))
+    expect changes_saved(tab) == ["{physics}: {name}"]
+    expect_nothing_open(tab)
+    expect_undone_in(tab, 1)
+  }
+}
