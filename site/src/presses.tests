@@ -1,4 +1,5 @@
 import test_tabs { BrowserTab, css, wait }
+import ./columns { lesson_columns }
 import ./reading {
   button_in, cell, changes_saved, expect_undone_in, is_cursor_on, open_at, search, type_keys,
 }
@@ -133,4 +134,39 @@ test "a double click on a choice leaves the lesson behind it alone" {
     expect_nothing_open(tab)
     expect_undone_in(tab, 1)
   }
+}
+
+test "a double click anywhere on any choice does just what one click does" {
+  set_time_limit(240s)
+  column = each(1, 3, 4, 5)
+  physics = "11A Physics on Mon 1"
+  tab = open_at(1440, 900)
+  search(tab, "monday")
+  own = tab.texts(button_in(physics, column))[0]
+  for at, option in lesson_columns[column - 1].options {
+    tab.click(button_in(physics, column))
+    choice = css("[role=option]:nth-of-type({at + 1})")
+    tab.point_at(choice, [15.0, 130.0, 245.0][at % 3], 12.0)
+    tab.double_click(choice)
+    expect_nothing_open(tab)
+    if option.label != own {
+      expect changes_saved(tab) == ["{physics}: {option.label}"]
+      tab.press("ctrl+z")
+    }
+
+    expect_undone_in(tab, 0)
+    expect is_cursor_on(tab, physics, column)
+  }
+}
+
+test "a double click that closes a dialog doesn't reach the cell behind it" {
+  set_time_limit(120s)
+  tab = open_at(1440, 900)
+  pin = tab.bounding_box(cell("8B English on Mon 2", 6))
+  tab.click("Time off")
+  wait(1s)
+  dialog = tab.bounding_box(css("dialog"))
+  tab.point_at(css("dialog"), pin.x + pin.width - 6.0 - dialog.x, pin.y + 19.0 - dialog.y)
+  tab.double_click(css("dialog"))
+  expect tab.count(css("dialog")) == 0 and changes_saved(tab).is_empty()
 }
