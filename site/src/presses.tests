@@ -1,7 +1,7 @@
 import test_tabs { BrowserTab, css, wait }
 import ./columns { lesson_columns }
 import ./reading {
-  button_in, cell, changes_saved, expect_undone_in, is_cursor_on, open_at, search, type_keys,
+  button_in, cell, changes_saved, expect_undone_in, is_cursor_on, open_at, search, swipe, type_keys,
 }
 
 with test_tabs
@@ -169,4 +169,29 @@ test "a double click that closes a dialog doesn't reach the cell behind it" {
   tab.point_at(css("dialog"), pin.x + pin.width - 6.0 - dialog.x, pin.y + 19.0 - dialog.y)
   tab.double_click(css("dialog"))
   expect tab.count(css("dialog")) == 0 and changes_saved(tab).is_empty()
+}
+
+const english = "7B English on Mon 1"
+
+fn type_by_finger(width: Int, height: Int, typed: Str) -> BrowserTab {
+  tab = open_at(width, height, has_touch: true)
+  search(tab, "7b english")
+  tab.tap(button_in(english, 4))
+  tab.type("New teacher", typed)
+  tab
+}
+
+test "a tap on another row, or a swipe, keeps a full name and drops a part of one" {
+  set_time_limit(120s)
+  (is_swipe, typed) = (each(false, true), each("Mr Joyce", "joy"))
+  tab = if is_swipe { type_by_finger(390, 800, typed) } else { type_by_finger(1440, 900, typed) }
+  if is_swipe {
+    swipe(tab, cell("7B English on Fri 3", 3))
+  } else {
+    tab.tap("Move 7B English on Fri 3")
+  }
+
+  wanted: List<Text> = if typed == "joy" { [] } else { ["{english}: Mr Joyce"] }
+  expect changes_saved(tab) == wanted and tab.count(css(".cell-editor")) == 0
+  expect_undone_in(tab, wanted.size)
 }

@@ -133,3 +133,10 @@ pub fn open_at(width: Int, height: Int, has_touch: Bool = false) -> BrowserTab {
   tab.visit("/")
   tab
 }
+
+// Slides a finger up from near the target's corner.
+pub fn swipe(tab: BrowserTab, target: Str) {
+  tab.finger_down(target, 20.0, 20.0)
+  tab.finger_move(target, 20.0, -60.0)
+  tab.finger_up()
+}
