@@ -1,7 +1,8 @@
 import test_tabs { BrowserTab, css, wait }
 import ./columns { lesson_columns }
 import ./reading {
-  button_in, cell, changes_saved, expect_undone_in, is_cursor_on, open_at, search, swipe, type_keys,
+  button_in, cell, changes_saved, expect_undone_in, is_cursor_on, open_at, press, search, swipe,
+  type_keys,
 }
 
 with test_tabs
@@ -65,16 +66,16 @@ fn arrange(tab: BrowserTab, upset: Upset) {
 
 test "in every column, a press that ends an edit acts on its own cell, whatever the edit moves" {
   set_time_limit(240s)
-  upset = each(Upset.all)
-  tab = open_at(upset.width, 900)
+  (upset, is_finger) = (each(Upset.all), each(false, true))
+  tab = open_at(upset.width, 900, has_touch: is_finger)
   arrange(tab, upset)
   first = "{upset.edited}: {upset.teacher}"
   for at, outcome in ["Art", "", "10B", "Ms Price", "Pool", "pinned", ""] {
     column = at + 1
-    tab.click(button_in(upset.edited, 4))
+    press(tab, button_in(upset.edited, 4), is_finger)
     tab.type("New teacher", upset.teacher)
     target = if column == 7 { cell(upset.pressed, 7) } else { button_in(upset.pressed, column) }
-    tab.click(target)
+    press(tab, target, is_finger)
     expect is_cursor_on(tab, upset.pressed, column)
     if column == 2 {
       expect tab.attribute(target, "aria-expanded") == "true"
@@ -194,4 +195,35 @@ test "a tap on another row, or a swipe, keeps a full name and drops a part of on
   wanted: List<Text> = if typed == "joy" { [] } else { ["{english}: Mr Joyce"] }
   expect changes_saved(tab) == wanted and tab.count(css(".cell-editor")) == 0
   expect_undone_in(tab, wanted.size)
+}
+
+type WayOut = other_row | own_row | header | outside | swipe
+
+test "in every column, a finger keeps a full name as one step, however it leaves the cell" {
+  set_time_limit(240s)
+  (column, name) = each((1, "Art"), (3, "8A"), (4, "Mr Joyce"), (5, "Gym"))
+  tab = open_at(1440, 900, has_touch: true)
+  search(tab, "fraser")
+  for way in WayOut.all {
+    tab.tap(button_in(english, column))
+    tab.type(css(".cell-editor input"), name)
+    match way {
+      :other_row => tab.tap(cell("7B English on Fri 3", 7))
+      :own_row => tab.tap(cell(english, 7))
+      :header => tab.tap("Pin")
+      :outside => tab.tap(css("h1"))
+      :swipe => swipe(tab, cell("7B English on Thu 2", 7))
+    }
+
+    expect changes_saved(tab) == ["{english}: {name}"]
+    expect tab.count(css(".cell-editor")) == 0 and tab.count(css("td[aria-selected=true]")) == 1
+    expect_undone_in(tab, 1)
+  }
+}
+
+test "a swipe of the choices only scrolls them" {
+  set_time_limit(120s)
+  tab = type_by_finger(390, 800, "m")
+  swipe(tab, css("[role=option]", showing: "Mme Dubois"))
+  expect tab.value("New teacher") == "m" and tab.is_disabled("Undo")
 }

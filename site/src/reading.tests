@@ -134,6 +134,10 @@ pub fn open_at(width: Int, height: Int, has_touch: Bool = false) -> BrowserTab {
   tab
 }
 
+pub fn press(tab: BrowserTab, target: Str, is_finger: Bool) {
+  if is_finger { tab.tap(target) } else { tab.click(target) }
+}
+
 // Slides a finger up from near the target's corner.
 pub fn swipe(tab: BrowserTab, target: Str) {
   tab.finger_down(target, 20.0, 20.0)
