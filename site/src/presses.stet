@@ -13,6 +13,12 @@ pub fn watch_presses() {
   window.on_mousedown(event => begin_press(event), capture: true)
   window.on_click(event => drop_if_stray(event), capture: true)
   window.on_dblclick(event => drop_if_stray(event), capture: true)
+
+  // The grid begins a drag on mousedown and ends it on pointerup, which a tap sends first.
+  window.on_mouseup(_ => sheet.cursor.end_drag(), capture: true)
+
+  // A swipe moves no focus, so the editor can't tell that it's been left.
+  window.on_pointercancel(event => leave_by_swipe(event), capture: true)
 }
 
 fn begin_press(event: MouseEvent) {
@@ -49,6 +55,11 @@ fn drop_if_stray(event: MouseEvent) {
     event.prevent_default()
     event.stop_propagation()
   }
+}
+
+fn leave_by_swipe(event: browser.PointerEvent) {
+  target = event.target?.as<browser.Element>() else return
+  if is_in(target, ".lesson-grid") and not is_in(target, ".cell-editor") { _ = sheet.cursor.keep() }
 }
 
 fn is_in(element: browser.Element, selector: Str) -> Bool { element.closest(selector) is not none }
