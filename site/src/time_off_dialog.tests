@@ -1,5 +1,5 @@
 import test_tabs { css, open_tab }
-import ./reading { choose, open_chemistry }
+import ./reading { choose, open_at, open_chemistry, week_saved }
 
 with test_tabs
 
@@ -34,4 +34,14 @@ test "new time off refuses a chain that's already in preview" {
   expect tab.texts(css(".verdict li"))
     == ["Refused: Mr Evans is off on Fri 2, where 11B PE would go."]
   expect tab.texts(css(".verdict button")) == ["Back"]
+}
+
+test "on a small phone, a tap on Done straight after a day off closes the dialog and keeps the day" {
+  set_time_limit(120s)
+  (width, height) = each((360, 640), (320, 568), (640, 360))
+  tab = open_at(width, height, has_touch: true)
+  for button in ["Time off", "Off on Monday", "Done"] { tab.tap(button) }
+  expect tab.count(css("dialog")) == 0 and tab.is_visible("7 lessons to fix")
+  expect Day.all.filter(day => day.periods().all(it => week_saved(tab).is_off(:okafor, it)))
+    == [:monday, :friday]
 }
