@@ -1,4 +1,6 @@
-import test_tabs { css, open_tab }
+import json
+import test_tabs { BrowserTab, css, open_tab, wait }
+import ./examples { fitted_week }
 import ./reading { choose, open_at, open_chemistry, week_saved }
 
 with test_tabs
@@ -44,4 +46,57 @@ test "on a small phone, a tap on Done straight after a day off closes the dialog
   expect tab.count(css("dialog")) == 0 and tab.is_visible("7 lessons to fix")
   expect Day.all.filter(day => day.periods().all(it => week_saved(tab).is_off(:okafor, it)))
     == [:monday, :friday]
+}
+
+const windows = [
+  (320, 568), (360, 640), (375, 600), (390, 664), (390, 710), (414, 896), (700, 700), (768, 1024),
+  (568, 320), (640, 360), (701, 700), (844, 390), (1024, 600), (1180, 620), (1440, 900),
+]
+
+type Notice = change | earlier_change | other_tab | failed_save
+
+// Leaves Time off open, with a notice of that kind, and perhaps others.
+fn open_with(tab: BrowserTab, notice: Notice) {
+  if notice == :earlier_change { tab.click("Pin 7B English on Mon 1") }
+  tab.click("Time off")
+  tab.type("Whose time off", "Mr Nakamura (Computing)")
+  tab.set_storage_full(notice == :failed_save)
+  if notice != :earlier_change { tab.click("Off on Wednesday") }
+  if notice == :other_tab {
+    tab.store(:local, "timetable", json.encode(fitted_week), is_heard: false)
+    for day in ["Monday", "Tuesday"] { tab.click("Off on {day}") }
+  }
+
+  wait(1s)
+}
+
+test "in any window, a notice of any kind is in view, and clear of all of Time off" {
+  set_time_limit(240s)
+  (notice, has_touch) = (each(Notice.all), each(false, true))
+  tab = open_at(1440, 900, has_touch: has_touch)
+  open_with(tab, notice)
+  for (width, height) in windows {
+    tab.resize(width, height)
+    dialog = tab.bounding_box(css(".time-off"))
+    for box in tab.bounding_boxes(css(".toast, #notices")) {
+      expect not box.overlaps(dialog)
+      expect box.x >= 0.0 and box.x + box.width <= F64(width)
+      expect box.y >= 0.0 and box.y + box.height <= F64(height)
+    }
+  }
+}
+
+test "on an upright phone, Done shows without scrolling, and a notice doesn't move it" {
+  set_time_limit(120s)
+  (width, height) = each((320, 568), (360, 640), (390, 710))
+  tab = open_at(width, height, has_touch: true)
+  tab.tap("Time off")
+  wait(1s)
+  (done, dialog) = (tab.bounding_box("Done"), tab.bounding_box(css(".time-off")))
+  expect done.y + done.height <= dialog.y + dialog.height
+  tab.tap("Off on Monday")
+  wait(1s)
+  expect tab.bounding_box("Done") == done
+  tab.tap("Undo that")
+  expect tab.is_visible("16 lessons, with 4 in time off")
 }
