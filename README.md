@@ -51,6 +51,7 @@ Undo goes back up to 1,000 steps. The week is saved in the browser, but those st
 23. A click acts on the cell that you pressed, even if it ends an edit that moves or hides a row. The table and the list to fix stay as they were until you let go.
 24. If an edit takes the cursor's lesson out of your search or filter, or into a folded group, **what you type next goes to no lesson,** and a notice says why. That's so after Tab, Enter or a click, and for a paste or a pin by the keys. No cursor shows until you click a cell, press Up or Down, or change the search, filters, order or grouping. If Undo brings the lesson back, the cursor comes with it. Any other change that hides that lesson does the same, except Move, which leaves the cursor on the next lesson.
 25. A double click on a choice does just what one click does. Nor does the second half of any double click reach a cell that the first half uncovered, or moved under the pointer.
+26. In any window from 320 by 568 up, upright or on its side, no notice covers any of Time off. Notices keep to a strip below or beside it, and an upright window shows just the newest toast there.
 
 ## What's proved
 
@@ -115,7 +116,7 @@ No proof says what's in the page's vars, in desk.stet, planner.stet and sheet.st
 
 All that the page draws and says is only tested too: the table, searching, the editors and who they say is free, the preview with its picture and its reasons, the flags, the wording of refusals, the warning of repeats, what covers a narrow screen, saving and the download. So is the sample week. Page tests read these back. Generated sessions of edits and moves are checked against a plain count of bookings, and mixes of changes, undos and redos against a plain list. The start and end of every name are typed with overlapping keys. On generated weeks, flags and warnings of repeats are compared with plain searches. Each turn of a plan is compared with trying every move and every pair of moves, on small generated weeks and for each teacher giving up each day. Leaving chains out is compared with making the rest by hand, for every choice of boxes in the small weeks and each single box in the others.
 
-Where a click, a tap or a key goes is only tested, in Chromium. A press that ends an edit is tried in every column, with edits that move a row up or down, hide it or push the table down. Keys are tried after each way of hiding the cursor's lesson by an edit. Every choice in every column is double-clicked. A finger leaves each column's editor in five ways, though touch is only emulated.
+Where a click, a tap or a key goes is only tested, in Chromium. A press that ends an edit is tried in every column, with edits that move a row up or down, hide it or push the table down. Keys are tried after each way of hiding the cursor's lesson by an edit. Every choice in every column is double-clicked. A finger leaves each column's editor in five ways, though touch is only emulated. Each kind of notice is measured against Time off in 15 windows.
 
 Planning runs in a worker, and its speed was measured by hand in Chromium. One teacher's day took about 0.2 seconds, and plans of up to 142 chains under 4. With every lesson saved into one period it took about 11, and the page never paused for more than 0.5. If the worker's script can't be loaded, the page says so, which was also tried by hand.
 

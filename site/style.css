@@ -8,6 +8,7 @@
 @import "./styles/plan.css";
 @import "./styles/picture.css";
 @import "./styles/overview.css";
+@import "./styles/time_off.css";
 @import "./styles/narrow.css";
 
 @palette { color: #5b45d6; gray: warm }

@@ -85,6 +85,3 @@ button.square:hover { box-shadow: inset 0 0 0 2px currentColor }
   background: repeating-linear-gradient(135deg, var(--accent) 0 5px, var(--muted) 5px 10px);
   color: var(--muted-foreground);
 }
-
-.time-off { --square-height: 42px }
-.time-off :is(h2, p) { margin: 0 }
