@@ -1,6 +1,7 @@
 import test_tabs { BrowserTab, css, wait }
 import ./reading {
-  button_in, cell, changes_saved, expect_undone_in, filter_by, open_at, pick, search, type_keys,
+  button_in, cell, changes_saved, expect_undone_in, filter_by, is_cursor_on, open_at, pick, search,
+  type_keys,
 }
 
 with test_tabs
@@ -114,4 +115,35 @@ test "after its lesson is hidden, the cursor goes where it's next put, or comes 
   for key in ["g", "enter"] { tab.press(key) }
   expect changes_saved(tab).filter(it => it != "8B Chemistry on Fri 3: Mrs Moss")
     == ["{lesson}: Gym"]
+}
+
+const english = "7B English on Mon 1"
+
+// A computer's browser takes the focus from the field, and a phone's may only hide the page.
+fn look_at_another_tab(tab: BrowserTab, takes_focus: Bool) {
+  if takes_focus { tab.fire_event(css(".cell-editor input"), "blur") }
+  tab.hide()
+  tab.show()
+}
+
+test "on coming back from another tab, typing edits the cell that was left" {
+  set_time_limit(120s)
+  tab = open_at(1440, 900)
+  tab.click(button_in(english, 4))
+  look_at_another_tab(tab, each(true, false))
+  type_keys(tab, "joyce")
+  tab.press("enter")
+  expect changes_saved(tab) == ["{english}: Mr Joyce"]
+}
+
+test "switching to another tab keeps a full name, and Down then moves on" {
+  set_time_limit(120s)
+  tab = open_at(1440, 900)
+  tab.click(button_in(english, 4))
+  tab.type("New teacher", "Mr Joyce")
+  look_at_another_tab(tab, each(true, false))
+  expect changes_saved(tab) == ["{english}: Mr Joyce"]
+  tab.press("down")
+  expect is_cursor_on(tab, "8A Music on Mon 1", 4)
+  expect_undone_in(tab, 1)
 }
