@@ -1,7 +1,7 @@
 import test_tabs { BrowserTab, css, wait }
 import ./reading {
   button_in, cell, changes_saved, expect_undone_in, filter_by, is_cursor_on, open_at, pick, search,
-  type_keys,
+  swipe, type_keys,
 }
 
 with test_tabs
@@ -146,4 +146,31 @@ test "switching to another tab keeps a full name, and Down then moves on" {
   tab.press("down")
   expect is_cursor_on(tab, "8A Music on Mon 1", 4)
   expect_undone_in(tab, 1)
+}
+
+type Closer = escape | enter | click_on_choice | swipe | blur | hiding
+
+test "however an editor closes, the keys then work at once on its cell" {
+  set_time_limit(240s)
+  (column, name) = each((1, "Art"), (3, "8A"), (4, "Mr Joyce"), (5, "Gym"))
+  tab = open_at(1440, 900)
+  search(tab, "fraser monday")
+  for closer in Closer.all {
+    tab.click(button_in(english, column))
+    tab.type(css(".cell-editor input"), name[..1])
+    match closer {
+      :escape => tab.press("escape")
+      :enter => tab.press("enter")
+      :click_on_choice => pick(tab, name)
+      :swipe => swipe(tab, cell(english, 7))
+      :blur => look_at_another_tab(tab, true)
+      :hiding => look_at_another_tab(tab, false)
+    }
+
+    if closer is :enter | :click_on_choice { tab.press("ctrl+z") }
+    type_keys(tab, name.lower_ascii())
+    tab.press("enter")
+    expect changes_saved(tab) == ["{english}: {name}"]
+    expect_undone_in(tab, 1)
+  }
 }
