@@ -35,7 +35,7 @@ Undo goes back up to 1,000 steps. The week is saved in the browser, but those st
 7. An ordinary lesson that's given the class 10A+B or 11A+B takes the whole year, and doesn't become an elective. Blocks can't be made or changed.
 8. A chain may give a class the same subject twice in a day. Its preview names every such repeat, and its offer in the list counts them. Repeats neither refuse a chain nor change the order of the offers.
 9. The original week never replaces your readable saved work unless you confirm it, or reach it by your own edits, Undo or Redo. Going back to it asks first, unless the week is already the original, and is one step to undo.
-10. How fast you type never makes a cell take a different name. Enter or Tab takes the highlighted choice. Leaving a cell in another way keeps what you typed if it's exactly one of the choices, ignoring case and outer spaces, as one step to undo. Anything else is dropped, and Escape always drops it. A tap elsewhere or a swipe of the table leaves the cell too, but a swipe of its choices only scrolls them.
+10. How fast you type never makes a cell take a different name. Enter or Tab takes the highlighted choice. Leaving a cell in another way keeps what you typed if it's exactly one of the choices, ignoring case and outer spaces, as one step to undo. Anything else is dropped, and Escape always drops it. A tap elsewhere or a swipe of the table leaves the cell too, but a swipe of its choices only scrolls them. Switching to another tab also leaves it, and on coming back the keys work at once on that cell.
 11. In a window up to 1,120 pixels wide, the alternatives, the preview and a plan cover the page, and nothing behind them takes a tap or the focus. The last change's notice goes as they open, and a tap on the dimmed part only closes them. In a wider one, the table stays usable beside them.
 12. In a search, the whole words of a numbered room or a period, such as "Room 1", "lab 2", "Fri 2" or "Friday 2", match just that room or period. Each other word has to be somewhere in the lesson's row.
 13. A plan is a run of chains, each of which you could accept by hand in the week that the earlier ones leave. It grows in turns, until nothing is flagged or no turn is left. A turn is the shortest chain that moves a flagged lesson. If there's none, it's the two chains in a row, of least total length, whose second does. A tie goes to the turn that brings fewer repeats, counted from the week before it to the week after it. The same week always gives the same plan.
@@ -116,7 +116,7 @@ No proof says what's in the page's vars, in desk.stet, planner.stet and sheet.st
 
 All that the page draws and says is only tested too: the table, searching, the editors and who they say is free, the preview with its picture and its reasons, the flags, the wording of refusals, the warning of repeats, what covers a narrow screen, saving and the download. So is the sample week. Page tests read these back. Generated sessions of edits and moves are checked against a plain count of bookings, and mixes of changes, undos and redos against a plain list. The start and end of every name are typed with overlapping keys. On generated weeks, flags and warnings of repeats are compared with plain searches. Each turn of a plan is compared with trying every move and every pair of moves, on small generated weeks and for each teacher giving up each day. Leaving chains out is compared with making the rest by hand, for every choice of boxes in the small weeks and each single box in the others.
 
-Where a click, a tap or a key goes is only tested, in Chromium. A press that ends an edit is tried in every column, with edits that move a row up or down, hide it or push the table down. Keys are tried after each way of hiding the cursor's lesson by an edit. Every choice in every column is double-clicked. A finger leaves each column's editor in five ways, though touch is only emulated. Each kind of notice is measured against Time off in 15 windows.
+Where a click, a tap or a key goes is only tested, in Chromium. A press that ends an edit is tried in every column, with edits that move a row up or down, hide it or push the table down. Keys are tried after each way of hiding the cursor's lesson by an edit. Every choice in every column is double-clicked. A finger leaves each column's editor in five ways, though touch is only emulated. Each kind of notice is measured against Time off in 15 windows. A switch of tabs is simulated, and a real one was tried by hand.
 
 Planning runs in a worker, and its speed was measured by hand in Chromium. One teacher's day took about 0.2 seconds, and plans of up to 142 chains under 4. With every lesson saved into one period it took about 11, and the page never paused for more than 0.5. If the worker's script can't be loaded, the page says so, which was also tried by hand.
 

@@ -1,5 +1,6 @@
 // Editing a cell in place: a field to type in, over a list that says who's free in that period.
 import browser
+import tab
 import extra/data_table { FilterOption }
 import extra/data_table/grid
 import widgets/combobox
@@ -62,6 +63,12 @@ pub view CellEditor(cursor: grid.cursor<Row>, editing: grid.Editing<Row>) {
   task show_choices {
     set_value_to_keep()
     @list.open()
+  }
+
+  // A phone may switch to another tab or app without taking the focus from the field.
+  task keep_when_hidden {
+    await until not tab.visible
+    _ = cursor.keep()
   }
 
   <div class="cell-editor" on.mousedown={event.stop_propagation()}>

@@ -3,6 +3,17 @@ import browser
 import extra/data_table/cells { move_for }
 import ./sheet
 
+// The grid only hears the keys while it has the focus itself, but an editor that closes leaves the
+// focus on its cell.
+pub fn keep_focus_on_grid(grid_box: HTMLElement) {
+  grid_box.on_focusin(event => {
+    focused = event.target?.as<browser.Element>() else return
+    if not focused.matches("tbody :not(.cell-editor *)") { return }
+    table = focused.closest("[role=grid]")?.as<HTMLElement>() else return
+    table.focus(prevent_scroll: true)
+  })
+}
+
 // While the cursor's lesson is lost, only a move to another line chooses a new one.
 pub fn listen_while_lost(grid_box: HTMLElement) {
   grid_box.on_keydown(event => press_while_lost(event), capture: true)

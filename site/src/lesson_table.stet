@@ -6,7 +6,7 @@ import extra/data_table/grid
 import ./cell_editor { CellEditor, listen_for_first_letter }
 import ./cells { Cell }
 import ./desk
-import ./grid_keys { listen_while_lost }
+import ./grid_keys { keep_focus_on_grid, listen_while_lost }
 import ./presses { watch_presses }
 import ./sheet { Grouping }
 
@@ -26,6 +26,7 @@ pub view LessonTable() {
       on.mount={
         listen_for_first_letter(element)
         listen_while_lost(element)
+        keep_focus_on_grid(element)
         watch_presses()
       }
     >
