@@ -9,10 +9,6 @@ A school's lessons in one editable table, where changing a period shows the whol
 
 Larkfield School is invented. It has 262 lessons, 16 teachers, two busy labs, and ten forms without a free period between them. The week fitted until Dr Okafor gave up Fridays, and now four chemistry lessons have to move.
 
-## An open question
-
-What should happen to a plan's chain that can't be made without an earlier one that you've left out? Moving its lessons anyway would cause a clash, and following it afresh would be a new chain. For now it's left out too, and says which chain it needs (rule 21).
-
 ## Using it
 
 - **Click a period,** or a lesson in the list to fix. Every other period is offered, shortest chain first, with what it would disturb or why it's refused.
