@@ -1,6 +1,5 @@
 // Editing a cell in place: a field to type in, over a list that says who's free in that period.
 import browser
-import tab
 import extra/data_table { FilterOption }
 import extra/data_table/grid
 import widgets/combobox
@@ -67,7 +66,7 @@ pub view CellEditor(cursor: grid.cursor<Row>, editing: grid.Editing<Row>) {
 
   // A phone may switch to another tab or app without taking the focus from the field.
   task keep_when_hidden {
-    await until not tab.visible
+    await Window.wait_for(["visibilitychange"])
     _ = cursor.keep()
   }
 
