@@ -2,7 +2,7 @@
    window, and they stay in it. The strip is there even when it's empty, so that no control moves. */
 
 .time-off { --square-height: 42px }
-.time-off :is(h2, p) { margin: 0 }
+.time-off .stack :is(h2, p) { margin: 0 }
 
 /* A window that's upright has the strip along its foot, with room for the newest toast. */
 @media (orientation: portrait) {
@@ -45,5 +45,5 @@
 @media (orientation: portrait) and (max-height: 44rem) {
   .time-off { --square-height: clamp(32px, 20dvh - 82px, 42px); padding: 14px }
   .time-off .stack { gap: 8px }
-  .time-off p { font-size: 0.85rem }
+  .time-off .stack p { font-size: 0.85rem }
 }
