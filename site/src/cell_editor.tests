@@ -1,17 +1,17 @@
 import test_tabs { BrowserTab, css, in_row, open_tab }
 import ./columns { lesson_columns }
 import ./examples { stranded_chemistry }
-import ./reading { lessons_shown, pick, search, week_saved }
+import ./reading { button_in, cell, lessons_shown, open_at, pick, search, week_saved }
 import ./sample { sample_week }
 
 with test_tabs
 
 const untouched = "Chemistry, Fri 2, 11A, Dr Okafor, Lab 1"
 
-fn open_editor(cell: Str) -> BrowserTab {
+fn open_editor(shown: Str) -> BrowserTab {
   tab = open_tab("/")
   search(tab, "chemistry friday")
-  tab.click(in_row("11A", cell))
+  tab.click(in_row("11A", shown))
   tab
 }
 
@@ -80,21 +80,21 @@ test "a surname that's typed quickly picks that teacher" {
 
 test "in each column, overlapping keys make the same edit as separate ones" {
   set_time_limit(240s)
-  (cell, letters) = each(("Chemistry", "p"), ("11A", "8b"), ("Dr Okafor", "ms"), ("Lab 1", "g"))
-  tab = open_editor(cell)
+  (shown, letters) = each(("Chemistry", "p"), ("11A", "8b"), ("Dr Okafor", "ms"), ("Lab 1", "g"))
+  tab = open_editor(shown)
   for last_key in ["enter", "tab"] {
     keys = List.filled_by(letters.size, at => "{letters[at..at + 1]}") + ["{last_key}"]
     tab.press("escape")
     for key in keys { tab.press(key) }
     wanted = week_saved(tab)
     tab.click("Undo")
-    tab.click(in_row("11A", cell))
+    tab.click(in_row("11A", shown))
     tab.press("escape")
     for key in keys { tab.key_down(key) }
     for key in keys { tab.key_up(key) }
     expect week_saved(tab) == wanted
     tab.click("Undo")
-    tab.click(in_row("11A", cell))
+    tab.click(in_row("11A", shown))
   }
 }
 
@@ -108,7 +108,7 @@ fn type_with_lag(tab: BrowserTab, keys: [Text], lag: Size) {
 
 test "however the keys overlap, a cell takes the first name that matches what was typed" {
   set_time_limit(240s)
-  (field, cell, words) = each(
+  (field, shown, words) = each(
     ("subject", "Chemistry", "okafor friday"),
     ("class", "11A", "okafor friday"),
     ("teacher", "Dr Okafor", "chemistry friday"),
@@ -117,7 +117,7 @@ test "however the keys overlap, a cell takes the first name that matches what wa
   options = lesson_columns.first_where(it => it.field == field)?.options else panic("it's a column")
   tab = open_tab("/")
   search(tab, words)
-  tab.click(in_row("Fri 2", cell))
+  tab.click(in_row("Fri 2", shown))
   tab.press("escape")
 
   // The start and the end of every name, since some letters begin no name.
@@ -263,4 +263,52 @@ test "an open editor keeps what another tab does to the rest of its row" {
   tab.store(:local, "timetable", theirs)
   pick(tab, "Gym")
   expect lessons_shown(tab)[0] == "Chemistry, Fri 2, 11A, Mrs Moss, Gym"
+}
+
+test "a lesson that's given a whole year clashes with its other form, and is no elective" {
+  set_time_limit(120s)
+  tab = open_at(1440, 900)
+  search(tab, "mon 2")
+  tab.click(button_in("10A French on Mon 2", 3))
+  pick(tab, "10A+B")
+  expect tab.is_visible("Edited 10A French. That makes 1 new problem.")
+  for lesson in ["10A+B French on Mon 2", "10B Physics on Mon 2"] {
+    expect tab.texts(cell(lesson, 7)) == ["Clash: 10B"]
+  }
+
+  expect tab.is_visible("6 lessons to fix") and tab.count(css("[aria-label=Elective]")) == 0
+  tab.click(button_in("10A+B French on Mon 2", 3))
+  pick(tab, "10A")
+  expect tab.is_visible("4 lessons to fix")
+  search(tab, "mon 1")
+  expect tab.count(css("[aria-label=Elective]")) == 3
+}
+
+test "a pinned lesson can be given another room, and stays pinned" {
+  set_time_limit(120s)
+  pe = "7A PE on Mon 1"
+  tab = open_at(1440, 900)
+  tab.click(button_in(pe, 5))
+  pick(tab, "Gym")
+  expect tab.attribute("Pin {pe}", "aria-pressed") == "true"
+  expect tab.texts(cell(pe, 7)) == ["Was Pool"]
+  tab.click("Move {pe}")
+  expect tab.texts(css(".refused .story")) == List.filled(24, "7A PE is pinned to Mon 1.")
+  expect tab.count(css(".possible .offer")) == 0
+}
+
+test "a status names all that a lesson was, in the table and in the download" {
+  set_time_limit(120s)
+  tab = open_at(1440, 900)
+  search(tab, "fri 2")
+  for (column, name) in [(4, "Mrs Moss"), (5, "Pool"), (1, "Biology")] {
+    tab.click(button_in("11A Chemistry on Fri 2", column))
+    pick(tab, name)
+  }
+
+  expect tab.texts(cell("11A Biology on Fri 2", 7)) == ["Was Chemistry, Dr Okafor, Lab 1"]
+  expect tab.is_visible("3 lessons to fix")
+  for button in ["More", "Download every lesson as CSV"] { tab.click(button) }
+  line = `Friday,2,11A,Biology,Mrs Moss,Pool,,"Was Chemistry, Dr Okafor, Lab 1"`
+  expect tab.downloads()[0].text().lines().has(line)
 }

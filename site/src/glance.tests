@@ -1,5 +1,5 @@
 import test_tabs { BrowserTab, css, open_tab, role }
-import ./reading { choose }
+import ./reading { button_in, choose, open_at, search }
 import ./week { Day }
 
 with test_tabs
@@ -27,4 +27,18 @@ test "a class's week includes its electives, and a room's has whoever uses it" {
   expect day_shown(tab, :monday) == ["Elective", "Physics", "PE", "Maths", "Bio"]
   tab.type("Whose week", "Lab 1")
   expect day_shown(tab, :monday) == ["11B", "9B", "9A", "11B", "10A"]
+}
+
+test "a room's week shows the clashes that a paste makes, and names their lessons" {
+  set_time_limit(120s)
+  tab = open_at(1440, 900)
+  search(tab, "okafor friday")
+  tab.click(button_in("11A Chemistry on Fri 2", 5))
+  for key in ["escape", "shift+down"] { tab.press(key) }
+  tab.paste(css("[role=grid]"), "Lab 2")
+  expect tab.is_visible("Edited 2 lessons. That makes 2 new problems.")
+  expect tab.is_visible("6 lessons to fix")
+  tab.type("Whose week", "Lab 2")
+  expect day_shown(tab, :friday)[1..3] == ["Clash", "Clash"]
+  expect tab.texts(role(:button, "Fri 2: 9B Physics, 11A Chemistry")) == ["Clash"]
 }

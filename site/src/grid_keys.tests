@@ -1,7 +1,7 @@
 import test_tabs { BrowserTab, css, wait }
 import ./reading {
-  button_in, cell, changes_saved, expect_undone_in, filter_by, is_cursor_on, open_at, pick, search,
-  swipe, type_keys,
+  button_in, cell, changes_saved, choose, expect_undone_in, filter_by, is_cursor_on, open_at, pick,
+  search, swipe, type_keys,
 }
 
 with test_tabs
@@ -118,6 +118,55 @@ test "after its lesson is hidden, the cursor goes where it's next put, or comes 
 }
 
 const english = "7B English on Mon 1"
+
+test "an undo that hides the cursor's lesson loses it too, and a redo brings it back" {
+  set_time_limit(120s)
+  music = "8A Music on Mon 1"
+  tab = open_at(1440, 900)
+  for (lesson, column, name) in [(english, 4, "Mr Joyce"), (music, 5, "Gym")] {
+    tab.click(button_in(lesson, column))
+    pick(tab, name)
+  }
+
+  filter_by(tab, "Status", "Changed")
+  tab.click(button_in(music, 5))
+  for key in ["escape", "ctrl+z"] { tab.press(key) }
+  type_keys(tab, "hall")
+  tab.press("enter")
+  expect changes_saved(tab) == ["{english}: Mr Joyce"]
+  expect tab.has_text(css(".toasts"), "8A Music had left your search or filter")
+  tab.press("ctrl+y")
+  type_keys(tab, "hall")
+  tab.press("enter")
+  expect changes_saved(tab) == ["{english}: Mr Joyce", "{music}: Hall"]
+}
+
+test "F2 opens nothing once the cursor's lesson is hidden, and Ctrl+Home goes to the first" {
+  set_time_limit(120s)
+  tab = open_at(1440, 900)
+  search(tab, "okafor friday")
+  tab.click(button_in("8B Chemistry on Fri 3", 4))
+  type_keys(tab, "moss")
+  for key in ["tab", "f2"] { tab.press(key) }
+  expect tab.count(css(".cell-editor")) == 0
+  expect tab.has_text(css(".toasts"), "8B Chemistry had left your search or filter")
+  tab.press("ctrl+home")
+  type_keys(tab, "art")
+  tab.press("enter")
+  expect changes_saved(tab) == ["{chemistry}: Art", "8B Chemistry on Fri 3: Mrs Moss"]
+}
+
+test "after Move has hidden a lesson, Enter opens the next one's alternatives" {
+  set_time_limit(120s)
+  tab = open_at(1440, 900)
+  search(tab, "okafor friday")
+  tab.click("Move {chemistry}")
+  choose(tab, "Tue 4")
+  tab.click("Move 4 lessons")
+  tab.press("enter")
+  expect tab.texts(css(".alternatives hgroup")) == ["Move 8B Chemistry Fri 3 · Dr Okafor · Lab 1"]
+  expect not tab.has_text(css(".toasts"), "went to no lesson")
+}
 
 // A computer's browser takes the focus from the field, and a phone's may only hide the page.
 fn look_at_another_tab(tab: BrowserTab, takes_focus: Bool) {

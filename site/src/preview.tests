@@ -1,5 +1,5 @@
 import test_tabs { BrowserTab, css, open_tab, wait }
-import ./reading { chain_shown, choose, lessons_shown, open_chemistry, search, week_saved }
+import ./reading { chain_shown, choose, lessons_shown, open_at, open_chemistry, search, week_saved }
 import ./sample { sample_week }
 
 with test_tabs
@@ -156,6 +156,20 @@ test "the picture has each lesson in its lane, linked by what it shares with the
   expect tab.attribute(css(".step.upper polyline"), "points") == "2,120 3,120 3,74 3,30 3,0"
   choose(tab, "Mon 5")
   expect tab.texts(css(".node.culprit")).has("11A English")
+}
+
+test "the picture has a block of electives as one step" {
+  set_time_limit(120s)
+  tab = open_at(1440, 900)
+  tab.click(css(".flagged", showing: "11A Chemistry"))
+  choose(tab, "Thu 2")
+  expect chain_shown(tab).size == 11
+  expect tab.texts(css(".node")) == [
+    "11A Chemistry", "Year 11 electives", "11B French", "9A Drama", "9A English", "10B English",
+    "10B Maths", "8B Maths", "8B Computing",
+  ]
+  expect tab.texts(css(".link-label"))
+    == ["11A", "11B", "Ms Price", "9A", "Mr Joyce", "10B", "Ms Chen", "8B"]
 }
 
 test "in a branching chain, each label is by its own lesson, in the room that other lines leave" {
