@@ -9,9 +9,9 @@ import ./masthead { Masthead }
 import ./panels { Panels }
 import ./plan { Plan }
 import ./planner
+import ./presses
 import ./revisions { Revisions }
 import ./selection { select }
-import ./sheet
 import ./timetable { Timetable }
 import ./to_fix { ToFix }
 import ./turns { plan_for }
@@ -68,7 +68,7 @@ view Page() {
     if @listener.press(event, @commands) is some(shortcut) { run(shortcut) }
   }
 
-  <div class="app" class.held-still={sheet.held is not none} on.keydown={press(event)}>
+  <div class="app" class.held-still={presses.is_holding} on.keydown={press(event)}>
     <Masthead/>
     <main class="workspace">
       <LessonTable/>

@@ -1,10 +1,10 @@
 // Editing a cell in place: a field to type in, over a list that says who's free in that period.
-import browser
 import extra/data_table { FilterOption }
 import extra/data_table/grid
 import widgets/combobox
 import ./availability { availability_of }
 import ./columns { matching, named_in_full }
+import ./cursor
 import ./desk
 import ./lesson { Resource }
 import ./rows { Row }
@@ -12,20 +12,8 @@ import ./school { Class, Room, Teacher }
 import ./sheet
 import ./wording { lesson_name }
 
-// What an edit that begins now starts with.
-var first_letter = ""
-
-// The grid keeps the key that begins an edit to itself, so this hears it on its way there.
-pub fn listen_for_first_letter(grid_box: HTMLElement) {
-  grid_box.on_keydown(
-    event => @first_letter = if event.key.char_count() == 1 { event.key } else { "" },
-    capture: true,
-  )
-  grid_box.on_click(_ => @first_letter = "", capture: true)
-}
-
-pub view CellEditor(cursor: grid.cursor<Row>, editing: grid.Editing<Row>) {
-  var typed = @first_letter
+pub view CellEditor(editing: grid.Editing<Row>) {
+  var typed = cursor.first_letter
   live current = sheet.cell_text(editing.record, editing.column.field)
   live matches = matching(editing.options, @typed)
   live list = combobox.choices(
@@ -35,16 +23,16 @@ pub view CellEditor(cursor: grid.cursor<Row>, editing: grid.Editing<Row>) {
   )
 
   fn pick(option: FilterOption) {
-    cursor.set_text(option.value)
-    _ = cursor.keep()
-    sheet.focus()
+    cursor.state.set_text(option.value)
+    _ = cursor.state.keep()
+    cursor.focus()
   }
 
   // Escape and Tab go on to the grid, which ends the edit.
   fn press(event: KeyEvent) {
     match event.key {
       "Escape" => {}
-      "Tab" => if @list.active is some(at) { cursor.set_text(@matches[at].value) }
+      "Tab" => if @list.active is some(at) { cursor.state.set_text(@matches[at].value) }
       else => if @list.press(event) { event.stop_propagation() }
     }
   }
@@ -55,7 +43,7 @@ pub view CellEditor(cursor: grid.cursor<Row>, editing: grid.Editing<Row>) {
     option = named_in_full(editing.options, @typed)
       else named_in_full(editing.options, @current)
       else panic("a cell shows one of its column's names")
-    cursor.set_text(option.value)
+    cursor.state.set_text(option.value)
   }
 
   // The grid has guessed a value from the first letter, which mustn't be kept.
@@ -67,12 +55,12 @@ pub view CellEditor(cursor: grid.cursor<Row>, editing: grid.Editing<Row>) {
   // A phone may switch to another tab or app without taking the focus from the field.
   task keep_when_hidden {
     await Window.wait_for(["visibilitychange"])
-    _ = cursor.keep()
+    _ = cursor.state.keep()
   }
 
   <div class="cell-editor" on.mousedown={event.stop_propagation()}>
     <input
-      id={cursor.editor_id}
+      id={cursor.state.editor_id}
       role="combobox"
       autocomplete="off"
       aria-label="New {editing.column.label.lower_ascii()}"
@@ -87,7 +75,7 @@ pub view CellEditor(cursor: grid.cursor<Row>, editing: grid.Editing<Row>) {
         @list.start_over()
       }
       on.keydown={press(event)}
-      on.blur={_ = cursor.keep()}
+      on.blur={_ = cursor.state.keep()}
     />
     <combobox.Listbox list={@list} no_options="Nothing has that name." popup_class="choices">
       view row(option) {

@@ -2,6 +2,7 @@
 // Tab order.
 import icons { Icon }
 import ./availability { availability_of }
+import ./cursor
 import ./desk
 import ./planner
 import ./rows { Row }
@@ -47,13 +48,13 @@ view PeriodCell(row: Row) {
 }
 
 view Editable(row: Row, field: Str, children: view()) {
-  if sheet.can_edit(row, field) {
+  if cursor.can_edit(row, field) {
     // A click with Shift is for selecting a block of cells.
     <button
       class="plain value-button"
       class.contested={is_contested(row, field)}
       tabindex="-1"
-      on.click={if not event.shift { sheet.begin_edit(row.id, field) }}
+      on.click={if not event.shift { cursor.begin_edit(row.id, field) }}
     >
       children()
       <Icon name={icons.chevron_down}/>

@@ -3,35 +3,33 @@ import browser
 import icons { Icon }
 import extra/data_table
 import extra/data_table/grid
-import ./cell_editor { CellEditor, listen_for_first_letter }
+import ./cell_editor { CellEditor }
 import ./cells { Cell }
+import ./cursor
 import ./desk
-import ./grid_keys { keep_focus_on_grid, listen_while_lost }
-import ./presses { watch_presses }
+import ./presses
 import ./sheet { Grouping }
 
 pub view LessonTable() {
   <section
     class="lessons sheet-of-paper"
-    class.cursor-lost={sheet.lost is not none}
+    class.cursor-lost={cursor.is_lost}
     aria-label="All lessons"
   >
     <Toolbar/>
     <grid.Grid
       table={sheet.table}
-      cursor={sheet.cursor}
+      cursor={cursor.state}
       label="Lessons"
       class="lesson-grid"
       cell={Cell}
       on.mount={
-        listen_for_first_letter(element)
-        listen_while_lost(element)
-        keep_focus_on_grid(element)
-        watch_presses()
+        cursor.listen(element)
+        presses.listen()
       }
     >
       view editor(editing) {
-        <CellEditor cursor={sheet.cursor} editing={editing}/>
+        <CellEditor editing={editing}/>
       }
     </grid.Grid>
   </section>
@@ -45,7 +43,7 @@ view Toolbar() {
         if sheet.table.shown_query.is_filtered() { "{sheet.table.total else 0} of " }
         {desk.rows.size.with_noun("lesson", "lessons")}
       </span>
-      <GroupingChoice/>
+      <GroupingButtons/>
     </div>
     <div class="row filters">
       for field in ["subject", "day", "forms", "teacher", "room", "statuses"] {
@@ -60,17 +58,17 @@ view Toolbar() {
   </div>
 }
 
-view GroupingChoice() {
+view GroupingButtons() {
   <div class="row end">
     <span class="muted" aria-hidden="true">"Group by"</span>
     <div class="segmented" role="group" aria-label="Grouping">
-      for choice in Grouping.all {
+      for grouping in Grouping.all {
         <button
-          aria-label="Group by {choice.label}"
-          aria-pressed={sheet.grouping == choice}
-          on.click={sheet.group_by(choice)}
+          aria-label="Group by {grouping.label}"
+          aria-pressed={sheet.grouping == grouping}
+          on.click={sheet.group_by(grouping)}
         >
-          {choice.label}
+          {grouping.label}
         </button>
       }
     </div>

@@ -3,11 +3,11 @@
 // A plan of the whole fix can be open instead.
 import worker
 import ./alternatives { Alternative, alternatives_for }
+import ./cursor
 import ./desk
 import ./lesson { LessonId }
 import ./plan { Plan }
 import ./selection { Selection, select }
-import ./sheet
 import ./turns { plan_for }
 import ./week { Period }
 
@@ -63,12 +63,12 @@ pub fn accept_plan() {
 
 fn close_plan() {
   (@is_planning, @worked_out) = (false, none)
-  if desk.problems.is_empty() { sheet.focus() } else { Window.focus("plan-a-fix") }
+  if desk.problems.is_empty() { cursor.focus() } else { Window.focus("plan-a-fix") }
 }
 
 pub fn open(id: LessonId) {
   (@opened, @destination, @is_planning) = (id, none, false)
-  sheet.go_to(id, "period")
+  cursor.go_to(id, "period")
 }
 
 pub fn choose(period: Period) { @destination = period }
@@ -76,7 +76,7 @@ pub fn choose(period: Period) { @destination = period }
 pub fn accept() {
   (some(id), some(period)) = (@opened, @destination) else return
   desk.move(id, period)
-  sheet.go_to(id, "period")
+  cursor.go_to(id, "period")
   close()
 }
 
@@ -94,5 +94,5 @@ pub fn go_back() {
 
 pub fn close() {
   (@opened, @destination) = (none, none)
-  sheet.focus()
+  cursor.focus()
 }

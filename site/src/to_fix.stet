@@ -4,6 +4,7 @@ import ./alternatives { alternatives_for }
 import ./alternatives_panel { ChainLength }
 import ./desk
 import ./planner
+import ./presses
 import ./rows { Row }
 import ./sheet
 import ./subject_tag { SubjectIcon }
@@ -12,7 +13,8 @@ import ./wording { lesson_count }
 // One paste can make every lesson clash, and each that's listed has 24 chains to follow.
 const most_listed = 8
 
-live flagged = sheet.rows.filter(row => row.status.needs_fixing).sorted_by(row => Int(row.period))
+live flagged =
+  presses.steady_rows.filter(row => row.status.needs_fixing).sorted_by(row => Int(row.period))
 
 pub view ToFix() {
   <section class="to-fix" aria-label="To fix">
@@ -70,7 +72,7 @@ view Flagged(row: Row) {
 }
 
 view AllClear() {
-  changed = sheet.rows.count(row => row.status == :changed)
+  changed = presses.steady_rows.count(row => row.status == :changed)
 
   <div class="all-clear">
     <Icon name={icons.party_popper}/>
