@@ -1,6 +1,6 @@
-import test_tabs { css, in_row, open_tab }
+import test_tabs { css, in_row }
+import ./driving { await_plan, filter_by, open_chemistry, open_page, search }
 import ./examples { with_day_off }
-import ./reading { await_plan, filter_by, open_chemistry, open_week, search }
 
 with test_tabs
 
@@ -16,7 +16,7 @@ test "a period cell offers the shortest chain first, and says what each disturbs
 }
 
 test "an offer counts its repeats, which don't change the order" {
-  tab = open_tab("/")
+  tab = open_page()
   tab.click(css(".flagged", showing: "7B Chemistry"))
   expect tab.texts(css(".possible strong")) == ["Thu 3", "Wed 3", "Thu 2", "Tue 1", "Tue 4"]
   expect tab.texts(css(".possible .length"))
@@ -40,7 +40,7 @@ test "each refused chain names its culprit" {
 }
 
 test "a pinned lesson has nowhere to go" {
-  tab = open_tab("/")
+  tab = open_page()
   tab.click("Move 7A PE on Mon 1")
   expect tab.is_visible("This lesson is pinned, so it stays where it is.")
   expect tab.texts(css(".story")) == List.filled(24, "7A PE is pinned to Mon 1.")
@@ -48,7 +48,7 @@ test "a pinned lesson has nowhere to go" {
 
 test "a flagged lesson that has no chain points to Plan a fix" {
   set_time_limit(120s)
-  tab = open_week(with_day_off(:bell, :monday))
+  tab = open_page(week: with_day_off(:bell, :monday))
   tab.resize(each(1280, 390), 800)
   tab.click(css(".flagged", showing: "8A Music"))
   expect tab.texts(css(".advice p")) == [
@@ -71,14 +71,14 @@ test "so does a pinned one, but only if it's flagged" {
 }
 
 test "an elective names the lessons that go with it" {
-  tab = open_tab("/")
+  tab = open_page()
   tab.click("Move 10A+B Geography on Mon 1")
   expect tab.is_visible("It's taught beside History and Computing, and they move together.")
 }
 
 test "an elective names one beside it that's been pasted to match" {
   set_time_limit(120s)
-  tab = open_tab("/")
+  tab = open_page()
   search(tab, "10a+b monday")
   tab.click(in_row("Mr Gill", "Geography"))
   tab.press("escape")
@@ -89,7 +89,7 @@ test "an elective names one beside it that's been pasted to match" {
 }
 
 test "the keys open a period cell, and closing it gives the table the focus back" {
-  tab = open_tab("/")
+  tab = open_page()
   search(tab, "11a chemistry friday")
   tab.press_in(css("[role=grid]"), "right")
   tab.press("enter")

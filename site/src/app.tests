@@ -1,12 +1,11 @@
-import test_tabs { css, open_tab }
-import ./reading { choose, filter_by, lessons_shown, open_chemistry, search }
+import test_tabs { css }
+import ./driving { choose, filter_by, open_and_move_chemistry, open_chemistry, open_page, search }
+import ./reading { lessons_shown }
 
 with test_tabs
 
 test "an accepted chain moves just the rows in its preview" {
-  tab = open_chemistry()
-  choose(tab, "Tue 4")
-  tab.click("Move 4 lessons")
+  tab = open_and_move_chemistry()
   expect tab.is_visible("Moved 11A Chemistry to Tue 4, in a chain of 4.")
   tab.click("Show all")
   filter_by(tab, "Status", "Changed")
@@ -44,9 +43,7 @@ test "a chain can be chosen, accepted and undone by the keys alone" {
 }
 
 test "a toast's button reverses the change that it tells of" {
-  tab = open_chemistry()
-  choose(tab, "Tue 4")
-  tab.click("Move 4 lessons")
+  tab = open_and_move_chemistry()
   tab.click("Undo that")
   expect lessons_shown(tab).size == 4
   expect tab.is_visible("Undone: Moved 11A Chemistry to Tue 4, in a chain of 4.")
@@ -94,7 +91,7 @@ test "the keys can show whatever a tooltip says" {
 }
 
 test "on a phone, the page fits and a chain can be accepted" {
-  tab = open_tab("/")
+  tab = open_page()
   tab.resize(390, 800)
   expect not tab.overflows_horizontally(css("html"))
   tab.click(css(".flagged", showing: "11A Chemistry"))

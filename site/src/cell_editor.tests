@@ -1,7 +1,8 @@
-import test_tabs { BrowserTab, css, in_row, open_tab }
+import test_tabs { BrowserTab, css, in_row }
 import ./columns { lesson_columns }
+import ./driving { button_in, cell, open_page, pick, search }
 import ./examples { stranded_chemistry }
-import ./reading { button_in, cell, lessons_shown, open_at, pick, search, week_saved }
+import ./reading { lessons_shown, week_saved }
 import ./sample { sample_week }
 
 with test_tabs
@@ -9,7 +10,7 @@ with test_tabs
 const untouched = "Chemistry, Fri 2, 11A, Dr Okafor, Lab 1"
 
 fn open_editor(shown: Str) -> BrowserTab {
-  tab = open_tab("/")
+  tab = open_page()
   search(tab, "chemistry friday")
   tab.click(in_row("11A", shown))
   tab
@@ -41,7 +42,7 @@ test "typing over a cell edits it, and Enter or Tab keeps the match" {
 
 test "typing the start of a name picks that name" {
   set_time_limit(120s)
-  tab = open_tab("/")
+  tab = open_page()
   search(tab, "okafor friday")
   tab.click(in_row("11A", "Chemistry"))
   for key in ["p", "h", "enter"] { tab.press(key) }
@@ -70,7 +71,7 @@ test "a surname that's typed quickly picks that teacher" {
     ("k", "a", "enter", "Mr Nakamura"),
     ("k", "o", "tab", "Ms Kowalski"),
   )
-  tab = open_tab("/")
+  tab = open_page()
   search(tab, "11a chemistry friday")
   tab.click(in_row("11A", "Dr Okafor"))
   tab.press("escape")
@@ -115,7 +116,7 @@ test "however the keys overlap, a cell takes the first name that matches what wa
     ("room", "Lab 1", "okafor friday"),
   )
   options = lesson_columns.first_where(it => it.field == field)?.options else panic("it's a column")
-  tab = open_tab("/")
+  tab = open_page()
   search(tab, words)
   tab.click(in_row("Fri 2", shown))
   tab.press("escape")
@@ -162,7 +163,7 @@ test "an edit that's left half done, or matches nothing, changes nothing" {
 
 test "clicking away keeps a name that's typed in full, as one step" {
   set_time_limit(120s)
-  tab = open_tab("/")
+  tab = open_page()
   search(tab, "lab friday")
   tab.click(in_row("11A", "Lab 1"))
   tab.type("New room", "lab 2")
@@ -214,7 +215,7 @@ test "a paste into several cells is one change, and can't reach a period" {
 }
 
 test "pinning a lesson refuses the chains that are open through it" {
-  tab = open_tab("/")
+  tab = open_page()
   search(tab, "friday 11a chemistry")
   tab.click("Move 11A Chemistry on Fri 2")
   search(tab, "friday 11b french")
@@ -225,7 +226,7 @@ test "pinning a lesson refuses the chains that are open through it" {
 }
 
 test "a double click opens one editor, and Enter pins the row at the cursor" {
-  tab = open_tab("/")
+  tab = open_page()
   search(tab, "chemistry friday")
   tab.double_click(in_row("11A", "Lab 1"))
   expect tab.is_focused("New room")
@@ -245,7 +246,7 @@ test "a subject and a class can be edited too, and Delete can't blank them" {
 }
 
 test "an elective's class can't be edited, since its whole block shares that" {
-  tab = open_tab("/")
+  tab = open_page()
   search(tab, "history monday 10a")
   tab.double_click(css("td", text: "10A+B"))
   expect tab.count(css(".cell-editor")) == 0
@@ -267,7 +268,7 @@ test "an open editor keeps what another tab does to the rest of its row" {
 
 test "a lesson that's given a whole year clashes with its other form, and is no elective" {
   set_time_limit(120s)
-  tab = open_at(1440, 900)
+  tab = open_page(1440, 900)
   search(tab, "mon 2")
   tab.click(button_in("10A French on Mon 2", 3))
   pick(tab, "10A+B")
@@ -287,7 +288,7 @@ test "a lesson that's given a whole year clashes with its other form, and is no 
 test "a pinned lesson can be given another room, and stays pinned" {
   set_time_limit(120s)
   pe = "7A PE on Mon 1"
-  tab = open_at(1440, 900)
+  tab = open_page(1440, 900)
   tab.click(button_in(pe, 5))
   pick(tab, "Gym")
   expect tab.attribute("Pin {pe}", "aria-pressed") == "true"
@@ -299,7 +300,7 @@ test "a pinned lesson can be given another room, and stays pinned" {
 
 test "a status names all that a lesson was, in the table and in the download" {
   set_time_limit(120s)
-  tab = open_at(1440, 900)
+  tab = open_page(1440, 900)
   search(tab, "fri 2")
   for (column, name) in [(4, "Mrs Moss"), (5, "Pool"), (1, "Biology")] {
     tab.click(button_in("11A Chemistry on Fri 2", column))

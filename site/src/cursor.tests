@@ -1,15 +1,16 @@
 import test_tabs { BrowserTab, css, wait }
-import ./reading {
-  button_in, cell, changes_saved, choose, expect_undone_in, filter_by, is_cursor_on, open_at, pick,
-  search, swipe, type_keys,
+import ./checking { expect_undone_in }
+import ./driving {
+  button_in, cell, filter_by, move_chemistry, open_page, pick, search, swipe, type_keys,
 }
+import ./reading { changes_saved, is_cursor_on }
 
 with test_tabs
 
 const chemistry = "11A Chemistry on Fri 2"
 
 fn tab_out_of_the_search() -> BrowserTab {
-  tab = open_at(1440, 900)
+  tab = open_page(1440, 900)
   search(tab, "okafor friday")
   tab.click(button_in(chemistry, 4))
   type_keys(tab, "moss")
@@ -64,7 +65,7 @@ fn give_to_moss(tab: BrowserTab, change: Change) {
 test "however the cursor's lesson is hidden, no key along its row changes another" {
   set_time_limit(240s)
   hider = each(Hider.all)
-  tab = open_at(1440, 900)
+  tab = open_page(1440, 900)
   narrow_to_okafor(tab, hider)
   for change in Change.all {
     give_to_moss(tab, change)
@@ -83,7 +84,7 @@ test "however the cursor's lesson is hidden, no key along its row changes anothe
 
 test "a click on a lesson that its edit then hides leaves the keys with no other" {
   set_time_limit(120s)
-  tab = open_at(1440, 900)
+  tab = open_page(1440, 900)
   for (lesson, name) in [("7B English on Mon 1", "Mr Abara"), ("7A Art on Mon 2", "Mr Gill")] {
     tab.click(button_in(lesson, 4))
     tab.type("New teacher", name)
@@ -107,7 +108,7 @@ test "after its lesson is hidden, the cursor goes where it's next put, or comes 
     ("click", "7B Chemistry on Fri 4"),
     ("ctrl+z", "8B Chemistry on Fri 3"),
   )
-  tab = open_at(1440, 900)
+  tab = open_page(1440, 900)
   search(tab, "okafor friday")
   tab.click(button_in("8B Chemistry on Fri 3", 4))
   for key in ["m", "o", "s", "tab"] { tab.press(key) }
@@ -122,7 +123,7 @@ const english = "7B English on Mon 1"
 test "an undo that hides the cursor's lesson loses it too, and a redo brings it back" {
   set_time_limit(120s)
   music = "8A Music on Mon 1"
-  tab = open_at(1440, 900)
+  tab = open_page(1440, 900)
   for (lesson, column, name) in [(english, 4, "Mr Joyce"), (music, 5, "Gym")] {
     tab.click(button_in(lesson, column))
     pick(tab, name)
@@ -143,7 +144,7 @@ test "an undo that hides the cursor's lesson loses it too, and a redo brings it 
 
 test "F2 opens nothing once the cursor's lesson is hidden, and Ctrl+Home goes to the first" {
   set_time_limit(120s)
-  tab = open_at(1440, 900)
+  tab = open_page(1440, 900)
   search(tab, "okafor friday")
   tab.click(button_in("8B Chemistry on Fri 3", 4))
   type_keys(tab, "moss")
@@ -158,11 +159,10 @@ test "F2 opens nothing once the cursor's lesson is hidden, and Ctrl+Home goes to
 
 test "after Move has hidden a lesson, Enter opens the next one's alternatives" {
   set_time_limit(120s)
-  tab = open_at(1440, 900)
+  tab = open_page(1440, 900)
   search(tab, "okafor friday")
   tab.click("Move {chemistry}")
-  choose(tab, "Tue 4")
-  tab.click("Move 4 lessons")
+  move_chemistry(tab)
   tab.press("enter")
   expect tab.texts(css(".alternatives hgroup")) == ["Move 8B Chemistry Fri 3 · Dr Okafor · Lab 1"]
   expect not tab.has_text(css(".toasts"), "went to no lesson")
@@ -177,7 +177,7 @@ fn look_at_another_tab(tab: BrowserTab, takes_focus: Bool) {
 
 test "on coming back from another tab, typing edits the cell that was left" {
   set_time_limit(120s)
-  tab = open_at(1440, 900)
+  tab = open_page(1440, 900)
   tab.click(button_in(english, 4))
   look_at_another_tab(tab, each(true, false))
   type_keys(tab, "joyce")
@@ -187,7 +187,7 @@ test "on coming back from another tab, typing edits the cell that was left" {
 
 test "switching to another tab keeps a full name, and Down then moves on" {
   set_time_limit(120s)
-  tab = open_at(1440, 900)
+  tab = open_page(1440, 900)
   tab.click(button_in(english, 4))
   tab.type("New teacher", "Mr Joyce")
   look_at_another_tab(tab, each(true, false))
@@ -202,7 +202,7 @@ type Closer = escape | enter | click_on_choice | swipe | blur | hiding
 test "however an editor closes, the keys then work at once on its cell" {
   set_time_limit(240s)
   (column, name) = each((1, "Art"), (3, "8A"), (4, "Mr Joyce"), (5, "Gym"))
-  tab = open_at(1440, 900)
+  tab = open_page(1440, 900)
   search(tab, "fraser monday")
   for closer in Closer.all {
     tab.click(button_in(english, column))

@@ -1,7 +1,8 @@
 import json
 import test_tabs { BrowserTab, css, in_row }
+import ./driving { move_chemistry, open_and_move_chemistry, open_chemistry, pick }
 import ./examples { stranded_chemistry }
-import ./reading { choose, lessons_shown, open_chemistry, pick, week_saved }
+import ./reading { lessons_shown, week_saved }
 
 with test_tabs
 
@@ -11,8 +12,7 @@ test "every kind of change is one step, through a run of undos and a run of redo
   set_time_limit(180s)
   tab = open_chemistry()
   var states: List<(Timetable, List<Text>)> = [(sample_week, lessons_shown(tab))]
-  choose(tab, "Tue 4")
-  tab.click("Move 4 lessons")
+  move_chemistry(tab)
   states.push(state_of(tab))
   tab.click("Move 8B Chemistry on Fri 3")
   tab.click(css(".possible li:first-child .offer"))
@@ -45,9 +45,7 @@ test "every kind of change is one step, through a run of undos and a run of redo
 }
 
 test "a change after an undo leaves nothing to redo" {
-  tab = open_chemistry()
-  choose(tab, "Tue 4")
-  tab.click("Move 4 lessons")
+  tab = open_and_move_chemistry()
   tab.click("Undo")
   tab.click("Pin 10A Chemistry on Fri 5")
   expect tab.is_disabled("Redo") and not tab.is_visible("Redo that")
@@ -59,10 +57,7 @@ type Change = move | edit_cell | pin | time_off | start_over | undo | redo
 
 fn make(change: Change, tab: BrowserTab) {
   match change {
-    :move => {
-      choose(tab, "Tue 4")
-      tab.click("Move 4 lessons")
-    }
+    :move => move_chemistry(tab)
     :edit_cell => {
       tab.click(in_row("10A", "Lab 1"))
       pick(tab, "Gym")

@@ -1,5 +1,5 @@
-import test_tabs { BrowserTab, css, open_tab, role }
-import ./reading { button_in, choose, open_at, search }
+import test_tabs { BrowserTab, css, role }
+import ./driving { button_in, move_chemistry, open_page, search }
 import ./week { Day }
 
 with test_tabs
@@ -10,19 +10,18 @@ fn day_shown(tab: BrowserTab, day: Day) -> List<Text> {
 }
 
 test "a teacher's week shows her classes and her time off, and follows a move" {
-  tab = open_tab("/")
+  tab = open_page()
   expect day_shown(tab, :tuesday) == ["", "10A", "8A", "", "10B"]
   expect tab.texts(css(".glance .troubled")) == ["11A", "8B", "7B", "10A"]
   expect tab.count(css(".glance .off")) == 1 and tab.is_visible(role(:img, "Fri 1: time off"))
   tab.click("Fri 2: 11A Chemistry")
-  choose(tab, "Tue 4")
-  tab.click("Move 4 lessons")
+  move_chemistry(tab)
   expect day_shown(tab, :tuesday) == ["", "10A", "8A", "11A", "10B"]
   expect day_shown(tab, :friday) == ["", "", "8B", "7B", "10A"]
 }
 
 test "a class's week includes its electives, and a room's has whoever uses it" {
-  tab = open_tab("/")
+  tab = open_page()
   tab.type("Whose week", "10B")
   expect day_shown(tab, :monday) == ["Elective", "Physics", "PE", "Maths", "Bio"]
   tab.type("Whose week", "Lab 1")
@@ -31,7 +30,7 @@ test "a class's week includes its electives, and a room's has whoever uses it" {
 
 test "a room's week shows the clashes that a paste makes, and names their lessons" {
   set_time_limit(120s)
-  tab = open_at(1440, 900)
+  tab = open_page(1440, 900)
   search(tab, "okafor friday")
   tab.click(button_in("11A Chemistry on Fri 2", 5))
   for key in ["escape", "shift+down"] { tab.press(key) }

@@ -1,17 +1,18 @@
-import test_tabs { css, in_row, open_tab }
-import ./reading { choose, filter_by, lessons_shown, pick, search }
+import test_tabs { css, in_row }
+import ./driving { choose, filter_by, open_page, pick, search }
+import ./reading { lessons_shown }
 
 with test_tabs
 
 test "the table starts with every lesson, in the order of the week" {
-  tab = open_tab("/")
+  tab = open_page()
   expect tab.texts(css(".lesson-count")) == ["262 lessons"]
   expect lessons_shown(tab)[..2]
     == ["PE, Mon 1, 7A, Mr Evans, Pool", "English, Mon 1, 7B, Mrs Fraser, Room 1"]
 }
 
 test "filters narrow the table, and a header sorts it" {
-  tab = open_tab("/")
+  tab = open_page()
   filter_by(tab, "Teacher", "Dr Okafor")
   filter_by(tab, "Day", "Friday")
   tab.click("Class")
@@ -28,7 +29,7 @@ test "filters narrow the table, and a header sorts it" {
 
 test "a search for a numbered room or a period finds just that, and other words narrow it" {
   set_time_limit(120s)
-  tab = open_tab("/")
+  tab = open_page()
   for (words, count) in [
     ("Room 1", 21),
     ("lab 1", 20),
@@ -50,7 +51,7 @@ test "a search for a numbered room or a period finds just that, and other words 
 
 test "under such a search, edits and previews are of the right lessons" {
   set_time_limit(120s)
-  tab = open_tab("/")
+  tab = open_page()
   search(tab, "fri 2")
   tab.click(in_row("11A", "Lab 1"))
   pick(tab, "Pool")
@@ -64,7 +65,7 @@ test "under such a search, edits and previews are of the right lessons" {
 }
 
 test "a form's lessons include its year's electives" {
-  tab = open_tab("/")
+  tab = open_page()
   filter_by(tab, "Class", "10B")
 
   // It has 19 lessons of its own, and six blocks of three.
@@ -72,7 +73,7 @@ test "a form's lessons include its year's electives" {
 }
 
 test "lessons are grouped by teacher, class or room" {
-  tab = open_tab("/")
+  tab = open_page()
   search(tab, "french tuesday")
   headings = css(".lesson-grid td[colspan]:has(button)")
   tab.click("Group by Teacher")
@@ -85,7 +86,7 @@ test "lessons are grouped by teacher, class or room" {
 
 test "Enter shows the whole of a note that's too long for its cell" {
   set_time_limit(120s)
-  tab = open_tab("/")
+  tab = open_page()
   search(tab, "chemistry friday")
   tab.click(in_row("Fri 2", "11A"))
   tab.press("escape")
@@ -96,7 +97,7 @@ test "Enter shows the whole of a note that's too long for its cell" {
 
 test "at any width, the toolbar and the line under the table stay clear of the card's edges" {
   set_time_limit(120s)
-  tab = open_tab("/")
+  tab = open_page()
   tab.press_in(css("[role=grid]"), "home")
   tab.paste(css("[role=grid]"), "Art")
   for width in [390, 800, 1130, 1500] {
@@ -111,7 +112,7 @@ test "at any width, the toolbar and the line under the table stay clear of the c
 
 test "the first click on a table that's partly off the screen reaches its cell" {
   set_time_limit(120s)
-  tab = open_tab("/")
+  tab = open_page()
   tab.resize(900, 800)
   tab.hover("Pin 7B English on Mon 1")
   tab.pointer_down()

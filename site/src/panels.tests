@@ -1,20 +1,19 @@
-import test_tabs { BrowserTab, css, in_row, open_tab, wait }
-import ./examples { fitted_week }
-import ./reading {
-  await_plan, choose, open_week, plan_a_fix, lessons_shown, open_chemistry, pick, search,
-  week_saved,
+import test_tabs { BrowserTab, css, in_row, wait }
+import ./driving {
+  await_plan, choose, move_chemistry, open_chemistry, open_page, pick, plan_a_fix, search,
 }
+import ./examples { fitted_week }
+import ./reading { lessons_shown, week_saved }
 import ./sample { sample_week }
 
 with test_tabs
 
 // Moves one chain, so that there's something to undo, and opens another lesson.
 fn open_after_a_move(width: Int) -> BrowserTab {
-  tab = open_tab("/")
+  tab = open_page()
   tab.resize(width, 800)
   tab.click(css(".flagged", showing: "11A Chemistry"))
-  choose(tab, "Tue 4")
-  tab.click("Move 4 lessons")
+  move_chemistry(tab)
   tab.click(css(".flagged", showing: "8B Chemistry"))
   wait(1s)
   tab
@@ -89,7 +88,7 @@ test "the alternatives follow the window's width, and leave a wide one's table u
 
 test "on a phone, a plan covers the page, with Back and Accept in reach" {
   set_time_limit(180s)
-  tab = open_week(fitted_week)
+  tab = open_page(week: fitted_week)
   tab.resize(390, 800)
   tab.click("Time off")
   tab.type("Whose time off", "Ms Price (Drama)")

@@ -1,10 +1,8 @@
-import test_tabs { BrowserTab, css, in_row, open_tab, wait }
+import test_tabs { BrowserTab, css, in_row, wait }
+import ./driving { await_plan, open_page, pick, plan_a_fix, search, toggle_chain }
 import ./examples { fitted_week, lesson_at, with_day_off }
 import ./lesson { Lesson }
-import ./reading {
-  await_plan, chain_shown, lessons_shown, moves_shown, open_week, pick, plan_a_fix, search,
-  ticks_shown, toggle_chain, week_saved,
-}
+import ./reading { chain_shown, lessons_shown, moves_shown, ticks_shown, week_saved }
 import ./sample { sample_week }
 import ./timetable { Timetable }
 
@@ -41,7 +39,7 @@ fn expect_accept_matches_preview(tab: BrowserTab, before: Timetable) {
 
 test "a plan gathers all that it moves, changes nothing until accepted, and is one step" {
   set_time_limit(120s)
-  tab = open_tab("/")
+  tab = open_page()
   search(tab, "okafor")
   plan_a_fix(tab)
   expect headline_of(tab) == "Fixes 4 lessons in 4 chains, moving 16 lessons"
@@ -67,7 +65,7 @@ test "a plan gathers all that it moves, changes nothing until accepted, and is o
 
 test "a pinned lesson stays, until undoing the pin has the plan worked out again" {
   set_time_limit(120s)
-  tab = open_tab("/")
+  tab = open_page()
   search(tab, "okafor friday")
   tab.click("Pin 7B Chemistry on Fri 4")
   plan_a_fix(tab)
@@ -85,7 +83,7 @@ test "a pinned lesson stays, until undoing the pin has the plan worked out again
 test "a plan that leaves a lesson flagged says why, and can still be accepted" {
   set_time_limit(120s)
   week = with_day_off(:dubois, :wednesday)
-  tab = open_week(week)
+  tab = open_page(week: week)
   plan_a_fix(tab)
   expect headline_of(tab) == "Fixes 3 lessons in 4 chains, moving 20 lessons"
   expect lengths(tab) == "4, 12, 2, 2"
@@ -96,7 +94,7 @@ test "a plan that leaves a lesson flagged says why, and can still be accepted" {
 }
 
 test "a lesson that's left for want of a way isn't called impossible" {
-  tab = open_week(with_day_off(:gill, :thursday))
+  tab = open_page(week: with_day_off(:gill, :thursday))
   plan_a_fix(tab)
   expect headline_of(tab) == "Fixes 1 lesson in 1 chain, moving 4 lessons"
   expect moves_shown(tab).has("Geography, Thu 2 → Tue 4, 9B, Mr Gill, Room 7")
@@ -110,7 +108,7 @@ test "a plan with no chains has nothing to accept, and Escape leaves it" {
   var week = fitted_week
   id = lesson_at(week, :y7b, :mon1)
   week.revise(id, Lesson { ..week.lessons[id], class: :y8a })
-  tab = open_week(week)
+  tab = open_page(week: week)
   plan_a_fix(tab)
   expect headline_of(tab) == "This plan has no chains"
   expect left_shown(tab) == [
@@ -124,7 +122,7 @@ test "a plan with no chains has nothing to accept, and Escape leaves it" {
 
 test "each chain says what it's for, and opens as it would be at its turn" {
   set_time_limit(120s)
-  tab = open_week(with_day_off(:bell, :monday))
+  tab = open_page(week: with_day_off(:bell, :monday))
   expect tab.texts(css(".flagged"))[0] == "8A Music Mon 1 · Miss Bell is off No chain"
   plan_a_fix(tab)
   expect lengths(tab) == "2, 2, 2"
@@ -147,7 +145,7 @@ test "each chain says what it's for, and opens as it would be at its turn" {
 test "a lesson that moves twice is gathered once, and each chain has it where it is by then" {
   set_time_limit(120s)
   week = with_day_off(:price, :thursday)
-  tab = open_week(week)
+  tab = open_page(week: week)
   plan_a_fix(tab)
   expect headline_of(tab) == "Fixes 3 lessons in 5 chains, moving 23 lessons"
   expect lengths(tab) == "2, 2, 7, 4, 9"
@@ -172,7 +170,7 @@ test "a lesson that moves twice is gathered once, and each chain has it where it
 
 test "one chain fixes both lessons of a clash, and the edit that caused it stays" {
   set_time_limit(120s)
-  tab = open_week(fitted_week)
+  tab = open_page(week: fitted_week)
   expect tab.is_visible("The week fits!") and not tab.is_visible("Plan a fix")
   search(tab, "11a chemistry tuesday")
   tab.click(in_row("11A", "Lab 1"))
@@ -190,7 +188,7 @@ fn notes(tab: BrowserTab) -> List<Text> { tab.texts(css(".stage small")) }
 
 test "with a chain left out, the preview, the week and the notice have just the others" {
   set_time_limit(120s)
-  tab = open_tab("/")
+  tab = open_page()
   search(tab, "okafor")
   plan_a_fix(tab)
   expect ticks_shown(tab) == "xxxx" and tab.count(css(".left-out")) == 0
@@ -210,7 +208,7 @@ test "with a chain left out, the preview, the week and the notice have just the 
 
 test "the keyboard leaves a chain out and puts it back, and a fresh plan has them all" {
   set_time_limit(120s)
-  tab = open_tab("/")
+  tab = open_page()
   plan_a_fix(tab)
   tab.focus(css(".stages > li:nth-child(2) .stage"))
   for key in ["tab", "space"] { tab.press(key) }
@@ -231,7 +229,7 @@ test "the keyboard leaves a chain out and puts it back, and a fresh plan has the
 
 test "a pinned lesson keeps its own reason, and undoing the pin ticks every box" {
   set_time_limit(120s)
-  tab = open_tab("/")
+  tab = open_page()
   search(tab, "okafor friday")
   tab.click("Pin 7B Chemistry on Fri 4")
   plan_a_fix(tab)
@@ -247,7 +245,7 @@ test "a pinned lesson keeps its own reason, and undoing the pin ticks every box"
 test "leaving a chain out may bring a repeat that the whole plan doesn't have" {
   set_time_limit(120s)
   week = with_day_off(:bell, :monday)
-  tab = open_week(week)
+  tab = open_page(week: week)
   plan_a_fix(tab)
   toggle_chain(tab, 1)
   expect headline_of(tab) == "Fixes 1 lesson in 2 chains, moving 4 lessons"
@@ -259,7 +257,7 @@ test "leaving a chain out may bring a repeat that the whole plan doesn't have" {
 
 test "the ticks last when the window is resized, and a finger works them" {
   set_time_limit(120s)
-  tab = open_week(with_day_off(:dubois, :wednesday))
+  tab = open_page(week: with_day_off(:dubois, :wednesday))
   tab.resize(1440, 900)
   plan_a_fix(tab)
   toggle_chain(tab, 2)
@@ -298,7 +296,7 @@ test "with none ticked there's nothing to accept, but the list stays" {
   var week = fitted_week
   id = lesson_at(week, :y11a, :tue4)
   week.revise(id, Lesson { ..week.lessons[id], room: :lab_2 })
-  tab = open_week(week)
+  tab = open_page(week: week)
   plan_a_fix(tab)
   toggle_chain(tab, 1)
   expect headline_of(tab) == "Every chain is left out, so there's nothing to accept"
@@ -315,7 +313,7 @@ test "with none ticked there's nothing to accept, but the list stays" {
 test "a chain that needs a left-out one goes with it, says so, and comes back as it was" {
   set_time_limit(120s)
   week = with_day_off(:price, :thursday)
-  tab = open_week(week)
+  tab = open_page(week: week)
   plan_a_fix(tab)
   toggle_chain(tab, 2)
   expect ticks_shown(tab) == "x-###"

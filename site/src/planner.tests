@@ -1,16 +1,15 @@
 // An open plan, while it's being worked out and as the week changes under it.
 import json
-import test_tabs { css, open_tab, wait }
+import test_tabs { css, wait }
+import ./driving { await_plan, open_and_move_chemistry, open_page, plan_a_fix, toggle_chain }
 import ./examples { fitted_week, with_day_off }
 import ./lesson { Lesson }
-import ./reading {
-  await_plan, open_chemistry, open_week, plan_a_fix, ticks_shown, toggle_chain, week_saved,
-}
+import ./reading { ticks_shown, week_saved }
 
 with test_tabs
 
 test "the page says that it's working, and Back or Escape gives up" {
-  tab = open_tab("/")
+  tab = open_page()
   tab.click("Plan a fix")
   expect tab.is_visible("Working out a plan…") and tab.is_disabled("Accept plan")
   if each(true, false) { tab.click("Back") } else { tab.press("escape") }
@@ -19,7 +18,7 @@ test "the page says that it's working, and Back or Escape gives up" {
 }
 
 test "a press that's meant to give up doesn't accept a plan that has just arrived" {
-  tab = open_tab("/")
+  tab = open_page()
   tab.resize(each(1280, 390), 800)
   tab.click("Plan a fix")
   back = tab.bounding_box("Back")
@@ -29,11 +28,9 @@ test "a press that's meant to give up doesn't accept a plan that has just arrive
 
 test "a plan is worked out again when another tab changes the week" {
   set_time_limit(120s)
-  tab = open_tab("/")
+  tab = open_page()
   plan_a_fix(tab)
-  other = open_chemistry()
-  reading.choose(other, "Tue 4")
-  other.click("Move 4 lessons")
+  other = open_and_move_chemistry()
   wait(1s)
   expect tab.is_visible("Fixes 3 lessons in 3 chains, moving 12 lessons")
   plan_a_fix(other)
@@ -44,7 +41,7 @@ test "a plan is worked out again when another tab changes the week" {
 
 test "a tab that slept through a change plans again, and doesn't save over it" {
   set_time_limit(120s)
-  tab = open_tab("/")
+  tab = open_page()
   plan_a_fix(tab)
   theirs = with_day_off(:gill, :thursday)
   tab.store(:local, "timetable", json.encode(theirs), is_heard: false)
@@ -54,7 +51,7 @@ test "a tab that slept through a change plans again, and doesn't save over it" {
 }
 
 test "a plan and a lesson's alternatives aren't open together" {
-  tab = open_tab("/")
+  tab = open_page()
   plan_a_fix(tab)
   tab.click(css(".flagged", showing: "8B Chemistry"))
   expect tab.count(css(".plan")) == 0 and tab.count(css(".alternatives")) == 1
@@ -66,7 +63,7 @@ test "a plan takes in the lessons beyond the eight that are listed" {
   week.set_time_off(:bell, [:mon1, :mon2], true)
   week.set_time_off(:kowalski, [:wed2, :wed3, :wed4], true)
   week.set_time_off(:nakamura, [:mon2, :mon4, :mon5], true)
-  tab = open_week(week)
+  tab = open_page(week: week)
   expect tab.is_visible("11 lessons to fix") and tab.count(css(".flagged")) == 8
   plan_a_fix(tab)
   tab.click("Accept plan")
@@ -77,7 +74,7 @@ test "with every lesson flagged, the plan names them all" {
   set_time_limit(120s)
   var week = fitted_week
   for id, it in fitted_week.lessons { week.revise(id, Lesson { ..it, room: :gym }) }
-  tab = open_week(week)
+  tab = open_page(week: week)
   plan_a_fix(tab)
   expect tab.is_visible("This leaves 262 lessons to fix.")
   expect tab.count(css(".leftovers li")) == 262
@@ -85,7 +82,7 @@ test "with every lesson flagged, the plan names them all" {
 
 test "ticking starts no search, and pressing Plan a fix again keeps the ticks" {
   set_time_limit(120s)
-  tab = open_tab("/")
+  tab = open_page()
   plan_a_fix(tab)
   always(
     () => not tab.is_visible("Working out a plan…"),
@@ -101,9 +98,7 @@ test "ticking starts no search, and pressing Plan a fix again keeps the ticks" {
 
 test "the ticks don't outlast a look at a lesson's alternatives, or an undo and a redo" {
   set_time_limit(120s)
-  tab = open_chemistry()
-  reading.choose(tab, "Tue 4")
-  tab.click("Move 4 lessons")
+  tab = open_and_move_chemistry()
   plan_a_fix(tab)
   toggle_chain(tab, 1)
   tab.click(css(".flagged", showing: "8B Chemistry"))
@@ -119,7 +114,7 @@ test "the ticks don't outlast a look at a lesson's alternatives, or an undo and 
 test "every box is ticked again after another tab's change, whether or not it was heard" {
   set_time_limit(120s)
   is_heard = each(true, false)
-  tab = open_tab("/")
+  tab = open_page()
   plan_a_fix(tab)
   toggle_chain(tab, 1)
   theirs = with_day_off(:bell, :monday)

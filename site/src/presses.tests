@@ -1,15 +1,14 @@
 import test_tabs { BrowserTab, css, wait }
+import ./checking { expect_undone_in }
 import ./columns { lesson_columns }
-import ./reading {
-  button_in, cell, changes_saved, expect_undone_in, is_cursor_on, open_at, press, search, swipe,
-  type_keys,
-}
+import ./driving { button_in, cell, open_page, press, search, swipe, type_keys }
+import ./reading { changes_saved, is_cursor_on }
 
 with test_tabs
 
 test "a click that ends an edit opens the cell that was pressed, though the rows then move" {
   set_time_limit(120s)
-  tab = open_at(1440, 900)
+  tab = open_page(1440, 900)
   tab.click("Group by Teacher")
   tab.click(button_in("11A Maths on Mon 3", 4))
   tab.type("New teacher", "Ms Chen")
@@ -21,7 +20,7 @@ test "a click that ends an edit opens the cell that was pressed, though the rows
 }
 
 fn type_moss_for_chemistry() -> BrowserTab {
-  tab = open_at(1440, 900)
+  tab = open_page(1440, 900)
   search(tab, "okafor friday")
   tab.click(button_in("11A Chemistry on Fri 2", 4))
   tab.type("New teacher", "Mrs Moss")
@@ -67,7 +66,7 @@ fn arrange(tab: BrowserTab, upset: Upset) {
 test "in every column, a press that ends an edit acts on its own cell, whatever the edit moves" {
   set_time_limit(240s)
   (upset, is_finger) = (each(Upset.all), each(false, true))
-  tab = open_at(upset.width, 900, has_touch: is_finger)
+  tab = open_page(upset.width, 900, has_touch: is_finger)
   arrange(tab, upset)
   first = "{upset.edited}: {upset.teacher}"
   for at, outcome in ["Art", "", "10B", "Ms Price", "Pool", "pinned", ""] {
@@ -94,7 +93,7 @@ test "in every column, a press that ends an edit acts on its own cell, whatever 
 
 test "a click in the edited row opens its cell in view, though the row moves far" {
   set_time_limit(120s)
-  tab = open_at(1440, 900)
+  tab = open_page(1440, 900)
   tab.click("Group by Teacher")
   tab.click(button_in("11A Maths on Mon 3", 4))
   tab.type("New teacher", "Ms Price")
@@ -107,7 +106,7 @@ test "a click in the edited row opens its cell in view, though the row moves far
 
 test "the toast for an edit doesn't take the click that ends it" {
   set_time_limit(120s)
-  tab = open_at(760, 700)
+  tab = open_page(760, 700)
   tab.click(button_in("7B English on Mon 1", 4))
   tab.type("New teacher", "Mr Joyce")
   tab.hover("Pin 9B Art on Mon 1")
@@ -126,7 +125,7 @@ fn expect_nothing_open(tab: BrowserTab) {
 test "a double click on a choice leaves the lesson behind it alone" {
   set_time_limit(120s)
   physics = "11A Physics on Mon 1"
-  tab = open_at(1440, 900)
+  tab = open_page(1440, 900)
   search(tab, "11a")
   for (column, name) in [(5, "Gym"), (5, "Hall"), (4, "Dr Okafor")] {
     tab.click(button_in(physics, column))
@@ -141,7 +140,7 @@ test "a double click anywhere on any choice does just what one click does" {
   set_time_limit(240s)
   column = each(1, 3, 4, 5)
   physics = "11A Physics on Mon 1"
-  tab = open_at(1440, 900)
+  tab = open_page(1440, 900)
   search(tab, "monday")
   own = tab.texts(button_in(physics, column))[0]
   for at, option in lesson_columns[column - 1].options {
@@ -162,7 +161,7 @@ test "a double click anywhere on any choice does just what one click does" {
 
 test "a double click that closes a dialog doesn't reach the cell behind it" {
   set_time_limit(120s)
-  tab = open_at(1440, 900)
+  tab = open_page(1440, 900)
   pin = tab.bounding_box(cell("8B English on Mon 2", 6))
   tab.click("Time off")
   wait(1s)
@@ -175,7 +174,7 @@ test "a double click that closes a dialog doesn't reach the cell behind it" {
 const english = "7B English on Mon 1"
 
 fn type_by_finger(width: Int, height: Int, typed: Str) -> BrowserTab {
-  tab = open_at(width, height, has_touch: true)
+  tab = open_page(width, height, has_touch: true)
   search(tab, "7b english")
   tab.tap(button_in(english, 4))
   tab.type("New teacher", typed)
@@ -202,7 +201,7 @@ type WayOut = other_row | own_row | header | outside | swipe
 test "in every column, a finger keeps a full name as one step, however it leaves the cell" {
   set_time_limit(240s)
   (column, name) = each((1, "Art"), (3, "8A"), (4, "Mr Joyce"), (5, "Gym"))
-  tab = open_at(1440, 900, has_touch: true)
+  tab = open_page(1440, 900, has_touch: true)
   search(tab, "fraser")
   for way in WayOut.all {
     tab.tap(button_in(english, column))

@@ -1,5 +1,6 @@
-import test_tabs { BrowserTab, css, open_tab, wait }
-import ./reading { chain_shown, choose, lessons_shown, open_at, open_chemistry, search, week_saved }
+import test_tabs { BrowserTab, css, wait }
+import ./driving { choose, open_and_move_chemistry, open_chemistry, open_page, search }
+import ./reading { chain_shown, lessons_shown, week_saved }
 import ./sample { sample_week }
 
 with test_tabs
@@ -50,9 +51,7 @@ test "Move moves just a preview's rows, even if the table is grouped and the fil
 
 test "a preview follows the week if that changes under it, and so does Move" {
   set_time_limit(120s)
-  tab = open_chemistry()
-  choose(tab, "Tue 4")
-  tab.click("Move 4 lessons")
+  tab = open_and_move_chemistry()
   search(tab, "11a chemistry")
   tab.click("Move 11A Chemistry on Tue 4")
   choose(tab, "Tue 1")
@@ -101,7 +100,7 @@ test "a preview warns of a subject that would come twice in a day" {
 }
 
 test "a preview names every repeat" {
-  tab = open_tab("/")
+  tab = open_page()
   tab.click(css(".flagged", showing: "7B Chemistry"))
   choose(tab, "Thu 2")
   named =
@@ -120,7 +119,7 @@ test "a preview names every repeat" {
 
 test "on a phone, the sample's longest warning shows whole, with Back and Move in reach" {
   set_time_limit(120s)
-  tab = open_tab("/")
+  tab = open_page()
   search(tab, "11a+b drama tuesday")
   tab.click("Move 11A+B Drama on Tue 3")
   expect tab.has_text(css(".offer", showing: "Thu 3"), "12 repeats")
@@ -160,7 +159,7 @@ test "the picture has each lesson in its lane, linked by what it shares with the
 
 test "the picture has a block of electives as one step" {
   set_time_limit(120s)
-  tab = open_at(1440, 900)
+  tab = open_page(1440, 900)
   tab.click(css(".flagged", showing: "11A Chemistry"))
   choose(tab, "Thu 2")
   expect chain_shown(tab).size == 11

@@ -1,6 +1,7 @@
-// Steps that the page tests share, and ways to read back what the page shows.
+// Ways to read back what the page shows, and what it has saved. None of them changes anything.
 import json
-import test_tabs { BrowserTab, becomes_true, css, open_blank_tab, open_tab, role, wait }
+import test_tabs { BrowserTab, css }
+import ./driving { cell }
 import ./lesson { Lesson }
 import ./sample { sample_week }
 import ./timetable { Timetable }
@@ -29,47 +30,6 @@ pub fn week_saved(tab: BrowserTab) -> Timetable {
   json.try_decode<Timetable>(text) else panic("what's saved can be read")
 }
 
-pub fn choose(tab: BrowserTab, period: Str) { tab.click(css(".offer strong", text: period)) }
-
-pub fn search(tab: BrowserTab, words: Str) {
-  tab.type("Search lessons", words)
-  wait(1s)
-}
-
-pub fn filter_by(tab: BrowserTab, column: Str, label: Str) {
-  tab.click("Filter by {column}")
-  tab.click(role(:checkbox, label))
-  tab.press("escape")
-}
-
-// Opens the page, filters it down to Dr Okafor's Friday, and opens the first lesson's period.
-pub fn open_chemistry() -> BrowserTab {
-  tab = open_tab("/")
-  search(tab, "okafor friday")
-  tab.click("Move 11A Chemistry on Fri 2")
-  tab
-}
-
-pub fn pick(tab: BrowserTab, choice: Str) { tab.click(css("[role=option] span", text: choice)) }
-
-pub fn open_week(week: Timetable) -> BrowserTab {
-  tab = open_tab("/")
-  tab.store(:local, "timetable", json.encode(week))
-  tab.reload()
-  tab
-}
-
-pub fn plan_a_fix(tab: BrowserTab) {
-  tab.click(css("#plan-a-fix"))
-  await_plan(tab)
-}
-
-pub fn await_plan(tab: BrowserTab) {
-  expect becomes_true(10s, () => tab.count(css(".plan .verdict li")) > 0)
-}
-
-pub fn toggle_chain(tab: BrowserTab, number: Int) { tab.click("Include chain {number}") }
-
 // A plan's boxes in order, as "x" if ticked, "-" if not, and "#" if it's unticked and disabled.
 pub fn ticks_shown(tab: BrowserTab) -> Text {
   marks = List.filled_by(tab.count(css(".stages > li")), at => {
@@ -80,26 +40,9 @@ pub fn ticks_shown(tab: BrowserTab) -> Text {
   marks.join("")
 }
 
-// A cell of a lesson that's named as in "7B English on Mon 1". Columns count from 1.
-pub fn cell(lesson: Str, column: Int) -> Text { css(cell_selector(lesson, column)) }
-
-pub fn button_in(lesson: Str, column: Int) -> Text {
-  css("{cell_selector(lesson, column)} > button")
-}
-
-fn cell_selector(lesson: Str, column: Int) -> Text {
-  ".lesson-grid tr:has([aria-label='Move {lesson}']) td:nth-child({column})"
-}
-
 pub fn is_cursor_on(tab: BrowserTab, lesson: Str, column: Int) -> Bool {
   tab.attribute(css("[role=grid]"), "aria-activedescendant")
     == tab.attribute(cell(lesson, column), "id")
-}
-
-pub fn type_keys(tab: BrowserTab, text: Str) {
-  for letter in text.chars {
-    tab.press(if letter == ' ' { "space" } else { "{letter}" })
-  }
 }
 
 // Every edit and pin in the saved week, as in "7B English on Mon 1: Mr Joyce", in sorted order.
@@ -119,28 +62,4 @@ pub fn changes_saved(tab: BrowserTab) -> List<Text> {
 fn details_of(it: Lesson) -> List<Text> {
   pin = if it.is_pinned { "pinned" } else { "unpinned" }
   [it.subject.label, it.period.label(), it.class.label, it.teacher.label, it.room.label, pin]
-}
-
-pub fn expect_undone_in(tab: BrowserTab, steps: Int) {
-  for _ in 0..steps { tab.click("Undo") }
-  expect changes_saved(tab).is_empty() and tab.is_disabled("Undo")
-}
-
-pub fn open_at(width: Int, height: Int, has_touch: Bool = false) -> BrowserTab {
-  tab = open_blank_tab()
-  if has_touch { tab.add_touch_screen() }
-  tab.resize(width, height)
-  tab.visit("/")
-  tab
-}
-
-pub fn press(tab: BrowserTab, target: Str, is_finger: Bool) {
-  if is_finger { tab.tap(target) } else { tab.click(target) }
-}
-
-// Slides a finger up from near the target's corner.
-pub fn swipe(tab: BrowserTab, target: Str) {
-  tab.finger_down(target, 20.0, 20.0)
-  tab.finger_move(target, 20.0, -60.0)
-  tab.finger_up()
 }

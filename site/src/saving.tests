@@ -1,17 +1,11 @@
-import test_tabs { BrowserTab, css, in_row, open_tab, wait }
-import ./reading { choose, lessons_shown, open_chemistry, pick, search, week_saved }
+import test_tabs { BrowserTab, css, in_row, wait }
+import ./driving { open_and_move_chemistry, open_chemistry, open_page, pick, search }
+import ./reading { lessons_shown, week_saved }
 
 with test_tabs
 
-fn move_chemistry() -> BrowserTab {
-  tab = open_chemistry()
-  choose(tab, "Tue 4")
-  tab.click("Move 4 lessons")
-  tab
-}
-
 test "a move outlasts a reload" {
-  tab = move_chemistry()
+  tab = open_and_move_chemistry()
   tab.reload()
   expect tab.is_visible("3 lessons to fix")
 }
@@ -32,19 +26,19 @@ test "pins, edits and time off outlast a reload too" {
 
 test "an undo and a redo are saved too" {
   set_time_limit(120s)
-  tab = move_chemistry()
+  tab = open_and_move_chemistry()
   tab.click("Undo")
-  expect open_tab("/").is_visible("4 lessons to fix")
+  expect open_page().is_visible("4 lessons to fix")
   tab.click("Redo")
-  expect open_tab("/").is_visible("3 lessons to fix")
+  expect open_page().is_visible("3 lessons to fix")
 }
 
 test "two tabs can each accept a chain, and neither undoes the other's" {
   set_time_limit(120s)
-  second = open_tab("/")
+  second = open_page()
   second.click(css(".flagged", showing: "8B Chemistry"))
   second.click(css(".possible li:first-child .offer"))
-  first = move_chemistry()
+  first = open_and_move_chemistry()
   second.click("Move 2 lessons")
   wait(1s)
   expect first.is_visible("2 lessons to fix") and first.is_disabled("Undo")
@@ -54,7 +48,7 @@ test "two tabs can each accept a chain, and neither undoes the other's" {
 
 test "a tab that slept through another's chain doesn't save over it" {
   set_time_limit(120s)
-  tab = move_chemistry()
+  tab = open_and_move_chemistry()
   theirs = tab.stored(:local, "timetable")
   tab.click("Undo")
   tab.store(:local, "timetable", theirs, is_heard: false)
@@ -65,7 +59,7 @@ test "a tab that slept through another's chain doesn't save over it" {
 
 test "changes that couldn't be saved stay on show, and go with the next save that works" {
   set_time_limit(120s)
-  tab = move_chemistry()
+  tab = open_and_move_chemistry()
   tab.set_storage_full(true)
   tab.click("Pin 8B Chemistry on Fri 3")
   tab.click("Pin 7B Chemistry on Fri 4")
@@ -77,7 +71,7 @@ test "changes that couldn't be saved stay on show, and go with the next save tha
 
 test "a saved week that's damaged gives way to the sample" {
   set_time_limit(120s)
-  tab = move_chemistry()
+  tab = open_and_move_chemistry()
   good = tab.stored(:local, "timetable") else panic("the move was saved")
   parted = good.replace(`"it_suite","period":"mon1"`, `"it_suite","period":"mon3"`)
   for text in [parted, `{"lessons":[],"time_off":[]}`, "nonsense"] {
@@ -90,7 +84,7 @@ test "a saved week that's damaged gives way to the sample" {
 
 test "a saved week whose elective has lost its block gives way too" {
   set_time_limit(120s)
-  tab = move_chemistry()
+  tab = open_and_move_chemistry()
   good = tab.stored(:local, "timetable") else panic("the move was saved")
   damaged = good.replace(`"it_suite","period":"mon1","block":250`, `"it_suite","period":"mon3"`)
   tab.store(:local, "timetable", damaged)
@@ -100,7 +94,7 @@ test "a saved week whose elective has lost its block gives way too" {
 
 test "a save that's damaged while the page is open isn't said to be the original" {
   set_time_limit(120s)
-  tab = move_chemistry()
+  tab = open_and_move_chemistry()
   tab.store(:local, "timetable", "nonsense")
   expect tab.is_visible("3 lessons to fix")
   expect tab.texts(css(".alert"))
@@ -114,7 +108,7 @@ fn ask_to_go_back(tab: BrowserTab) {
 
 test "going back to the original week asks first, and only a yes changes anything" {
   set_time_limit(120s)
-  tab = move_chemistry()
+  tab = open_and_move_chemistry()
   mine = week_saved(tab)
   ask_to_go_back(tab)
   expect tab.has_text(
@@ -139,7 +133,7 @@ test "going back to the original week asks first, and only a yes changes anythin
 }
 
 test "going back to the original week can be undone" {
-  tab = move_chemistry()
+  tab = open_and_move_chemistry()
   ask_to_go_back(tab)
   tab.click("Discard my changes")
   expect tab.is_visible("4 lessons to fix")
@@ -149,7 +143,7 @@ test "going back to the original week can be undone" {
 
 test "nothing is asked if the week is already the original" {
   set_time_limit(120s)
-  tab = open_tab("/")
+  tab = open_page()
   ask_to_go_back(tab)
   expect tab.count(css("dialog")) == 0 and tab.is_disabled("Undo")
   for _ in 0..2 { tab.click("Pin 7A PE on Mon 1") }
@@ -159,7 +153,7 @@ test "nothing is asked if the week is already the original" {
 
 test "a yes doesn't discard work that another tab saved unseen while it was being asked" {
   set_time_limit(120s)
-  tab = move_chemistry()
+  tab = open_and_move_chemistry()
   theirs = tab.stored(:local, "timetable")
   tab.click("Undo")
   tab.click("Pin 8B Chemistry on Fri 3")
@@ -170,7 +164,7 @@ test "a yes doesn't discard work that another tab saved unseen while it was bein
 }
 
 test "the download has every lesson as it now stands, whatever the filter" {
-  tab = move_chemistry()
+  tab = open_and_move_chemistry()
   tab.click("More")
   tab.click("Download every lesson as CSV")
   text = tab.downloads()[0].text()

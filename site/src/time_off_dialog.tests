@@ -1,12 +1,13 @@
 import json
-import test_tabs { BrowserTab, css, open_tab, wait }
+import test_tabs { BrowserTab, css, wait }
+import ./driving { choose, open_chemistry, open_page }
 import ./examples { fitted_week }
-import ./reading { choose, open_at, open_chemistry, week_saved }
+import ./reading { week_saved }
 
 with test_tabs
 
 test "a day off strands that day's lessons, and one undo takes it back" {
-  tab = open_tab("/")
+  tab = open_page()
   tab.click("Time off")
   tab.type("Whose time off", "Mme Dubois (French)")
   tab.click("Off on Thursday")
@@ -19,7 +20,7 @@ test "a day off strands that day's lessons, and one undo takes it back" {
 }
 
 test "time off can be given back a period at a time" {
-  tab = open_tab("/")
+  tab = open_page()
   tab.click("Time off")
   tab.click("Off on Fri 2")
   expect tab.is_visible("16 lessons, with 3 in time off")
@@ -41,7 +42,7 @@ test "new time off refuses a chain that's already in preview" {
 test "on a small phone, a tap on Done straight after a day off closes the dialog and keeps the day" {
   set_time_limit(120s)
   (width, height) = each((360, 640), (320, 568), (640, 360))
-  tab = open_at(width, height, has_touch: true)
+  tab = open_page(width, height, has_touch: true)
   for button in ["Time off", "Off on Monday", "Done"] { tab.tap(button) }
   expect tab.count(css("dialog")) == 0 and tab.is_visible("7 lessons to fix")
   expect Day.all.filter(day => day.periods().all(it => week_saved(tab).is_off(:okafor, it)))
@@ -73,7 +74,7 @@ fn open_with(tab: BrowserTab, notice: Notice) {
 test "in any window, a notice of any kind is in view, and clear of all of Time off" {
   set_time_limit(240s)
   (notice, has_touch) = (each(Notice.all), each(false, true))
-  tab = open_at(1440, 900, has_touch: has_touch)
+  tab = open_page(1440, 900, has_touch: has_touch)
   open_with(tab, notice)
   for (width, height) in windows {
     tab.resize(width, height)
@@ -89,7 +90,7 @@ test "in any window, a notice of any kind is in view, and clear of all of Time o
 test "on an upright phone, Done shows without scrolling, and a notice doesn't move it" {
   set_time_limit(120s)
   (width, height) = each((320, 568), (360, 640), (390, 710))
-  tab = open_at(width, height, has_touch: true)
+  tab = open_page(width, height, has_touch: true)
   tab.tap("Time off")
   wait(1s)
   (done, dialog) = (tab.bounding_box("Done"), tab.bounding_box(css(".time-off")))

@@ -1,10 +1,10 @@
-import test_tabs { css, in_row, open_tab }
-import ./reading { filter_by, pick, search }
+import test_tabs { css, in_row }
+import ./driving { filter_by, open_page, pick, search }
 
 with test_tabs
 
 test "the page opens on Dr Okafor's four Friday lessons" {
-  tab = open_tab("/")
+  tab = open_page()
   expect tab.is_visible("4 lessons to fix") and tab.count(css(".sticky-note")) == 1
   expect tab.texts(css(".flagged")) == [
     "11A Chemistry Fri 2 · Dr Okafor is off Chain of 4",
@@ -16,7 +16,7 @@ test "the page opens on Dr Okafor's four Friday lessons" {
 
 test "taking the shortest chain for each of them clears her Fridays" {
   set_time_limit(120s)
-  tab = open_tab("/")
+  tab = open_page()
   for length in [4, 2, 8, 2] {
     tab.click(css("li:first-child > .flagged"))
     tab.click(css(".possible li:first-child .offer"))
@@ -35,7 +35,7 @@ test "taking the shortest chain for each of them clears her Fridays" {
 }
 
 test "an edit that causes a clash flags both lessons, until the other makes way" {
-  tab = open_tab("/")
+  tab = open_page()
   search(tab, "lab friday")
   tab.click(in_row("9B", "Lab 2"))
   pick(tab, "Lab 1")
@@ -52,7 +52,7 @@ test "an edit that causes a clash flags both lessons, until the other makes way"
 
 test "a lesson that clashes is still in time off, and still changed" {
   set_time_limit(120s)
-  tab = open_tab("/")
+  tab = open_page()
   search(tab, "chemistry friday")
   tab.click(in_row("11A", "Lab 1"))
   pick(tab, "Lab 2")
@@ -67,7 +67,7 @@ test "a lesson that clashes is still in time off, and still changed" {
 }
 
 test "a long list of problems is cut short, and says so" {
-  tab = open_tab("/")
+  tab = open_page()
   tab.click(css("tr[aria-rowindex='2'] .value-button", text: "Pool"))
   for key in ["escape", "ctrl+shift+down"] { tab.press(key) }
   tab.paste(css("[role=grid]"), "Gym")
@@ -77,7 +77,7 @@ test "a long list of problems is cut short, and says so" {
 }
 
 test "the table scrolls to a lesson that's opened from the list, and follows it when it moves" {
-  tab = open_tab("/")
+  tab = open_page()
   tab.resize(1280, 800)
   tab.click(css(".flagged", showing: "11A Chemistry"))
   expect 200.0 < tab.bounding_box("Move 11A Chemistry on Fri 2").y < 750.0
