@@ -1,5 +1,5 @@
-import test_tabs { css, in_row }
-import ./driving { await_plan, filter_by, open_chemistry, open_page, search }
+import test_tabs { css }
+import ./driving { await_plan, button_in, filter_by, open_chemistry, open_page, search }
 import ./examples { with_day_off }
 
 with test_tabs
@@ -80,7 +80,7 @@ test "an elective names one beside it that's been pasted to match" {
   set_time_limit(120s)
   tab = open_page()
   search(tab, "10a+b monday")
-  tab.click(in_row("Mr Gill", "Geography"))
+  tab.click(button_in("10A+B Geography on Mon 1", :subject))
   tab.press("escape")
   tab.paste(css("[role=grid]"), "History\tMon 1\t10A+B\tMs Haddad\tRoom 6")
   for key in ["home", "right", "enter"] { tab.press(key) }

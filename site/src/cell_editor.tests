@@ -1,6 +1,7 @@
-import test_tabs { BrowserTab, css, in_row }
+import test_tabs { BrowserTab, css }
+import ./checking { expect_undone_in }
 import ./columns { lesson_columns }
-import ./driving { button_in, cell, open_page, pick, search }
+import ./driving { Header, button_in, cell, chemistry, open_page, pick, search }
 import ./examples { stranded_chemistry }
 import ./reading { lessons_shown, week_saved }
 import ./sample { sample_week }
@@ -9,15 +10,15 @@ with test_tabs
 
 const untouched = "Chemistry, Fri 2, 11A, Dr Okafor, Lab 1"
 
-fn open_editor(shown: Str) -> BrowserTab {
+fn open_editor(column: Header) -> BrowserTab {
   tab = open_page()
   search(tab, "chemistry friday")
-  tab.click(in_row("11A", shown))
+  tab.click(button_in(chemistry, column))
   tab
 }
 
 test "a cell's choices say who's free, and picking one changes just that cell" {
-  tab = open_editor("Lab 1")
+  tab = open_editor(:room)
   expect tab.texts(css("[role=option]"))[1..3] == ["Gym Free", "Hall Has 9A Drama"]
   pick(tab, "Gym")
   expect lessons_shown(tab)[..2]
@@ -26,13 +27,13 @@ test "a cell's choices say who's free, and picking one changes just that cell" {
 }
 
 test "a teacher's time off shows among the choices" {
-  tab = open_editor("Dr Okafor")
+  tab = open_editor(:teacher)
   tab.type("New teacher", "dr")
   expect tab.texts(css("[role=option]")) == ["Dr Iqbal Has 9B Physics", "Dr Okafor Time off"]
 }
 
 test "typing over a cell edits it, and Enter or Tab keeps the match" {
-  tab = open_editor("Dr Okafor")
+  tab = open_editor(:teacher)
   tab.press("escape")
   for key in ["m", "o", "s"] { tab.press(key) }
   expect tab.value("New teacher") == "mos"
@@ -44,14 +45,14 @@ test "typing the start of a name picks that name" {
   set_time_limit(120s)
   tab = open_page()
   search(tab, "okafor friday")
-  tab.click(in_row("11A", "Chemistry"))
+  tab.click(button_in(chemistry, :subject))
   for key in ["p", "h", "enter"] { tab.press(key) }
   expect lessons_shown(tab)[0] == "Physics, Fri 2, 11A, Dr Okafor, Lab 1"
 }
 
 test "an edit is kept even if its first key is still down" {
   set_time_limit(120s)
-  tab = open_editor("11A")
+  tab = open_editor(:class)
   tab.press("escape")
   tab.key_down("9")
   for key in ["b", "enter"] { tab.press(key) }
@@ -73,7 +74,7 @@ test "a surname that's typed quickly picks that teacher" {
   )
   tab = open_page()
   search(tab, "11a chemistry friday")
-  tab.click(in_row("11A", "Dr Okafor"))
+  tab.click(button_in(chemistry, :teacher))
   tab.press("escape")
   hold_then_release(tab, [first, second, last])
   expect lessons_shown(tab) == ["Chemistry, Fri 2, 11A, {name}, Lab 1"]
@@ -81,21 +82,21 @@ test "a surname that's typed quickly picks that teacher" {
 
 test "in each column, overlapping keys make the same edit as separate ones" {
   set_time_limit(240s)
-  (shown, letters) = each(("Chemistry", "p"), ("11A", "8b"), ("Dr Okafor", "ms"), ("Lab 1", "g"))
-  tab = open_editor(shown)
+  (column, letters) = each((Header.subject, "p"), (:class, "8b"), (:teacher, "ms"), (:room, "g"))
+  tab = open_editor(column)
   for last_key in ["enter", "tab"] {
     keys = List.filled_by(letters.size, at => "{letters[at..at + 1]}") + ["{last_key}"]
     tab.press("escape")
     for key in keys { tab.press(key) }
     wanted = week_saved(tab)
-    tab.click("Undo")
-    tab.click(in_row("11A", shown))
+    expect_undone_in(tab, 1)
+    tab.click(button_in(chemistry, column))
     tab.press("escape")
     for key in keys { tab.key_down(key) }
     for key in keys { tab.key_up(key) }
     expect week_saved(tab) == wanted
-    tab.click("Undo")
-    tab.click(in_row("11A", shown))
+    expect_undone_in(tab, 1)
+    tab.click(button_in(chemistry, column))
   }
 }
 
@@ -109,16 +110,11 @@ fn type_with_lag(tab: BrowserTab, keys: [Text], lag: Size) {
 
 test "however the keys overlap, a cell takes the first name that matches what was typed" {
   set_time_limit(240s)
-  (field, shown, words) = each(
-    ("subject", "Chemistry", "okafor friday"),
-    ("class", "11A", "okafor friday"),
-    ("teacher", "Dr Okafor", "chemistry friday"),
-    ("room", "Lab 1", "okafor friday"),
-  )
-  options = lesson_columns.first_where(it => it.field == field)?.options else panic("it's a column")
+  column = each(Header.subject, :class, :teacher, :room)
+  options = lesson_columns[Int(column)].options
   tab = open_page()
-  search(tab, words)
-  tab.click(in_row("Fri 2", shown))
+  search(tab, if column == :teacher { "chemistry friday" } else { "okafor friday" })
+  tab.click(button_in(chemistry, column))
   tab.press("escape")
 
   // The start and the end of every name, since some letters begin no name.
@@ -135,7 +131,7 @@ test "however the keys overlap, a cell takes the first name that matches what wa
 
 test "the first letter is typed once, whether or not any name starts with it" {
   set_time_limit(120s)
-  tab = open_editor("Dr Okafor")
+  tab = open_editor(:teacher)
   for key in ["d", "m", "k", "o", "7"] {
     tab.press("escape")
     tab.press(key)
@@ -145,16 +141,16 @@ test "the first letter is typed once, whether or not any name starts with it" {
 
 test "a letter that began no edit isn't typed into the next one" {
   set_time_limit(120s)
-  tab = open_editor("Dr Okafor")
+  tab = open_editor(:teacher)
   for key in ["escape", "left", "left", "k"] { tab.press(key) }
-  tab.click(in_row("11A", "Lab 1"))
+  tab.click(button_in(chemistry, :room))
   expect tab.value("New room") == ""
   for key in ["g", "escape", "enter"] { tab.press(key) }
   expect tab.value("New room") == ""
 }
 
 test "an edit that's left half done, or matches nothing, changes nothing" {
-  tab = open_editor("Lab 1")
+  tab = open_editor(:room)
   for key in ["g", "escape", "g", "z", "enter", "g"] { tab.press(key) }
   tab.click("Search lessons")
   expect tab.is_focused("Search lessons")
@@ -165,7 +161,7 @@ test "clicking away keeps a name that's typed in full, as one step" {
   set_time_limit(120s)
   tab = open_page()
   search(tab, "lab friday")
-  tab.click(in_row("11A", "Lab 1"))
+  tab.click(button_in(chemistry, :room))
   tab.type("New room", "lab 2")
   tab.click("Search lessons")
   expect tab.is_focused("Search lessons")
@@ -178,9 +174,9 @@ test "clicking away keeps a name that's typed in full, as one step" {
 
 test "a full name is kept by a click on another cell too, which then opens" {
   set_time_limit(120s)
-  tab = open_editor("Dr Okafor")
+  tab = open_editor(:teacher)
   tab.type("New teacher", " MISS bell ")
-  tab.click(in_row("8B", "Chemistry"))
+  tab.click(button_in("8B Chemistry on Fri 3", :subject))
   expect tab.is_focused("New subject")
   tab.press("escape")
   expect lessons_shown(tab)[..2]
@@ -189,12 +185,12 @@ test "a full name is kept by a click on another cell too, which then opens" {
 
 test "clicking away drops anything but a full name, and Escape drops that too" {
   set_time_limit(120s)
-  tab = open_editor("Lab 1")
+  tab = open_editor(:room)
   for typed in ["lab", "gy", "lab 22"] {
     tab.type("New room", typed)
     tab.click("Search lessons")
     expect tab.count(css(".cell-editor")) == 0
-    tab.click(in_row("11A", "Lab 1"))
+    tab.click(button_in(chemistry, :room))
   }
 
   tab.type("New room", "lab 2")
@@ -204,7 +200,7 @@ test "clicking away drops anything but a full name, and Escape drops that too" {
 }
 
 test "a paste into several cells is one change, and can't reach a period" {
-  tab = open_editor("Lab 1")
+  tab = open_editor(:room)
   for key in ["escape", "shift+down"] { tab.press(key) }
   tab.paste(css("[role=grid]"), "Pool")
   expect lessons_shown(tab).count(row => row.ends_with("Pool")) == 2
@@ -228,19 +224,19 @@ test "pinning a lesson refuses the chains that are open through it" {
 test "a double click opens one editor, and Enter pins the row at the cursor" {
   tab = open_page()
   search(tab, "chemistry friday")
-  tab.double_click(in_row("11A", "Lab 1"))
+  tab.double_click(button_in(chemistry, :room))
   expect tab.is_focused("New room")
   for key in ["escape", "right", "enter"] { tab.press(key) }
   expect tab.attribute("Pin 11A Chemistry on Fri 2", "aria-pressed") == "true"
 }
 
 test "a subject and a class can be edited too, and Delete can't blank them" {
-  tab = open_editor("11A")
+  tab = open_editor(:class)
   pick(tab, "7A")
   expect tab.is_visible("Clash: 7A; Dr Okafor is off")
   tab.press("delete")
   search(tab, "okafor friday")
-  tab.click(in_row("7A", "Chemistry"))
+  tab.click(button_in("7A Chemistry on Fri 2", :subject))
   pick(tab, "Biology")
   expect lessons_shown(tab)[0] == "Biology, Fri 2, 7A, Dr Okafor, Lab 1"
 }
@@ -248,7 +244,7 @@ test "a subject and a class can be edited too, and Delete can't blank them" {
 test "an elective's class can't be edited, since its whole block shares that" {
   tab = open_page()
   search(tab, "history monday 10a")
-  tab.double_click(css("td", text: "10A+B"))
+  tab.double_click(cell("10A+B History on Mon 1", :class))
   expect tab.count(css(".cell-editor")) == 0
   for key in ["right", "enter"] { tab.press(key) }
   expect tab.count(css(".cell-editor")) == 1
@@ -256,11 +252,11 @@ test "an elective's class can't be edited, since its whole block shares that" {
 
 test "an open editor keeps what another tab does to the rest of its row" {
   set_time_limit(120s)
-  tab = open_editor("Dr Okafor")
+  tab = open_editor(:teacher)
   pick(tab, "Mrs Moss")
   theirs = tab.stored(:local, "timetable")
   tab.click("Undo")
-  tab.click(in_row("11A", "Lab 1"))
+  tab.click(button_in(chemistry, :room))
   tab.store(:local, "timetable", theirs)
   pick(tab, "Gym")
   expect lessons_shown(tab)[0] == "Chemistry, Fri 2, 11A, Mrs Moss, Gym"
@@ -270,15 +266,15 @@ test "a lesson that's given a whole year clashes with its other form, and is no 
   set_time_limit(120s)
   tab = open_page(1440, 900)
   search(tab, "mon 2")
-  tab.click(button_in("10A French on Mon 2", 3))
+  tab.click(button_in("10A French on Mon 2", :class))
   pick(tab, "10A+B")
   expect tab.is_visible("Edited 10A French. That makes 1 new problem.")
   for lesson in ["10A+B French on Mon 2", "10B Physics on Mon 2"] {
-    expect tab.texts(cell(lesson, 7)) == ["Clash: 10B"]
+    expect tab.texts(cell(lesson, :status)) == ["Clash: 10B"]
   }
 
   expect tab.is_visible("6 lessons to fix") and tab.count(css("[aria-label=Elective]")) == 0
-  tab.click(button_in("10A+B French on Mon 2", 3))
+  tab.click(button_in("10A+B French on Mon 2", :class))
   pick(tab, "10A")
   expect tab.is_visible("4 lessons to fix")
   search(tab, "mon 1")
@@ -289,10 +285,10 @@ test "a pinned lesson can be given another room, and stays pinned" {
   set_time_limit(120s)
   pe = "7A PE on Mon 1"
   tab = open_page(1440, 900)
-  tab.click(button_in(pe, 5))
+  tab.click(button_in(pe, :room))
   pick(tab, "Gym")
   expect tab.attribute("Pin {pe}", "aria-pressed") == "true"
-  expect tab.texts(cell(pe, 7)) == ["Was Pool"]
+  expect tab.texts(cell(pe, :status)) == ["Was Pool"]
   tab.click("Move {pe}")
   expect tab.texts(css(".refused .story")) == List.filled(24, "7A PE is pinned to Mon 1.")
   expect tab.count(css(".possible .offer")) == 0
@@ -302,12 +298,12 @@ test "a status names all that a lesson was, in the table and in the download" {
   set_time_limit(120s)
   tab = open_page(1440, 900)
   search(tab, "fri 2")
-  for (column, name) in [(4, "Mrs Moss"), (5, "Pool"), (1, "Biology")] {
-    tab.click(button_in("11A Chemistry on Fri 2", column))
+  for (column, name) in [(Header.teacher, "Mrs Moss"), (:room, "Pool"), (:subject, "Biology")] {
+    tab.click(button_in(chemistry, column))
     pick(tab, name)
   }
 
-  expect tab.texts(cell("11A Biology on Fri 2", 7)) == ["Was Chemistry, Dr Okafor, Lab 1"]
+  expect tab.texts(cell("11A Biology on Fri 2", :status)) == ["Was Chemistry, Dr Okafor, Lab 1"]
   expect tab.is_visible("3 lessons to fix")
   for button in ["More", "Download every lesson as CSV"] { tab.click(button) }
   line = `Friday,2,11A,Biology,Mrs Moss,Pool,,"Was Chemistry, Dr Okafor, Lab 1"`

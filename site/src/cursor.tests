@@ -1,18 +1,17 @@
 import test_tabs { BrowserTab, css, wait }
 import ./checking { expect_undone_in }
 import ./driving {
-  button_in, cell, filter_by, move_chemistry, open_page, pick, search, swipe, type_keys,
+  Header, button_in, cell, chemistry, english, filter_by, move_chemistry, open_page, pick, search,
+  swipe, type_keys,
 }
 import ./reading { changes_saved, is_cursor_on }
 
 with test_tabs
 
-const chemistry = "11A Chemistry on Fri 2"
-
 fn tab_out_of_the_search() -> BrowserTab {
   tab = open_page(1440, 900)
   search(tab, "okafor friday")
-  tab.click(button_in(chemistry, 4))
+  tab.click(button_in(chemistry, :teacher))
   type_keys(tab, "moss")
   tab.press("tab")
   tab
@@ -47,7 +46,7 @@ fn narrow_to_okafor(tab: BrowserTab, hider: Hider) {
 }
 
 fn give_to_moss(tab: BrowserTab, change: Change) {
-  tab.click(button_in(chemistry, 4))
+  tab.click(button_in(chemistry, :teacher))
   if change != :paste { tab.type("New teacher", "moss") }
   match change {
     :tab => tab.press("tab")
@@ -86,15 +85,15 @@ test "a click on a lesson that its edit then hides leaves the keys with no other
   set_time_limit(120s)
   tab = open_page(1440, 900)
   for (lesson, name) in [("7B English on Mon 1", "Mr Abara"), ("7A Art on Mon 2", "Mr Gill")] {
-    tab.click(button_in(lesson, 4))
+    tab.click(button_in(lesson, :teacher))
     tab.type("New teacher", name)
     tab.press("enter")
   }
 
   filter_by(tab, "Status", "Clash")
-  tab.click(button_in("7B English on Mon 1", 4))
+  tab.click(button_in(english, :teacher))
   tab.type("New teacher", "Mrs Fraser")
-  tab.click(button_in("9A Maths on Mon 1", 1))
+  tab.click(button_in("9A Maths on Mon 1", :subject))
   for key in ["p", "enter"] { tab.press(key) }
   expect changes_saved(tab) == ["7A Art on Mon 2: Mr Gill"]
   expect tab.has_text(css(".toasts"), "9A Maths had left your search or filter")
@@ -110,27 +109,26 @@ test "after its lesson is hidden, the cursor goes where it's next put, or comes 
   )
   tab = open_page(1440, 900)
   search(tab, "okafor friday")
-  tab.click(button_in("8B Chemistry on Fri 3", 4))
+  tab.click(button_in("8B Chemistry on Fri 3", :teacher))
   for key in ["m", "o", "s", "tab"] { tab.press(key) }
-  if step == "click" { tab.click(cell(lesson, 5)) } else { tab.press(step) }
+  if step == "click" { tab.click(cell(lesson, :room)) } else { tab.press(step) }
   for key in ["g", "enter"] { tab.press(key) }
   expect changes_saved(tab).filter(it => it != "8B Chemistry on Fri 3: Mrs Moss")
     == ["{lesson}: Gym"]
 }
 
-const english = "7B English on Mon 1"
-
 test "an undo that hides the cursor's lesson loses it too, and a redo brings it back" {
   set_time_limit(120s)
   music = "8A Music on Mon 1"
   tab = open_page(1440, 900)
-  for (lesson, column, name) in [(english, 4, "Mr Joyce"), (music, 5, "Gym")] {
+  edits = [(english, Header.teacher, "Mr Joyce"), (music, Header.room, "Gym")]
+  for (lesson, column, name) in edits {
     tab.click(button_in(lesson, column))
     pick(tab, name)
   }
 
   filter_by(tab, "Status", "Changed")
-  tab.click(button_in(music, 5))
+  tab.click(button_in(music, :room))
   for key in ["escape", "ctrl+z"] { tab.press(key) }
   type_keys(tab, "hall")
   tab.press("enter")
@@ -146,7 +144,7 @@ test "F2 opens nothing once the cursor's lesson is hidden, and Ctrl+Home goes to
   set_time_limit(120s)
   tab = open_page(1440, 900)
   search(tab, "okafor friday")
-  tab.click(button_in("8B Chemistry on Fri 3", 4))
+  tab.click(button_in("8B Chemistry on Fri 3", :teacher))
   type_keys(tab, "moss")
   for key in ["tab", "f2"] { tab.press(key) }
   expect tab.count(css(".cell-editor")) == 0
@@ -178,7 +176,7 @@ fn look_at_another_tab(tab: BrowserTab, takes_focus: Bool) {
 test "on coming back from another tab, typing edits the cell that was left" {
   set_time_limit(120s)
   tab = open_page(1440, 900)
-  tab.click(button_in(english, 4))
+  tab.click(button_in(english, :teacher))
   look_at_another_tab(tab, each(true, false))
   type_keys(tab, "joyce")
   tab.press("enter")
@@ -188,12 +186,12 @@ test "on coming back from another tab, typing edits the cell that was left" {
 test "switching to another tab keeps a full name, and Down then moves on" {
   set_time_limit(120s)
   tab = open_page(1440, 900)
-  tab.click(button_in(english, 4))
+  tab.click(button_in(english, :teacher))
   tab.type("New teacher", "Mr Joyce")
   look_at_another_tab(tab, each(true, false))
   expect changes_saved(tab) == ["{english}: Mr Joyce"]
   tab.press("down")
-  expect is_cursor_on(tab, "8A Music on Mon 1", 4)
+  expect is_cursor_on(tab, "8A Music on Mon 1", :teacher)
   expect_undone_in(tab, 1)
 }
 
@@ -201,7 +199,8 @@ type Closer = escape | enter | click_on_choice | swipe | blur | hiding
 
 test "however an editor closes, the keys then work at once on its cell" {
   set_time_limit(240s)
-  (column, name) = each((1, "Art"), (3, "8A"), (4, "Mr Joyce"), (5, "Gym"))
+  (column, name) =
+    each((Header.subject, "Art"), (:class, "8A"), (:teacher, "Mr Joyce"), (:room, "Gym"))
   tab = open_page(1440, 900)
   search(tab, "fraser monday")
   for closer in Closer.all {
@@ -211,7 +210,7 @@ test "however an editor closes, the keys then work at once on its cell" {
       :escape => tab.press("escape")
       :enter => tab.press("enter")
       :click_on_choice => pick(tab, name)
-      :swipe => swipe(tab, cell(english, 7))
+      :swipe => swipe(tab, cell(english, :status))
       :blur => look_at_another_tab(tab, true)
       :hiding => look_at_another_tab(tab, false)
     }

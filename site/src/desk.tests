@@ -1,6 +1,6 @@
 import json
-import test_tabs { BrowserTab, css, in_row }
-import ./driving { move_chemistry, open_and_move_chemistry, open_chemistry, pick }
+import test_tabs { BrowserTab, css }
+import ./driving { button_in, move_chemistry, open_and_move_chemistry, open_chemistry, pick }
 import ./examples { stranded_chemistry }
 import ./reading { lessons_shown, week_saved }
 
@@ -18,7 +18,7 @@ test "every kind of change is one step, through a run of undos and a run of redo
   tab.click(css(".possible li:first-child .offer"))
   tab.click("Move 2 lessons")
   states.push(state_of(tab))
-  tab.click(in_row("10A", "Lab 1"))
+  tab.click(button_in("10A Chemistry on Fri 5", :room))
   pick(tab, "Gym")
   states.push(state_of(tab))
   tab.click("Pin 10A Chemistry on Fri 5")
@@ -59,7 +59,7 @@ fn make(change: Change, tab: BrowserTab) {
   match change {
     :move => move_chemistry(tab)
     :edit_cell => {
-      tab.click(in_row("10A", "Lab 1"))
+      tab.click(button_in("10A Chemistry on Fri 5", :room))
       pick(tab, "Gym")
     }
     :pin => tab.click("Pin 10A Chemistry on Fri 5")

@@ -18,15 +18,22 @@ pub fn open_page(
   tab
 }
 
-// A cell of a lesson that's named as in "7B English on Mon 1". Columns count from 1.
-pub fn cell(lesson: Str, column: Int) -> Text { css(cell_selector(lesson, column)) }
+// The table's columns, in the order that it has to show them.
+pub type Header = subject | period | class | teacher | room | pin | status
 
-pub fn button_in(lesson: Str, column: Int) -> Text {
+// The first lesson that Dr Okafor can't teach, and the first in the week that isn't pinned.
+pub const chemistry = "11A Chemistry on Fri 2"
+pub const english = "7B English on Mon 1"
+
+// A cell of a lesson that's named as those two are.
+pub fn cell(lesson: Str, column: Header) -> Text { css(cell_selector(lesson, column)) }
+
+pub fn button_in(lesson: Str, column: Header) -> Text {
   css("{cell_selector(lesson, column)} > button")
 }
 
-fn cell_selector(lesson: Str, column: Int) -> Text {
-  ".lesson-grid tr:has([aria-label='Move {lesson}']) td:nth-child({column})"
+fn cell_selector(lesson: Str, column: Header) -> Text {
+  ".lesson-grid tr:has([aria-label='Move {lesson}']) td:nth-child({Int(column) + 1})"
 }
 
 pub fn choose(tab: BrowserTab, period: Str) { tab.click(css(".offer strong", text: period)) }

@@ -1,5 +1,5 @@
 import test_tabs { BrowserTab, css, role }
-import ./driving { button_in, move_chemistry, open_page, search }
+import ./driving { button_in, chemistry, move_chemistry, open_page, search }
 import ./week { Day }
 
 with test_tabs
@@ -32,7 +32,7 @@ test "a room's week shows the clashes that a paste makes, and names their lesson
   set_time_limit(120s)
   tab = open_page(1440, 900)
   search(tab, "okafor friday")
-  tab.click(button_in("11A Chemistry on Fri 2", 5))
+  tab.click(button_in(chemistry, :room))
   for key in ["escape", "shift+down"] { tab.press(key) }
   tab.paste(css("[role=grid]"), "Lab 2")
   expect tab.is_visible("Edited 2 lessons. That makes 2 new problems.")

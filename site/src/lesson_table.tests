@@ -1,5 +1,5 @@
-import test_tabs { css, in_row }
-import ./driving { choose, filter_by, open_page, pick, search }
+import test_tabs { css }
+import ./driving { button_in, chemistry, choose, filter_by, open_page, pick, search }
 import ./reading { lessons_shown }
 
 with test_tabs
@@ -53,7 +53,7 @@ test "under such a search, edits and previews are of the right lessons" {
   set_time_limit(120s)
   tab = open_page()
   search(tab, "fri 2")
-  tab.click(in_row("11A", "Lab 1"))
+  tab.click(button_in(chemistry, :room))
   pick(tab, "Pool")
   expect lessons_shown(tab).filter(it => it.ends_with("Pool"))
     == ["Chemistry, Fri 2, 11A, Dr Okafor, Pool"]
@@ -88,7 +88,7 @@ test "Enter shows the whole of a note that's too long for its cell" {
   set_time_limit(120s)
   tab = open_page()
   search(tab, "chemistry friday")
-  tab.click(in_row("Fri 2", "11A"))
+  tab.click(button_in(chemistry, :class))
   tab.press("escape")
   tab.paste(css("[role=grid]"), "11B\tMme Dubois\tRoom 5")
   for key in ["end", "enter"] { tab.press(key) }

@@ -1,6 +1,7 @@
-import test_tabs { BrowserTab, css, in_row, wait }
+import test_tabs { BrowserTab, css, wait }
 import ./driving {
-  await_plan, choose, move_chemistry, open_chemistry, open_page, pick, plan_a_fix, search,
+  await_plan, button_in, choose, move_chemistry, open_chemistry, open_page, pick, plan_a_fix,
+  search,
 }
 import ./examples { fitted_week }
 import ./reading { lessons_shown, week_saved }
@@ -80,7 +81,7 @@ test "the alternatives follow the window's width, and leave a wide one's table u
   tab.resize(1120, 800)
   expect tab.count(css(":modal .alternatives")) == 1
   tab.resize(1121, 800)
-  tab.click(in_row("8B", "Lab 1"))
+  tab.click(button_in("8B Chemistry on Fri 3", :room))
   pick(tab, "Gym")
   expect lessons_shown(tab)[1] == "Chemistry, Fri 3, 8B, Dr Okafor, Gym"
   expect tab.texts(css(".alternatives h2")) == ["Move 11A Chemistry"]

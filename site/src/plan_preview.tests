@@ -1,5 +1,5 @@
-import test_tabs { BrowserTab, css, in_row, wait }
-import ./driving { await_plan, open_page, pick, plan_a_fix, search, toggle_chain }
+import test_tabs { BrowserTab, css, wait }
+import ./driving { await_plan, button_in, open_page, pick, plan_a_fix, search, toggle_chain }
 import ./examples { fitted_week, lesson_at, with_day_off }
 import ./lesson { Lesson }
 import ./reading { chain_shown, lessons_shown, moves_shown, ticks_shown, week_saved }
@@ -173,7 +173,7 @@ test "one chain fixes both lessons of a clash, and the edit that caused it stays
   tab = open_page(week: fitted_week)
   expect tab.is_visible("The week fits!") and not tab.is_visible("Plan a fix")
   search(tab, "11a chemistry tuesday")
-  tab.click(in_row("11A", "Lab 1"))
+  tab.click(button_in("11A Chemistry on Tue 4", :room))
   pick(tab, "Lab 2")
   week = week_saved(tab)
   plan_a_fix(tab)

@@ -1,7 +1,9 @@
 import test_tabs { BrowserTab, css, wait }
 import ./checking { expect_undone_in }
 import ./columns { lesson_columns }
-import ./driving { button_in, cell, open_page, press, search, swipe, type_keys }
+import ./driving {
+  Header, button_in, cell, chemistry, english, open_page, press, search, swipe, type_keys,
+}
 import ./reading { changes_saved, is_cursor_on }
 
 with test_tabs
@@ -10,9 +12,9 @@ test "a click that ends an edit opens the cell that was pressed, though the rows
   set_time_limit(120s)
   tab = open_page(1440, 900)
   tab.click("Group by Teacher")
-  tab.click(button_in("11A Maths on Mon 3", 4))
+  tab.click(button_in("11A Maths on Mon 3", :teacher))
   tab.type("New teacher", "Ms Chen")
-  tab.click(button_in("10A Maths on Mon 4", 1))
+  tab.click(button_in("10A Maths on Mon 4", :subject))
   type_keys(tab, "art")
   tab.press("enter")
   expect changes_saved(tab) == ["10A Maths on Mon 4: Art", "11A Maths on Mon 3: Ms Chen"]
@@ -22,7 +24,7 @@ test "a click that ends an edit opens the cell that was pressed, though the rows
 fn type_moss_for_chemistry() -> BrowserTab {
   tab = open_page(1440, 900)
   search(tab, "okafor friday")
-  tab.click(button_in("11A Chemistry on Fri 2", 4))
+  tab.click(button_in(chemistry, :teacher))
   tab.type("New teacher", "Mrs Moss")
   tab
 }
@@ -36,7 +38,8 @@ test "a click that ends an edit pins the lesson that was pressed, though a row t
 
 test "a click that ends an edit opens the period that was pressed, in the table or beside it" {
   set_time_limit(120s)
-  target = each(button_in("8B Chemistry on Fri 3", 2), css(".flagged", showing: "8B Chemistry"))
+  target =
+    each(button_in("8B Chemistry on Fri 3", :period), css(".flagged", showing: "8B Chemistry"))
   tab = type_moss_for_chemistry()
   tab.click(target)
   expect changes_saved(tab) == ["11A Chemistry on Fri 2: Mrs Moss"]
@@ -70,16 +73,21 @@ test "in every column, a press that ends an edit acts on its own cell, whatever 
   arrange(tab, upset)
   first = "{upset.edited}: {upset.teacher}"
   for at, outcome in ["Art", "", "10B", "Ms Price", "Pool", "pinned", ""] {
-    column = at + 1
-    press(tab, button_in(upset.edited, 4), is_finger)
+    column = Header.all[at]
+    press(tab, button_in(upset.edited, :teacher), is_finger)
     tab.type("New teacher", upset.teacher)
-    target = if column == 7 { cell(upset.pressed, 7) } else { button_in(upset.pressed, column) }
+    target = if column == :status {
+      cell(upset.pressed, column)
+    } else {
+      button_in(upset.pressed, column)
+    }
+
     press(tab, target, is_finger)
     expect is_cursor_on(tab, upset.pressed, column)
-    if column == 2 {
+    if column == :period {
       expect tab.attribute(target, "aria-expanded") == "true"
       tab.press("escape")
-    } else if column <= 5 {
+    } else if column is not (:pin | :status) {
       tab.type(css(".cell-editor input"), outcome)
       tab.press("enter")
     }
@@ -95,9 +103,9 @@ test "a click in the edited row opens its cell in view, though the row moves far
   set_time_limit(120s)
   tab = open_page(1440, 900)
   tab.click("Group by Teacher")
-  tab.click(button_in("11A Maths on Mon 3", 4))
+  tab.click(button_in("11A Maths on Mon 3", :teacher))
   tab.type("New teacher", "Ms Price")
-  tab.click(button_in("11A Maths on Mon 3", 1))
+  tab.click(button_in("11A Maths on Mon 3", :subject))
   expect tab.bounding_box("New subject").overlaps(tab.bounding_box(css(".lesson-grid")))
   type_keys(tab, "art")
   tab.press("enter")
@@ -107,7 +115,7 @@ test "a click in the edited row opens its cell in view, though the row moves far
 test "the toast for an edit doesn't take the click that ends it" {
   set_time_limit(120s)
   tab = open_page(760, 700)
-  tab.click(button_in("7B English on Mon 1", 4))
+  tab.click(button_in(english, :teacher))
   tab.type("New teacher", "Mr Joyce")
   tab.hover("Pin 9B Art on Mon 1")
   pin = tab.bounding_box("Pin 9B Art on Mon 1")
@@ -127,7 +135,7 @@ test "a double click on a choice leaves the lesson behind it alone" {
   physics = "11A Physics on Mon 1"
   tab = open_page(1440, 900)
   search(tab, "11a")
-  for (column, name) in [(5, "Gym"), (5, "Hall"), (4, "Dr Okafor")] {
+  for (column, name) in [(Header.room, "Gym"), (:room, "Hall"), (:teacher, "Dr Okafor")] {
     tab.click(button_in(physics, column))
     tab.double_click(css("[role=option]", showing: name))
     expect changes_saved(tab) == ["{physics}: {name}"]
@@ -138,12 +146,12 @@ test "a double click on a choice leaves the lesson behind it alone" {
 
 test "a double click anywhere on any choice does just what one click does" {
   set_time_limit(240s)
-  column = each(1, 3, 4, 5)
+  column = each(Header.subject, :class, :teacher, :room)
   physics = "11A Physics on Mon 1"
   tab = open_page(1440, 900)
   search(tab, "monday")
   own = tab.texts(button_in(physics, column))[0]
-  for at, option in lesson_columns[column - 1].options {
+  for at, option in lesson_columns[Int(column)].options {
     tab.click(button_in(physics, column))
     choice = css("[role=option]:nth-of-type({at + 1})")
     tab.point_at(choice, [15.0, 130.0, 245.0][at % 3], 12.0)
@@ -162,7 +170,7 @@ test "a double click anywhere on any choice does just what one click does" {
 test "a double click that closes a dialog doesn't reach the cell behind it" {
   set_time_limit(120s)
   tab = open_page(1440, 900)
-  pin = tab.bounding_box(cell("8B English on Mon 2", 6))
+  pin = tab.bounding_box(cell("8B English on Mon 2", :pin))
   tab.click("Time off")
   wait(1s)
   dialog = tab.bounding_box(css("dialog"))
@@ -171,12 +179,10 @@ test "a double click that closes a dialog doesn't reach the cell behind it" {
   expect tab.count(css("dialog")) == 0 and changes_saved(tab).is_empty()
 }
 
-const english = "7B English on Mon 1"
-
 fn type_by_finger(width: Int, height: Int, typed: Str) -> BrowserTab {
   tab = open_page(width, height, has_touch: true)
   search(tab, "7b english")
-  tab.tap(button_in(english, 4))
+  tab.tap(button_in(english, :teacher))
   tab.type("New teacher", typed)
   tab
 }
@@ -186,7 +192,7 @@ test "a tap on another row, or a swipe, keeps a full name and drops a part of on
   (is_swipe, typed) = (each(false, true), each("Mr Joyce", "joy"))
   tab = if is_swipe { type_by_finger(390, 800, typed) } else { type_by_finger(1440, 900, typed) }
   if is_swipe {
-    swipe(tab, cell("7B English on Fri 3", 3))
+    swipe(tab, cell("7B English on Fri 3", :class))
   } else {
     tab.tap("Move 7B English on Fri 3")
   }
@@ -200,18 +206,19 @@ type WayOut = other_row | own_row | header | outside | swipe
 
 test "in every column, a finger keeps a full name as one step, however it leaves the cell" {
   set_time_limit(240s)
-  (column, name) = each((1, "Art"), (3, "8A"), (4, "Mr Joyce"), (5, "Gym"))
+  (column, name) =
+    each((Header.subject, "Art"), (:class, "8A"), (:teacher, "Mr Joyce"), (:room, "Gym"))
   tab = open_page(1440, 900, has_touch: true)
   search(tab, "fraser")
   for way in WayOut.all {
     tab.tap(button_in(english, column))
     tab.type(css(".cell-editor input"), name)
     match way {
-      :other_row => tab.tap(cell("7B English on Fri 3", 7))
-      :own_row => tab.tap(cell(english, 7))
+      :other_row => tab.tap(cell("7B English on Fri 3", :status))
+      :own_row => tab.tap(cell(english, :status))
       :header => tab.tap("Pin")
       :outside => tab.tap(css("h1"))
-      :swipe => swipe(tab, cell("7B English on Thu 2", 7))
+      :swipe => swipe(tab, cell("7B English on Thu 2", :status))
     }
 
     expect changes_saved(tab) == ["{english}: {name}"]

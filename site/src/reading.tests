@@ -1,7 +1,7 @@
 // Ways to read back what the page shows, and what it has saved. None of them changes anything.
 import json
 import test_tabs { BrowserTab, css }
-import ./driving { cell }
+import ./driving { Header, cell }
 import ./lesson { Lesson }
 import ./sample { sample_week }
 import ./timetable { Timetable }
@@ -40,7 +40,7 @@ pub fn ticks_shown(tab: BrowserTab) -> Text {
   marks.join("")
 }
 
-pub fn is_cursor_on(tab: BrowserTab, lesson: Str, column: Int) -> Bool {
+pub fn is_cursor_on(tab: BrowserTab, lesson: Str, column: Header) -> Bool {
   tab.attribute(css("[role=grid]"), "aria-activedescendant")
     == tab.attribute(cell(lesson, column), "id")
 }

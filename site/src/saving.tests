@@ -1,5 +1,7 @@
-import test_tabs { BrowserTab, css, in_row, wait }
-import ./driving { open_and_move_chemistry, open_chemistry, open_page, pick, search }
+import test_tabs { BrowserTab, css, wait }
+import ./driving {
+  button_in, chemistry, open_and_move_chemistry, open_chemistry, open_page, pick, search,
+}
 import ./reading { lessons_shown, week_saved }
 
 with test_tabs
@@ -14,7 +16,7 @@ test "pins, edits and time off outlast a reload too" {
   set_time_limit(120s)
   tab = open_chemistry()
   tab.click("Pin 8B Chemistry on Fri 3")
-  tab.click(in_row("11A", "Lab 1"))
+  tab.click(button_in(chemistry, :room))
   pick(tab, "Gym")
   for button in ["Time off", "Off on Friday", "Done"] { tab.click(button) }
   tab.reload()

@@ -1,5 +1,5 @@
-import test_tabs { css, in_row }
-import ./driving { filter_by, open_page, pick, search }
+import test_tabs { css }
+import ./driving { button_in, chemistry, filter_by, open_page, pick, search }
 
 with test_tabs
 
@@ -37,7 +37,7 @@ test "taking the shortest chain for each of them clears her Fridays" {
 test "an edit that causes a clash flags both lessons, until the other makes way" {
   tab = open_page()
   search(tab, "lab friday")
-  tab.click(in_row("9B", "Lab 2"))
+  tab.click(button_in("9B Physics on Fri 2", :room))
   pick(tab, "Lab 1")
   expect tab.is_visible("Edited 9B Physics. That makes 1 new problem.")
   expect tab.is_visible("5 lessons to fix")
@@ -54,7 +54,7 @@ test "a lesson that clashes is still in time off, and still changed" {
   set_time_limit(120s)
   tab = open_page()
   search(tab, "chemistry friday")
-  tab.click(in_row("11A", "Lab 1"))
+  tab.click(button_in(chemistry, :room))
   pick(tab, "Lab 2")
   for (status, count) in [("In time off", 4), ("Changed", 1), ("Clash", 2), ("Settled", 257)] {
     tab.click("Show all")
@@ -68,7 +68,7 @@ test "a lesson that clashes is still in time off, and still changed" {
 
 test "a long list of problems is cut short, and says so" {
   tab = open_page()
-  tab.click(css("tr[aria-rowindex='2'] .value-button", text: "Pool"))
+  tab.click(button_in("7A PE on Mon 1", :room))
   for key in ["escape", "ctrl+shift+down"] { tab.press(key) }
   tab.paste(css("[role=grid]"), "Gym")
   expect tab.is_visible("262 lessons to fix")
