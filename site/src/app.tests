@@ -1,4 +1,5 @@
 import test_tabs { css }
+import ./checking { expect_in_reach }
 import ./driving { choose, filter_by, open_and_move_chemistry, open_chemistry, open_page, search }
 import ./reading { lessons_shown }
 
@@ -98,8 +99,7 @@ test "on a phone, the page fits and a chain can be accepted" {
   choose(tab, "Tue 1")
   tab.click("Back")
   choose(tab, "Tue 4")
-  button = tab.bounding_box("Move 4 lessons")
-  expect button.x + button.width <= 390.0 and button.y + button.height <= 800.0
+  expect_in_reach(tab, ["Move 4 lessons"], 390, 800)
   tab.click("Move 4 lessons")
   expect tab.is_visible("3 lessons to fix")
 }

@@ -70,6 +70,22 @@ pub fn with_day_off(teacher: Teacher, day: Day) -> Timetable {
   week
 }
 
+// 11A Chemistry on Tue 4 has the lab that 8A Biology is in.
+pub fn with_room_clash() -> Timetable {
+  var week = fitted_week
+  id = lesson_at(week, :y11a, :tue4)
+  week.revise(id, Lesson { ..week.lessons[id], room: :lab_2 })
+  week
+}
+
+// 8A has 7B's English on Mon 1, as well as its own Music.
+pub fn with_class_clash() -> Timetable {
+  var week = fitted_week
+  id = lesson_at(week, :y7b, :mon1)
+  week.revise(id, Lesson { ..week.lessons[id], class: :y8a })
+  week
+}
+
 pub type SampleId = Int where 0 <= it < 262
 
 pub type Pick = Int where 0 <= it < 8

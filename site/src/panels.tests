@@ -1,4 +1,5 @@
 import test_tabs { BrowserTab, css, wait }
+import ./checking { expect_in_reach }
 import ./driving {
   await_plan, button_in, choose, move_chemistry, open_chemistry, open_page, pick, plan_a_fix,
   search,
@@ -96,11 +97,7 @@ test "on a phone, a plan covers the page, with Back and Accept in reach" {
   for button in ["Off on Thursday", "Done"] { tab.click(button) }
   plan_a_fix(tab)
   expect tab.texts(css(":modal h2")) == ["Fixes 3 lessons in 5 chains, moving 23 lessons"]
-  for button in [tab.bounding_box("Back"), tab.bounding_box("Accept plan")] {
-    expect button.x >= 0.0 and button.x + button.width <= 390.0
-    expect button.y >= 0.0 and button.y + button.height <= 800.0
-  }
-
+  expect_in_reach(tab, ["Back", "Accept plan"], 390, 800)
   tab.click(css(".stage-number", text: "5"))
   expect not tab.overflows_horizontally(css(".preview-body"))
   expect_focus_stays_in(tab, ".plan")

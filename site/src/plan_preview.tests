@@ -1,10 +1,9 @@
 import test_tabs { BrowserTab, css, wait }
+import ./checking { expect_in_reach, expect_moves_as_shown }
 import ./driving { await_plan, button_in, open_page, pick, plan_a_fix, search, toggle_chain }
-import ./examples { fitted_week, lesson_at, with_day_off }
-import ./lesson { Lesson }
+import ./examples { fitted_week, with_class_clash, with_day_off, with_room_clash }
 import ./reading { chain_shown, lessons_shown, moves_shown, ticks_shown, week_saved }
 import ./sample { sample_week }
-import ./timetable { Timetable }
 
 with test_tabs
 
@@ -16,25 +15,6 @@ fn purposes(tab: BrowserTab) -> List<Text> { tab.texts(css(".stage strong")) }
 
 fn lengths(tab: BrowserTab) -> Text {
   tab.texts(css(".stage .length")).join(", ").replace("Chain of ", "")
-}
-
-// Accepts the plan, and compares its rows with all that changed.
-fn expect_accept_matches_preview(tab: BrowserTab, before: Timetable) {
-  shown = moves_shown(tab)
-  tab.click("Accept plan")
-  after = week_saved(tab)
-  var moved = List<Text>()
-  for id, now in after.lessons {
-    was = before.lessons[id]
-    if now == was { continue }
-    periods = "{was.period.label()} → {now.period.label()}"
-    moved.push(
-      "{now.subject.label}, {periods}, {now.class.label}, {now.teacher.label}, {now.room.label}"
-    )
-  }
-
-  expect shown.sorted() == moved.sorted() and after.time_off == before.time_off
-  expect tab.count(css(".plan")) == 0
 }
 
 test "a plan gathers all that it moves, changes nothing until accepted, and is one step" {
@@ -54,7 +34,7 @@ test "a plan gathers all that it moves, changes nothing until accepted, and is o
   expect tab.count(css(".plan")) == 0 and tab.is_focused("Plan a fix")
 
   plan_a_fix(tab)
-  expect_accept_matches_preview(tab, sample_week)
+  expect_moves_as_shown(tab, "Accept plan", sample_week)
   expect tab.is_visible("The week fits!") and not tab.is_visible("Plan a fix")
   expect tab.is_visible("Fixed 4 lessons in 4 chains, moving 16 lessons.")
   tab.click("Undo")
@@ -77,7 +57,7 @@ test "a pinned lesson stays, until undoing the pin has the plan worked out again
   await_plan(tab)
   expect headline_of(tab) == "Fixes 4 lessons in 4 chains, moving 16 lessons"
   expect left_shown(tab).is_empty()
-  expect_accept_matches_preview(tab, sample_week)
+  expect_moves_as_shown(tab, "Accept plan", sample_week)
 }
 
 test "a plan that leaves a lesson flagged says why, and can still be accepted" {
@@ -89,7 +69,7 @@ test "a plan that leaves a lesson flagged says why, and can still be accepted" {
   expect lengths(tab) == "4, 12, 2, 2"
   expect left_shown(tab)
     == ["11A French on Wed 5 Mme Dubois has 21 lessons and 20 working periods."]
-  expect_accept_matches_preview(tab, week)
+  expect_moves_as_shown(tab, "Accept plan", week)
   expect tab.texts(css(".flagged")) == ["11A French Wed 5 · Mme Dubois is off No chain"]
 }
 
@@ -105,10 +85,7 @@ test "a lesson that's left for want of a way isn't called impossible" {
 }
 
 test "a plan with no chains has nothing to accept, and Escape leaves it" {
-  var week = fitted_week
-  id = lesson_at(week, :y7b, :mon1)
-  week.revise(id, Lesson { ..week.lessons[id], class: :y8a })
-  tab = open_page(week: week)
+  tab = open_page(week: with_class_clash())
   plan_a_fix(tab)
   expect headline_of(tab) == "This plan has no chains"
   expect left_shown(tab) == [
@@ -158,7 +135,7 @@ test "a lesson that moves twice is gathered once, and each chain has it where it
     }
   }
 
-  expect_accept_matches_preview(tab, week)
+  expect_moves_as_shown(tab, "Accept plan", week)
   tab.click("Undo")
   plan_a_fix(tab)
   for number in 1..=5 { tab.click(css(".stage-number", text: "{number}")) }
@@ -180,7 +157,7 @@ test "one chain fixes both lessons of a clash, and the edit that caused it stays
   expect headline_of(tab) == "Fixes 2 lessons in 1 chain, moving 4 lessons"
   expect purposes(tab) == ["Fixes 8A Biology on Tue 4, 11A Chemistry on Tue 4"]
   expect moves_shown(tab).has("Biology, Tue 4 → Thu 2, 8A, Mrs Moss, Lab 2")
-  expect_accept_matches_preview(tab, week)
+  expect_moves_as_shown(tab, "Accept plan", week)
   expect lessons_shown(tab) == ["Chemistry, Tue 4, 11A, Dr Okafor, Lab 2"]
 }
 
@@ -199,7 +176,7 @@ test "with a chain left out, the preview, the week and the notice have just the 
   expect moves_shown(tab).size == 8 and tab.is_visible("Includes 5 hidden by your filter")
   expect tab.texts(css(".verdict li")) == ["This leaves 1 lesson to fix."]
   expect left_shown(tab) == ["7B Chemistry on Fri 4 Its chain is left out."]
-  expect_accept_matches_preview(tab, sample_week)
+  expect_moves_as_shown(tab, "Accept plan", sample_week)
   expect tab.is_visible("Fixed 3 lessons in 3 chains, moving 8 lessons.")
   expect tab.texts(css(".flagged strong")) == ["7B Chemistry"]
   tab.click("Undo")
@@ -251,7 +228,7 @@ test "leaving a chain out may bring a repeat that the whole plan doesn't have" {
   expect headline_of(tab) == "Fixes 1 lesson in 2 chains, moving 4 lessons"
   expect tab.texts(css(".verdict .warning"))
     == ["More than once in a day: 7B English (Fri), 7B Maths (Mon)."]
-  expect_accept_matches_preview(tab, week)
+  expect_moves_as_shown(tab, "Accept plan", week)
   expect tab.texts(css(".flagged .flagged-text")) == ["7B Music Mon 2 · Miss Bell is off"]
 }
 
@@ -272,10 +249,7 @@ test "the ticks last when the window is resized, and a finger works them" {
     ]
   }
 
-  for button in [tab.bounding_box("Back"), tab.bounding_box("Accept plan")] {
-    expect button.x >= 0.0 and button.x + button.width <= 390.0
-    expect button.y >= 0.0 and button.y + button.height <= 800.0
-  }
+  expect_in_reach(tab, ["Back", "Accept plan"], 390, 800)
 
   // A tap so soon after the click, on a box that has been drawn afresh, would be a double press.
   wait(1s)
@@ -293,9 +267,7 @@ test "the ticks last when the window is resized, and a finger works them" {
 
 test "with none ticked there's nothing to accept, but the list stays" {
   set_time_limit(120s)
-  var week = fitted_week
-  id = lesson_at(week, :y11a, :tue4)
-  week.revise(id, Lesson { ..week.lessons[id], room: :lab_2 })
+  week = with_room_clash()
   tab = open_page(week: week)
   plan_a_fix(tab)
   toggle_chain(tab, 1)
@@ -306,7 +278,7 @@ test "with none ticked there's nothing to accept, but the list stays" {
   ]
   expect tab.count(css(".moved-table")) == 0 and tab.is_disabled("Accept plan")
   toggle_chain(tab, 1)
-  expect_accept_matches_preview(tab, week)
+  expect_moves_as_shown(tab, "Accept plan", week)
   expect tab.is_visible("The week fits!")
 }
 
@@ -327,6 +299,6 @@ test "a chain that needs a left-out one goes with it, says so, and comes back as
   toggle_chain(tab, 2)
   expect headline_of(tab) == "Fixes 1 lesson in 1 chain, moving 2 lessons"
   expect left_shown(tab).map(it => it.ends_with("Its chain is left out.")) == [true, true]
-  expect_accept_matches_preview(tab, week)
+  expect_moves_as_shown(tab, "Accept plan", week)
   expect tab.is_visible("2 lessons to fix")
 }

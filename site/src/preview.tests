@@ -1,6 +1,7 @@
-import test_tabs { BrowserTab, css, wait }
+import test_tabs { css, wait }
+import ./checking { expect_in_reach, expect_moves_as_shown }
 import ./driving { choose, open_and_move_chemistry, open_chemistry, open_page, search }
-import ./reading { chain_shown, lessons_shown, week_saved }
+import ./reading { chain_shown, lessons_shown, moves_shown }
 import ./sample { sample_week }
 
 with test_tabs
@@ -20,25 +21,6 @@ test "a preview gathers the chain's rows, including those that the filter hides"
     == ["French", "French", "PE"]
 }
 
-// Presses Move on a preview of the original week, and compares its rows with all that changed.
-fn expect_move_matches_preview(tab: BrowserTab, count: Int) {
-  shown = chain_shown(tab)
-  tab.click("Move {count} lessons")
-  after = week_saved(tab)
-  var moved = List<Text>()
-  for id, now in after.lessons {
-    was = sample_week.lessons[id]
-    if now == was { continue }
-    periods = "{was.period.label()} → {now.period.label()}"
-    moved.push(
-      "{now.subject.label}, {periods}, {now.class.label}, {now.teacher.label}, {now.room.label},"
-    )
-  }
-
-  expect shown.size == count and moved.size == count
-  for lesson in moved { expect shown.count(row => row.starts_with(lesson)) == 1 }
-}
-
 test "Move moves just a preview's rows, even if the table is grouped and the filter hides them all" {
   set_time_limit(120s)
   tab = open_chemistry()
@@ -46,7 +28,8 @@ test "Move moves just a preview's rows, even if the table is grouped and the fil
   search(tab, "monday")
   choose(tab, "Thu 2")
   expect tab.is_visible("Includes 11 hidden by your filter")
-  expect_move_matches_preview(tab, 11)
+  expect moves_shown(tab).size == 11
+  expect_moves_as_shown(tab, "Move 11 lessons", sample_week)
 }
 
 test "a preview follows the week if that changes under it, and so does Move" {
@@ -58,7 +41,8 @@ test "a preview follows the week if that changes under it, and so does Move" {
   expect tab.has_text(css(".preview h2"), "between Tue 4 and Tue 1")
   tab.click("Undo")
   expect tab.texts(css(".preview h2")) == ["6 lessons between Fri 2 and Tue 1"]
-  expect_move_matches_preview(tab, 6)
+  expect moves_shown(tab).size == 6
+  expect_moves_as_shown(tab, "Move 6 lessons", sample_week)
 }
 
 test "with no filter, no row is said to be hidden" {
@@ -130,9 +114,7 @@ test "on a phone, the sample's longest warning shows whole, with Back and Move i
     (words, room) =
       (tab.bounding_box(css(".verdict .warning span")), tab.bounding_box(css(".verdict .warning")))
     expect words.y >= 0.0 and words.height <= room.height
-    for button in [tab.bounding_box("Back"), tab.bounding_box(css(".verdict .primary"))] {
-      expect button.x + button.width <= F64(width) and button.y + button.height <= F64(height)
-    }
+    expect_in_reach(tab, ["Back", css(".verdict .primary")], width, height)
   }
 }
 

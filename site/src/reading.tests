@@ -10,13 +10,15 @@ import ./wording { lesson_and_period }
 // The rows that are drawn, each as "subject, period, class, teacher, room".
 pub fn lessons_shown(tab: BrowserTab) -> List<Text> { rows_shown(tab, ".lesson-grid", 5) }
 
-// The preview's rows, which also say why each lesson moves.
+// The rows of each chain that's on show, which also say why each lesson moves.
 pub fn chain_shown(tab: BrowserTab) -> List<Text> {
   rows_shown(tab, ".chain-table:not(.moved-table)", 6)
 }
 
-// A plan's gathered rows.
-pub fn moves_shown(tab: BrowserTab) -> List<Text> { rows_shown(tab, ".moved-table", 5) }
+// What a preview says that it will move, whether it's of one chain or of a plan.
+pub fn moves_shown(tab: BrowserTab) -> List<Text> {
+  rows_shown(tab, ".preview-body > .chain-table", 5)
+}
 
 fn rows_shown(tab: BrowserTab, selector: Str, width: Size) -> List<Text> {
   cell = "{selector} tr:has(.subject-tag) td"

@@ -1,5 +1,6 @@
 import json
 import test_tabs { BrowserTab, css, wait }
+import ./checking { expect_in_reach }
 import ./driving { choose, open_chemistry, open_page }
 import ./examples { fitted_week }
 import ./reading { week_saved }
@@ -79,11 +80,9 @@ test "in any window, a notice of any kind is in view, and clear of all of Time o
   for (width, height) in windows {
     tab.resize(width, height)
     dialog = tab.bounding_box(css(".time-off"))
-    for box in tab.bounding_boxes(css(".toast, #notices")) {
-      expect not box.overlaps(dialog)
-      expect box.x >= 0.0 and box.x + box.width <= F64(width)
-      expect box.y >= 0.0 and box.y + box.height <= F64(height)
-    }
+    notices = css(".toast, #notices")
+    expect not tab.bounding_boxes(notices).any(box => box.overlaps(dialog))
+    expect_in_reach(tab, [notices], width, height)
   }
 }
 

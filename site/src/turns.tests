@@ -1,4 +1,4 @@
-import ./examples { fitted_week, lesson_at, with_day_off }
+import ./examples { fitted_week, lesson_at, with_class_clash, with_day_off, with_room_clash }
 import ./sample { sample_week }
 import ./wording { lesson_name, repeat_warning }
 
@@ -58,18 +58,12 @@ test "a plan stops when no turn is left" {
 }
 
 test "moving one lesson of a clash fixes both" {
-  var week = fitted_week
-  id = lesson_at(week, :y11a, :tue4)
-  week.revise(id, Lesson { ..week.lessons[id], room: :lab_2 })
-  plan = plan_for(week)
+  plan = plan_for(with_room_clash())
   expect lengths(plan) == [4]
   expect names(plan.fixed(), plan.after) == ["8A Biology Thu 2", "11A Chemistry Tue 4"]
 }
 
 test "a class that's double-booked may have no way out" {
-  var week = fitted_week
-  id = lesson_at(week, :y7b, :mon1)
-  week.revise(id, Lesson { ..week.lessons[id], class: :y8a })
-  plan = plan_for(week)
+  plan = plan_for(with_class_clash())
   expect plan.stages.is_empty() and left_flagged(plan) == ["8A English Mon 1", "8A Music Mon 1"]
 }
