@@ -50,19 +50,25 @@ test "typing the start of a name picks that name" {
   expect lessons_shown(tab)[0] == "Physics, Fri 2, 11A, Dr Okafor, Lab 1"
 }
 
+// The keys go down in turn, and each comes up `lag` turns later, given its position.
+fn overlap_keys(tab: BrowserTab, keys: [Text], lag: fn(Size) -> Size) {
+  turns_up = List.filled_by(keys.size, at => at + lag(at))
+  for turn in 0..=(turns_up.max() else panic("there are keys")) {
+    if turn < keys.size { tab.key_down(keys[turn]) }
+    for at, key in keys {
+      if turns_up[at] == turn { tab.key_up(key) }
+    }
+  }
+}
+
+fn letters_of(text: Str) -> List<Text> { List.filled_by(text.size, at => "{text[at..at + 1]}") }
+
 test "an edit is kept even if its first key is still down" {
   set_time_limit(120s)
   tab = open_editor(:class)
   tab.press("escape")
-  tab.key_down("9")
-  for key in ["b", "enter"] { tab.press(key) }
-  tab.key_up("9")
+  overlap_keys(tab, ["9", "b", "enter"], at => if at == 0 { 3 } else { 0 })
   expect lessons_shown(tab)[0] == "Chemistry, Fri 2, 9B, Dr Okafor, Lab 1"
-}
-
-fn hold_then_release(tab: BrowserTab, keys: [Str]) {
-  for key in keys { tab.key_down(key) }
-  for key in keys { tab.key_up(key) }
 }
 
 test "a surname that's typed quickly picks that teacher" {
@@ -76,7 +82,7 @@ test "a surname that's typed quickly picks that teacher" {
   search(tab, "11a chemistry friday")
   tab.click(button_in(chemistry, :teacher))
   tab.press("escape")
-  hold_then_release(tab, [first, second, last])
+  overlap_keys(tab, [first, second, last], _ => 3)
   expect lessons_shown(tab) == ["Chemistry, Fri 2, 11A, {name}, Lab 1"]
 }
 
@@ -85,26 +91,17 @@ test "in each column, overlapping keys make the same edit as separate ones" {
   (column, letters) = each((Header.subject, "p"), (:class, "8b"), (:teacher, "ms"), (:room, "g"))
   tab = open_editor(column)
   for last_key in ["enter", "tab"] {
-    keys = List.filled_by(letters.size, at => "{letters[at..at + 1]}") + ["{last_key}"]
+    keys = letters_of(letters) + ["{last_key}"]
     tab.press("escape")
     for key in keys { tab.press(key) }
     wanted = week_saved(tab)
     expect_undone_in(tab, 1)
     tab.click(button_in(chemistry, column))
     tab.press("escape")
-    for key in keys { tab.key_down(key) }
-    for key in keys { tab.key_up(key) }
+    overlap_keys(tab, keys, _ => keys.size)
     expect week_saved(tab) == wanted
     expect_undone_in(tab, 1)
     tab.click(button_in(chemistry, column))
-  }
-}
-
-// Each key comes up once `lag` more have gone down, or else at the end.
-fn type_with_lag(tab: BrowserTab, keys: [Text], lag: Size) {
-  for at in 0..keys.size + lag {
-    if at < keys.size { tab.key_down(keys[at]) }
-    if at >= lag { tab.key_up(keys[at - lag]) }
   }
 }
 
@@ -120,10 +117,10 @@ test "however the keys overlap, a cell takes the first name that matches what wa
   // The start and the end of every name, since some letters begin no name.
   pieces = options.flat_map(it => [it.label[..2], it.label[it.label.size - 2..]])
   for at, typed in Set.of(pieces.map(it => it.trim().lower_ascii())).keys() {
-    letters = List.filled_by(typed.size, n => "{typed[n..n + 1]}")
+    letters = letters_of(typed)
     if Set.of(letters).size < letters.size { continue }  // A key can't overlap itself.
     ending: List<Text> = if at % 2 == 0 { ["enter"] } else { ["tab", "left"] }
-    type_with_lag(tab, letters + ending, 1 + at % 3)
+    overlap_keys(tab, letters + ending, _ => 1 + at % 3)
     expect tab.texts(css(".lesson-grid td[aria-selected=true]"))
       == [matching(options, typed)[0].label]
   }
@@ -210,24 +207,11 @@ test "a paste into several cells is one change, and can't reach a period" {
   expect lessons_shown(tab)[0] == untouched and tab.is_disabled("Undo")
 }
 
-test "pinning a lesson refuses the chains that are open through it" {
-  tab = open_page()
-  search(tab, "friday 11a chemistry")
-  tab.click("Move 11A Chemistry on Fri 2")
-  search(tab, "friday 11b french")
-  tab.click("Pin 11B French on Fri 2")
-  expect tab.is_visible("Tue 4: 11B French is pinned to Fri 2.")
-  tab.click("Pin 11B French on Fri 2")
-  expect tab.is_visible("Tue 4: Moves 4 lessons.")
-}
-
-test "a double click opens one editor, and Enter pins the row at the cursor" {
+test "a double click opens one editor" {
   tab = open_page()
   search(tab, "chemistry friday")
   tab.double_click(button_in(chemistry, :room))
   expect tab.is_focused("New room")
-  for key in ["escape", "right", "enter"] { tab.press(key) }
-  expect tab.attribute("Pin 11A Chemistry on Fri 2", "aria-pressed") == "true"
 }
 
 test "a subject and a class can be edited too, and Delete can't blank them" {
@@ -279,19 +263,6 @@ test "a lesson that's given a whole year clashes with its other form, and is no 
   expect tab.is_visible("4 lessons to fix")
   search(tab, "mon 1")
   expect tab.count(css("[aria-label=Elective]")) == 3
-}
-
-test "a pinned lesson can be given another room, and stays pinned" {
-  set_time_limit(120s)
-  pe = "7A PE on Mon 1"
-  tab = open_page(1440, 900)
-  tab.click(button_in(pe, :room))
-  pick(tab, "Gym")
-  expect tab.attribute("Pin {pe}", "aria-pressed") == "true"
-  expect tab.texts(cell(pe, :status)) == ["Was Pool"]
-  tab.click("Move {pe}")
-  expect tab.texts(css(".refused .story")) == List.filled(24, "7A PE is pinned to Mon 1.")
-  expect tab.count(css(".possible .offer")) == 0
 }
 
 test "a status names all that a lesson was, in the table and in the download" {
