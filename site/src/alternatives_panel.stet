@@ -3,7 +3,7 @@ import icons { Icon }
 import ./alternatives { Alternative }
 import ./desk
 import ./lesson { Lesson, LessonId, companions_of }
-import ./planner
+import ./proposal
 import ./steps { new_repeats }
 import ./subject_tag { SubjectIcon }
 import ./timetable { Obstacle }
@@ -12,8 +12,8 @@ import ./week_grid { WeekGrid }
 import ./wording { lesson_count, lesson_name, refusal, story_of }
 
 pub view AlternativesPanel(id: LessonId) {
-  live possible = planner.offered.filter(it => not it.is_refused())
-  live refused = planner.offered.filter(it => it.is_refused()).sorted_by(it => Int(it.chain.to))
+  live possible = proposal.offered.filter(it => not it.is_refused())
+  live refused = proposal.offered.filter(it => it.is_refused()).sorted_by(it => Int(it.chain.to))
 
   moving = desk.week.lessons[id]
 
@@ -59,7 +59,7 @@ view AdviceWhenStuck(id: LessonId) {
     }
     if row.status.needs_fixing {
       <p>
-        <button class="link" on.click={planner.open_plan()}>"Plan a fix"</button>
+        <button class="link" on.click={proposal.open_plan()}>"Plan a fix"</button>
         if row.is_pinned {
           " looks for other lessons to move."
         } else {
@@ -81,7 +81,7 @@ view Heading(moving: Lesson, takes_focus: Bool) {
       class="ghost icon"
       aria-label="Close alternatives"
       autofocus={takes_focus}
-      on.click={planner.close()}
+      on.click={proposal.close()}
     >
       <Icon name={icons.x}/>
     </button>
@@ -98,7 +98,7 @@ view Companions(id: LessonId) {
 }
 
 view Square(period: Period) {
-  if planner.offered.first_where(it => it.chain.to == period) is some(offer) {
+  if proposal.offered.first_where(it => it.chain.to == period) is some(offer) {
     summary = if offer.obstacle is some(obstacle) {
       refusal(obstacle, offer.chain, desk.week.lessons)
     } else {
@@ -108,8 +108,8 @@ view Square(period: Period) {
       class="square cost-{cost_of(offer).name}"
       aria-label="{period.label()}: {summary}"
       data-tip={summary}
-      aria-pressed={planner.destination == period}
-      on.click={planner.choose(period)}
+      aria-pressed={proposal.destination == period}
+      on.click={proposal.preview(period)}
     >
       if offer.obstacle is some(obstacle) {
         <ObstacleIcon obstacle={obstacle}/>
@@ -138,8 +138,8 @@ view Offer(offer: Alternative, takes_focus: Bool) {
     <button
       id="offer-{offer.chain.to.name}"
       class="plain offer"
-      aria-pressed={planner.destination == offer.chain.to}
-      on.click={planner.choose(offer.chain.to)}
+      aria-pressed={proposal.destination == offer.chain.to}
+      on.click={proposal.preview(offer.chain.to)}
       autofocus={takes_focus}
     >
       <strong>{offer.chain.to.label()}</strong>

@@ -8,8 +8,8 @@ import ./lesson_table { LessonTable }
 import ./masthead { Masthead }
 import ./panels { Panels }
 import ./plan { Plan }
-import ./planner
 import ./presses
+import ./proposal
 import ./revisions { Revisions }
 import ./selection { select }
 import ./timetable { Timetable }
@@ -52,7 +52,7 @@ fn run(shortcut: Shortcut) {
   match shortcut {
     :undo => desk.undo()
     :redo => desk.redo()
-    :back => planner.go_back()
+    :back => proposal.go_back()
   }
 }
 

@@ -4,7 +4,7 @@ import icons { Icon }
 import ./availability { availability_of }
 import ./cursor
 import ./desk
-import ./planner
+import ./proposal
 import ./rows { Row }
 import ./sheet
 import ./subject_tag { SubjectTag }
@@ -39,8 +39,8 @@ view PeriodCell(row: Row) {
     class="plain period-button"
     tabindex="-1"
     aria-label="Move {full_name(row)}"
-    aria-expanded={planner.opened == row.id}
-    on.click={planner.open(row.id)}
+    aria-expanded={proposal.lesson_id == row.id}
+    on.click={proposal.open_alternatives(row.id)}
   >
     {row.period.label()}
     <Icon name={icons.arrow_left_right}/>

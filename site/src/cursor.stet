@@ -6,7 +6,7 @@ import extra/data_table/grid
 import widgets/toasts
 import ./desk
 import ./lesson { LessonId }
-import ./planner
+import ./proposal
 import ./rows { Row }
 import ./sheet
 import ./wording { elective_note, lost_note }
@@ -42,7 +42,7 @@ fn open_cell(row: Row) {
   if @is_lost { return }
   cell = @state.cell else return
   match sheet.table.visible_columns[cell.column].field {
-    "period" => planner.open(row.id)
+    "period" => proposal.open_alternatives(row.id)
     "is_pinned" => desk.toggle_pin(row.id)
     "class" if row.is_elective => toasts.show(elective_note)
     "status" if not row.note.is_empty() => toasts.show(row.note)

@@ -54,7 +54,7 @@ fn check_up_to_date() -> Bool {
 
 fn save() { @saved.set(@week) }
 
-pub fn move(id: LessonId, to: Period) {
+pub fn accept_chain(id: LessonId, to: Period) {
   if not check_up_to_date() or to == @week.lessons[id].period { return }
   followed = follow(@week.lessons, id, to)
   known = Set.of(@problems)
@@ -67,7 +67,7 @@ pub fn move(id: LessonId, to: Period) {
 }
 
 // Returns false if the week is no longer the one that the plan was made for.
-pub fn accept(plan: Plan) -> Bool {
+pub fn accept_plan(plan: Plan) -> Bool {
   if not check_up_to_date() { return false }
   known = Set.of(@problems)
   if not @versions.accept(plan, "Fixed {plan_summary(plan)}") { return false }

@@ -2,7 +2,7 @@
 import icons { Icon }
 import ./desk
 import ./lesson { Resource }
-import ./planner
+import ./proposal
 import ./rows { Row }
 import ./school { Room, Teacher, all_forms }
 import ./week { Period }
@@ -65,7 +65,7 @@ view Taught(rows: List<Row>) {
     class.troubled={rows.any(row => row.status.needs_fixing)}
     aria-label="{first.period.label()}: {names}"
     data-tip={names}
-    on.click={planner.open(first.id)}
+    on.click={proposal.open_alternatives(first.id)}
   >
     {caption(rows)}
   </button>

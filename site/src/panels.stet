@@ -3,10 +3,9 @@
 import widgets/dialog
 import ./alternatives_panel { AlternativesPanel }
 import ./desk
-import ./lesson { LessonId }
 import ./plan_preview { PlanPreview }
-import ./planner
 import ./preview { Preview }
+import ./proposal
 
 // narrow.css stacks the page's two columns at the same width.
 const narrow_window = "(max-width: 1120px)"
@@ -22,54 +21,55 @@ task follow_window {
 
 // A key never leaves a dialog, so `on.key` passes it on for the page's shortcuts.
 pub view Panels(on.key: KeyEvent) {
-  if planner.is_planning {
-    if @is_narrow { <CoveringPlan on.key={on.key(value)}/> } else { <PlanPreview/> }
+  // A toast stays usable over a dialog, and the last change's has an Undo button.
+  task clear_the_way {
+    run while @is_narrow and proposal.is_open
+    restart on proposal.is_plan
+
+    desk.withdraw_announcement()
   }
 
-  id = planner.opened else return
+  if proposal.is_plan {
+    <InTablesPlace label="Plan" on.key={on.key(value)}><PlanPreview/></InTablesPlace>
+  }
 
-  if @is_narrow {
-    <Covering id={id} on.key={on.key(value)}/>
-  } else {
-    <AlternativesPanel key={id} id={id}/>
-    if planner.chosen is some(offer) { <Preview key={offer.chain.to} offer={offer}/> }
+  id = proposal.lesson_id else return
+
+  <BesideTable on.key={on.key(value)}><AlternativesPanel key={id} id={id}/></BesideTable>
+  if proposal.previewed is some(offer) {
+    <InTablesPlace label="Preview" on.key={on.key(value)}>
+      <Preview key={offer.chain.to} offer={offer}/>
+    </InTablesPlace>
   }
 }
 
-view Covering(id: LessonId, on.key: KeyEvent) {
-  // A toast stays usable over a dialog, and the last change's has an Undo button.
-  task clear_the_way { desk.withdraw_announcement() }
+view BesideTable(children: view(), on.key: KeyEvent) {
+  if @is_narrow {
+    <dialog.Sheet
+      side={:bottom}
+      class="alternatives-sheet"
+      aria-label="Alternatives"
+      on.keydown={on.key(event)}
+      on.close={proposal.close()}
+    >
+      children()
+    </dialog.Sheet>
+  } else {
+    children()
+  }
+}
 
-  <dialog.Sheet
-    side={:bottom}
-    class="alternatives-sheet"
-    aria-label="Alternatives"
-    on.keydown={on.key(event)}
-    on.close={planner.close()}
-  >
-    <AlternativesPanel key={id} id={id}/>
-  </dialog.Sheet>
-  if planner.chosen is some(offer) {
+view InTablesPlace(label: Str, children: view(), on.key: KeyEvent) {
+  if @is_narrow {
     <dialog.Dialog
       class="preview-screen"
-      aria-label="Preview"
+      aria-label={label}
       on.keydown={on.key(event)}
-      on.close={planner.go_back()}
+      on.close={proposal.go_back()}
     >
-      <Preview key={offer.chain.to} offer={offer}/>
+      children()
     </dialog.Dialog>
+  } else {
+    children()
   }
-}
-
-view CoveringPlan(on.key: KeyEvent) {
-  task clear_the_way { desk.withdraw_announcement() }
-
-  <dialog.Dialog
-    class="preview-screen"
-    aria-label="Plan"
-    on.keydown={on.key(event)}
-    on.close={planner.go_back()}
-  >
-    <PlanPreview/>
-  </dialog.Dialog>
 }

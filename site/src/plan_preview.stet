@@ -9,6 +9,7 @@ import ./plan { Plan, Stage }
 import ./planner
 import ./preview { ChainDetails, GatheredSubject, HiddenCount, RepeatWarning, chain_columns }
 import ./problems { flagged_in }
+import ./proposal
 import ./rows { rows_of }
 import ./selection { Selection }
 import ./sheet
@@ -179,9 +180,9 @@ view Verdict() {
         <RepeatWarning repeats={it.plan.repeats()}/>
       }
     </ul>
-    <button autofocus on.click={planner.go_back()}>"Back"</button>
+    <button autofocus on.click={proposal.go_back()}>"Back"</button>
     if @can_accept {
-      <button class="primary" on.click={planner.accept_plan()}>"Accept plan"</button>
+      <button class="primary" on.click={proposal.accept_plan()}>"Accept plan"</button>
     } else if @is_working or @has_chains {
       <button class="primary" disabled>"Accept plan"</button>
     }

@@ -8,7 +8,7 @@ import ./chain { Chain }
 import ./chain_picture { ChainPicture }
 import ./desk
 import ./lesson { LessonId }
-import ./planner
+import ./proposal
 import ./rows { Row, gather }
 import ./sheet
 import ./steps { Repeat, new_repeats, steps_of }
@@ -131,9 +131,9 @@ view Verdict(offer: Alternative) {
         </li>
       }
     </ul>
-    <button autofocus={offer.is_refused()} on.click={planner.go_back()}>"Back"</button>
+    <button autofocus={offer.is_refused()} on.click={proposal.go_back()}>"Back"</button>
     if not offer.is_refused() {
-      <button class="primary" autofocus on.click={planner.accept()}>
+      <button class="primary" autofocus on.click={proposal.accept_chain()}>
         "Move {lesson_count(offer.length())}"
       </button>
     }

@@ -3,8 +3,8 @@ import icons { Icon }
 import ./alternatives { alternatives_for }
 import ./alternatives_panel { ChainLength }
 import ./desk
-import ./planner
 import ./presses
+import ./proposal
 import ./rows { Row }
 import ./sheet
 import ./subject_tag { SubjectIcon }
@@ -31,7 +31,7 @@ pub view ToFix() {
     }
     <div class="row">
       <h2>"{lesson_count(@flagged.size)} to fix"</h2>
-      <button id="plan-a-fix" class="primary small end" on.click={planner.open_plan()}>
+      <button id="plan-a-fix" class="primary small end" on.click={proposal.open_plan()}>
         <Icon name={icons.route}/>"Plan a fix"
       </button>
     </div>
@@ -57,7 +57,7 @@ view Flagged(row: Row) {
   name = "{row.class.label} {row.subject.label}"
 
   <li>
-    <button class="plain flagged" on.click={planner.open(row.id)}>
+    <button class="plain flagged" on.click={proposal.open_alternatives(row.id)}>
       <SubjectIcon subject={row.subject}/>
       <span class="flagged-text">
         <strong>{name}</strong><small>"{row.period.label()} · {row.note}"</small>
