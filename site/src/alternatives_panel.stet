@@ -1,12 +1,12 @@
 // What opens beside the table for a period cell: where else the lesson could go, and at what cost.
 import icons { Icon }
 import ./alternatives { Alternative }
+import ./chain_marks { ChainLength, ObstacleIcon, cost_class }
 import ./desk
 import ./lesson { Lesson, LessonId, companions_of }
 import ./proposal
 import ./steps { new_repeats }
 import ./subject_tag { SubjectIcon }
-import ./timetable { Obstacle }
 import ./week { Period }
 import ./week_grid { WeekGrid }
 import ./wording { lesson_count, lesson_name, refusal, story_of }
@@ -104,8 +104,9 @@ view Square(period: Period) {
     } else {
       "Moves {lesson_count(offer.length())}."
     }
+    cost = if offer.is_refused() { "cost-refused" } else { cost_class(offer.length()) }
     <button
-      class="square cost-{cost_of(offer).name}"
+      class="square {cost}"
       aria-label="{period.label()}: {summary}"
       data-tip={summary}
       aria-pressed={proposal.destination == period}
@@ -119,17 +120,6 @@ view Square(period: Period) {
     </button>
   } else {
     <span class="square current">"Now"</span>
-  }
-}
-
-type Cost = low | medium | high | refused
-
-fn cost_of(offer: Alternative) -> Cost {
-  if offer.is_refused() { return :refused }
-  match offer.length() {
-    0..=4 => :low
-    5..=10 => :medium
-    else => :high
   }
 }
 
@@ -150,7 +140,7 @@ view Offer(offer: Alternative, takes_focus: Bool) {
         <span class="beads">
           for id in offer.chain.members { <SubjectIcon subject={desk.week.lessons[id].subject}/> }
         </span>
-        <ChainLength offer={offer}>{lesson_count(offer.length())}</ChainLength>
+        <ChainLength length={offer.length()}>{lesson_count(offer.length())}</ChainLength>
         <span class="story">{story_of(offer.chain, desk.week.lessons)}</span>
         repeats = new_repeats(offer.chain, desk.week.lessons).size
         if repeats > 0 {
@@ -159,16 +149,4 @@ view Offer(offer: Alternative, takes_focus: Bool) {
       }
     </button>
   </li>
-}
-
-pub view ObstacleIcon(obstacle: Obstacle) {
-  match obstacle {
-    :pinned(_) => <Icon name={icons.pin}/>
-    :time_off(_) => <Icon name={icons.coffee}/>
-    :carried_clash(_, _) => <Icon name={icons.zap}/>
-  }
-}
-
-pub view ChainLength(offer: Alternative, children: view()) {
-  <span class="length cost-{cost_of(offer).name}">children()</span>
 }

@@ -1,24 +1,20 @@
 // A plan of the whole fix, in the table's place: its chains, what it leaves, and all that it moves.
 import icons { Icon }
-import extra/data_table
-import ./alternatives { Alternative }
-import ./alternatives_panel { ChainLength }
+import ./chain_details { ChainDetails }
+import ./chain_marks { ChainLength }
 import ./desk
 import ./lesson { LessonId }
 import ./plan { Plan, Stage }
 import ./planner
-import ./preview { ChainDetails, GatheredSubject, HiddenCount, RepeatWarning, chain_columns }
+import ./preview_parts { GatheredTable, HiddenCount, Move, RepeatWarning }
 import ./problems { flagged_in }
 import ./proposal
-import ./rows { rows_of }
+import ./rows { plain_rows }
 import ./selection { Selection }
-import ./sheet
 import ./subject_tag { SubjectIcon }
 import ./wording {
   left_out_note, lesson_and_period, lesson_count, plan_summary, purpose_of, reason_left,
 }
-
-const moved_columns = chain_columns.filter(column => column.field != "reason")
 
 live has_chains = planner.whole_plan is some(whole) and not whole.stages.is_empty()
 live can_accept = planner.selection is some(it) and not it.ticked.is_empty()
@@ -39,7 +35,7 @@ pub view PlanPreview() {
         // The chains come first, so that what a tick changes doesn't push their boxes about.
         if @has_chains { <Chains whole={whole} selection={it}/> }
         <Leftovers plan={it.plan} fixable={whole.fixed()}/>
-        if @can_accept { <MovedTable plan={it.plan}/> }
+        if @can_accept { <MovedLessons plan={it.plan}/> }
       }
     </div>
     <Verdict/>
@@ -70,7 +66,7 @@ view Leftovers(plan: Plan, fixable: List<LessonId>) {
       it = plan.after.lessons[id]
       <li>
         <SubjectIcon subject={it.subject}/>
-        <span class="flagged-text">
+        <span class="captioned">
           <strong>{lesson_and_period(it)}</strong>
           <small>{reason_left(id, plan.after, fixable)}</small>
         </span>
@@ -122,7 +118,7 @@ view PlannedChain(
     </label>
     <button class="plain stage" aria-expanded={@is_open} on.click={@is_open = not @is_open}>
       <span class="stage-number">"{number}"</span>
-      <span id="stage-{number}" class="flagged-text">
+      <span id="stage-{number}" class="captioned">
         <strong>{purpose}</strong>
         <small>
           if is_ticked {
@@ -132,38 +128,29 @@ view PlannedChain(
           }
         </small>
       </span>
-      <ChainLength offer={Alternative { chain, obstacle: none }}>
-        "Chain of {chain.members.size}"
-      </ChainLength>
+      <ChainLength length={chain.members.size}/>
       <Icon name={icons.chevron_down}/>
     </button>
     if @is_open {
       <ChainDetails
         chain={chain}
         week={stage.week}
-        rows={rows_of(stage.week, [], stage.week)}
+        rows={plain_rows(stage.week)}
         motive={if stage.fixed.is_empty() { purpose } else { "It's flagged" }}
       />
     }
   </li>
 }
 
-view MovedTable(plan: Plan) {
+view MovedLessons(plan: Plan) {
   live gathered = plan.moved().map(id => desk.rows[id])
-  live table = data_table.table(@gathered, row => "{row.id}", moved_columns, is_paged: false)
 
   <h3>"Lessons that move"</h3>
-  <data_table.Table table={@table} label="Lessons that move" class="chain-table moved-table">
-    view cell(row, field) {
-      match field {
-        "subject" => <GatheredSubject row={row}/>
-        "period" => <span class="move">
-          "{row.period.label()} → "<strong>{plan.after.lessons[row.id].period.label()}</strong>
-        </span>
-        else => "{sheet.cell_text(row, field)}"
-      }
+  <GatheredTable rows={@gathered} label="Lessons that move">
+    view move(row) {
+      <Move from={row.period} to={plan.after.lessons[row.id].period}/>
     }
-  </data_table.Table>
+  </GatheredTable>
 }
 
 // Back keeps its place and the focus as a plan arrives, so a press that gives up never accepts.

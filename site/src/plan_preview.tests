@@ -229,7 +229,7 @@ test "leaving a chain out may bring a repeat that the whole plan doesn't have" {
   expect tab.texts(css(".verdict .warning"))
     == ["More than once in a day: 7B English (Fri), 7B Maths (Mon)."]
   expect_moves_as_shown(tab, "Accept plan", week)
-  expect tab.texts(css(".flagged .flagged-text")) == ["7B Music Mon 2 · Miss Bell is off"]
+  expect tab.texts(css(".flagged .captioned")) == ["7B Music Mon 2 · Miss Bell is off"]
 }
 
 test "the ticks last when the window is resized, and a finger works them" {

@@ -73,6 +73,10 @@ pub fn rows_of(week: Timetable, problems: [Problem], original: Timetable) -> Lis
   })
 }
 
+// The rows of a week that's only previewed, as it is partway through a plan. A preview shows no
+// status, so these skip the search for problems and changes, and all say Settled.
+pub fn plain_rows(week: Timetable) -> List<Row> { rows_of(week, [], week) }
+
 pub spec fn Row.shows(self, it: Lesson) -> Bool {
   (@subject, @class, @teacher, @room) == (it.subject, it.class, it.teacher, it.room)
     and (@period, @day, @is_pinned) == (it.period, it.period.day, it.is_pinned)

@@ -1,7 +1,7 @@
 // The lessons that need attention, each with the length of its shortest way out.
 import icons { Icon }
 import ./alternatives { alternatives_for }
-import ./alternatives_panel { ChainLength }
+import ./chain_marks { ChainLength }
 import ./desk
 import ./presses
 import ./proposal
@@ -59,11 +59,11 @@ view Flagged(row: Row) {
   <li>
     <button class="plain flagged" on.click={proposal.open_alternatives(row.id)}>
       <SubjectIcon subject={row.subject}/>
-      <span class="flagged-text">
+      <span class="captioned">
         <strong>{name}</strong><small>"{row.period.label()} · {row.note}"</small>
       </span>
       if @shortest is some(offer) {
-        <ChainLength offer={offer}>"Chain of {offer.length()}"</ChainLength>
+        <ChainLength length={offer.length()}/>
       } else {
         <span class="length no-chain">"No chain"</span>
       }

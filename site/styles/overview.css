@@ -32,8 +32,6 @@
 }
 
 .flagged:hover { border-color: var(--ring); background: var(--selected) }
-.flagged-text { display: grid; flex: 1; line-height: 1.25 }
-.flagged small { color: var(--muted-foreground); line-height: inherit }
 .no-chain { background: var(--muted); color: var(--muted-foreground) }
 
 .all-clear {

@@ -1,4 +1,4 @@
-/* What the panels beside the table have in common. */
+/* What the panels, beside the table or in its place, have in common. */
 
 .side-panel { display: flex; flex-direction: column; grid-area: side; overflow: hidden }
 
@@ -26,14 +26,18 @@
 .panel-body :is(h3, p, ol, ul) { margin: 0 }
 .panel-body :is(ol, ul) { padding: 0; list-style: none }
 .panel-body li { margin: 0 }
+.panel-body h3 { margin-top: 6px }
 
-.panel-body h3 {
-  margin-top: 6px;
+.panel-body h3, .plan h3 {
   color: var(--muted-foreground);
   font: 700 0.72rem var(--font-sans);
   letter-spacing: 0.07em;
   text-transform: uppercase;
 }
+
+/* A name in a list, with a small line under it. */
+.captioned { display: grid; flex: 1; line-height: 1.25 }
+.captioned small { color: var(--muted-foreground); line-height: inherit }
 
 .week-grid {
   display: grid;

@@ -2,17 +2,9 @@
 
 .plan:focus { outline: none }
 
-.plan h3 {
-  margin: 16px 16px 8px;
-  color: var(--muted-foreground);
-  font: 700 0.72rem var(--font-sans);
-  letter-spacing: 0.07em;
-  text-transform: uppercase;
-}
-
+.plan h3 { margin: 16px 16px 8px }
 .plan .verdict { align-items: end }
 .plan .verdict ul { align-self: center }
-.plan small { color: var(--muted-foreground); line-height: inherit }
 
 .leftovers {
   display: grid;
