@@ -3,18 +3,16 @@ import extra/data_table { FilterOption }
 import extra/data_table/grid
 import widgets/combobox
 import ./availability { availability_of }
-import ./columns { matching, named_in_full }
+import ./columns { Field, matching, named_in_full }
 import ./cursor
 import ./desk
-import ./lesson { Resource }
 import ./rows { Row }
-import ./school { Class, Room, Teacher }
 import ./sheet
-import ./wording { lesson_name }
+import ./wording { lesson_name, resource_named }
 
 pub view CellEditor(editing: grid.Editing<Row>) {
   var typed = cursor.first_letter
-  live current = sheet.cell_text(editing.record, editing.column.field)
+  live current = sheet.cell_text(editing.record, Field.named(editing.column.field))
   live matches = matching(editing.options, @typed)
   live list = combobox.choices(
     @matches,
@@ -88,20 +86,11 @@ pub view CellEditor(editing: grid.Editing<Row>) {
 view Choice(editing: grid.Editing<Row>, option: FilterOption, is_current: Bool) {
   <span class.current-choice={is_current}>{option.label}</span>
 
-  resource = resource_for(editing.column.field, option.value) else return
+  resource = resource_named(option.label) else return
 
   match availability_of(resource, editing.record.id, desk.week) {
     :free => <small class="success">"Free"</small>
     :off => <small class="warning">"Time off"</small>
     :busy(other) => <small class="muted">"Has {lesson_name(other)}"</small>
-  }
-}
-
-fn resource_for(field: Str, value: Str) -> Resource? {
-  match field {
-    "class" => :class(try Class.from_name(value))
-    "teacher" => :teacher(try Teacher.from_name(value))
-    "room" => :room(try Room.from_name(value))
-    else => none
   }
 }

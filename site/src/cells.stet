@@ -2,6 +2,7 @@
 // Tab order.
 import icons { Icon }
 import ./availability { availability_of }
+import ./columns { Field }
 import ./cursor
 import ./desk
 import ./proposal
@@ -10,13 +11,15 @@ import ./sheet
 import ./subject_tag { SubjectTag }
 import ./wording { elective_note }
 
-pub view Cell(row: Row, field: Text) {
+pub view Cell(row: Row, column_name: Text) {
+  field = Field.named(column_name)
+
   match field {
-    "subject" => <Editable row={row} field={field}><SubjectTag subject={row.subject}/></Editable>
-    "class" => <ClassCell row={row}/>
-    "period" => <PeriodCell row={row}/>
-    "is_pinned" => <PinCell row={row}/>
-    "status" => <StatusCell row={row}/>
+    :subject => <Editable row={row} field={field}><SubjectTag subject={row.subject}/></Editable>
+    :class => <ClassCell row={row}/>
+    :period => <PeriodCell row={row}/>
+    :is_pinned => <PinCell row={row}/>
+    :status => <StatusCell row={row}/>
     else => <Editable row={row} field={field}>{sheet.cell_text(row, field)}</Editable>
   }
 }
@@ -26,7 +29,7 @@ fn full_name(row: Row) -> Text {
 }
 
 view ClassCell(row: Row) {
-  <Editable row={row} field="class">{row.class.label}</Editable>
+  <Editable row={row} field={:class}>{row.class.label}</Editable>
   if row.is_elective {
     <span class="row-mark" role="img" aria-label="Elective" data-tip={elective_note}>
       <Icon name={icons.link}/>
@@ -47,8 +50,8 @@ view PeriodCell(row: Row) {
   </button>
 }
 
-view Editable(row: Row, field: Str, children: view()) {
-  if cursor.can_edit(row, field) {
+view Editable(row: Row, field: Field, children: view()) {
+  if field.is_editable_in(row) {
     // A click with Shift is for selecting a block of cells.
     <button
       class="plain value-button"
@@ -78,8 +81,8 @@ view PinCell(row: Row) {
 }
 
 // Whether this cell is what's wrong with its row.
-fn is_contested(row: Row, field: Str) -> Bool {
-  resource = row.resource_in(field) else return false
+fn is_contested(row: Row, field: Field) -> Bool {
+  resource = field.resource_in(row) else return false
   row.status.needs_fixing and availability_of(resource, row.id, desk.week) != :free
 }
 

@@ -1,8 +1,42 @@
 // The table's columns, and the labels of the values in each.
 import extra/data_table { Column, FilterOption, column }
-import ./rows { Status }
+import ./lesson { Resource }
+import ./rows { Row, Status }
 import ./school { Class, Room, Subject, Teacher, all_forms }
 import ./week { Day, Period }
+
+// What a column shows. Each is named as its field of Row is, except for a preview's `reason`.
+pub type Field =
+  | subject
+  | period
+  | class
+  | teacher
+  | room
+  | is_pinned
+  | status
+  | statuses
+  | forms
+  | day
+  | reason
+
+// extra/data_table only knows a column by that name.
+pub fn Field.named(name: Str) -> Field {
+  Field.from_name(name) else panic("every column is made from a Field")
+}
+
+// A period can't be typed or pasted, since it only changes along with its chain.
+pub fn Field.is_editable_in(self, row: Row) -> Bool {
+  self is :subject | :teacher | :room or (self == :class and not row.is_elective)
+}
+
+pub fn Field.resource_in(self, row: Row) -> Resource? {
+  match self {
+    :class => :class(row.class)
+    :teacher => :teacher(row.teacher)
+    :room => :room(row.room)
+    else => none
+  }
+}
 
 fn option(value: Str, label: Str) -> FilterOption { FilterOption { value, label } }
 
@@ -16,16 +50,16 @@ const days = Day.all.map(it => option(it.name, it.label))
 const statuses = Status.all.map(it => option(it.name, it.label))
 
 pub const lesson_columns: List<Column> = [
-  column("subject", "Subject", options: subjects, width: 160),
-  column("period", "Period", options: periods, width: 112),
-  column("class", "Class", options: classes, width: 96),
-  column("teacher", "Teacher", options: teachers, width: 136),
-  column("room", "Room", options: rooms, width: 124),
-  column("is_pinned", "Pin", width: 66, searchable: false),
-  column("status", "Status", options: statuses),
-  column("statuses", "Status", options: statuses, hidden: true),
-  column("forms", "Class", options: forms, hidden: true),
-  column("day", "Day", options: days, hidden: true),
+  column(Field.subject.name, "Subject", options: subjects, width: 160),
+  column(Field.period.name, "Period", options: periods, width: 112),
+  column(Field.class.name, "Class", options: classes, width: 96),
+  column(Field.teacher.name, "Teacher", options: teachers, width: 136),
+  column(Field.room.name, "Room", options: rooms, width: 124),
+  column(Field.is_pinned.name, "Pin", width: 66, searchable: false),
+  column(Field.status.name, "Status", options: statuses),
+  column(Field.statuses.name, "Status", options: statuses, hidden: true),
+  column(Field.forms.name, "Class", options: forms, hidden: true),
+  column(Field.day.name, "Day", options: days, hidden: true),
 ]
 
 // The values that someone who has typed this may mean. Those that start with it come first, and

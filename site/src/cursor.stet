@@ -4,6 +4,7 @@ import browser
 import extra/data_table/cells { Cell, move_for }
 import extra/data_table/grid
 import widgets/toasts
+import ./columns { Field }
 import ./desk
 import ./lesson { LessonId }
 import ./proposal
@@ -25,42 +26,37 @@ pub live is_lost = @lost is not none
 // The grid's current cell, its selected block and the edit that's under way.
 pub live state = grid.cursor(
   sheet.table,
-  can_edit: (row, field) => not @is_lost and can_edit(row, field),
-  group_by: sheet.grouping.field,
+  can_edit: (row, name) => not @is_lost and Field.named(name).is_editable_in(row),
+  group_by: sheet.grouping.field?.name else "",
   on.edit: desk.revise(value),
   on.open: open_cell(value),
 )
-
-// A period can't be typed or pasted, since it only changes along with its chain.
-pub fn can_edit(row: Row, field: Str) -> Bool {
-  field is "subject" | "teacher" | "room" or (field == "class" and not row.is_elective)
-}
 
 // This hears Enter or a double click, in a cell that has no editor. It's also how the keys
 // show what a cell's tooltip says.
 fn open_cell(row: Row) {
   if @is_lost { return }
   cell = @state.cell else return
-  match sheet.table.visible_columns[cell.column].field {
-    "period" => proposal.open_alternatives(row.id)
-    "is_pinned" => desk.toggle_pin(row.id)
-    "class" if row.is_elective => toasts.show(elective_note)
-    "status" if not row.note.is_empty() => toasts.show(row.note)
+  match field_of(cell) {
+    :period => proposal.open_alternatives(row.id)
+    :is_pinned => desk.toggle_pin(row.id)
+    :class if row.is_elective => toasts.show(elective_note)
+    :status if not row.note.is_empty() => toasts.show(row.note)
     else => {}
   }
 }
 
 // Returns false if the row is filtered out or folded away.
-pub fn go_to(id: LessonId, field: Str) -> ignorable Bool {
+pub fn go_to(id: LessonId, field: Field) -> ignorable Bool {
   let_go()
   line = line_of(id) else return false
-  column =
-    sheet.table.visible_columns.find_where(it => it.field == field) else panic("no such column")
+  column = sheet.table.visible_columns.find_where(it => it.field == field.name)
+    else panic("no such column")
   @state.go_to(Cell { line, column })
   true
 }
 
-pub fn begin_edit(id: LessonId, field: Str) {
+pub fn begin_edit(id: LessonId, field: Field) {
   if go_to(id, field) { _ = @state.begin() }
 }
 
@@ -70,6 +66,8 @@ fn line_of(id: LessonId) -> Size? {
   position = try sheet.candidates.find_where(row => row.id == id)
   @state.lines.find_where(it => it.position() == position)
 }
+
+fn field_of(cell: Cell) -> Field { Field.named(sheet.table.visible_columns[cell.column].field) }
 
 // ## Following the cursor's lesson
 // When the cursor's row goes, the grid moves on to a neighbor, which the person never meant.
@@ -89,9 +87,7 @@ task follow_lesson {
       await until @lost is none or line_of(was.id) is not none
 
       // The cursor comes back with its lesson, as after an undo.
-      if (@lost, @state.cell) is (some(_), some(cell)) {
-        go_to(was.id, sheet.table.visible_columns[cell.column].field)
-      }
+      if (@lost, @state.cell) is (some(_), some(cell)) { go_to(was.id, field_of(cell)) }
     }
 
     @followed = @place

@@ -7,7 +7,7 @@ import ./rows { Row }
 import ./school { Room, Teacher, all_forms }
 import ./week { Period }
 import ./week_grid { WeekGrid }
-import ./wording { resource_name }
+import ./wording { resource_name, resource_named }
 
 const teachers = Teacher.all.map(it => Resource.teacher(it))
 const forms = all_forms.map(it => Resource.class(it))
@@ -16,8 +16,7 @@ const rooms = Room.all.map(it => Resource.room(it))
 var shown = Resource.teacher(:okafor)
 
 fn show(name: Str) {
-  @shown = (teachers + forms + rooms).first_where(it => resource_name(it) == name)
-    else panic("each option is a resource's name")
+  @shown = resource_named(name) else panic("each option is a resource's name")
 }
 
 pub view Glance() {

@@ -19,6 +19,10 @@ pub data Lesson {
 // Something that can only be in one lesson at a time.
 pub type Resource = class(Class) | teacher(Teacher) | room(Room)
 
+pub const all_resources: List<Resource> = Class.all.map(it => Resource.class(it))
+  + Teacher.all.map(it => Resource.teacher(it))
+  + Room.all.map(it => Resource.room(it))
+
 pub fn Lesson.needs(self, resource: Resource) -> Bool {
   match resource {
     :class(class) => @class.overlaps(class)

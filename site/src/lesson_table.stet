@@ -5,10 +5,13 @@ import extra/data_table
 import extra/data_table/grid
 import ./cell_editor { CellEditor }
 import ./cells { Cell }
+import ./columns { Field }
 import ./cursor
 import ./desk
 import ./presses
 import ./sheet { Grouping }
+
+const filters: List<Field> = [:subject, :day, :forms, :teacher, :room, :statuses]
 
 pub view LessonTable() {
   <section
@@ -46,8 +49,8 @@ view Toolbar() {
       <GroupingButtons/>
     </div>
     <div class="row filters">
-      for field in ["subject", "day", "forms", "teacher", "room", "statuses"] {
-        <data_table.Filter table={sheet.table} field={field}/>
+      for field in filters {
+        <data_table.Filter table={sheet.table} field={field.name}/>
       }
       if sheet.table.shown_query.is_filtered() {
         <button class="ghost" on.click={sheet.clear_filters()}>

@@ -1,6 +1,7 @@
 // What a chain's preview and a plan's have in common.
 import icons { Icon }
 import extra/data_table { Column, column }
+import ./columns { Field }
 import ./lesson { LessonId }
 import ./rows { Row }
 import ./sheet
@@ -11,15 +12,15 @@ import ./wording { repeat_warning }
 
 // The rows stay in the order that they were gathered, so no column sorts.
 const move_columns: List<Column> = [
-  column("subject", "Subject", sortable: false, width: 165),
-  column("period", "Move", sortable: false, width: 172),
-  column("class", "Class", sortable: false, width: 78),
-  column("teacher", "Teacher", sortable: false, width: 122),
-  column("room", "Room", sortable: false, width: 112),
+  column(Field.subject.name, "Subject", sortable: false, width: 165),
+  column(Field.period.name, "Move", sortable: false, width: 172),
+  column(Field.class.name, "Class", sortable: false, width: 78),
+  column(Field.teacher.name, "Teacher", sortable: false, width: 122),
+  column(Field.room.name, "Room", sortable: false, width: 112),
 ]
 
 const reasoned_columns: List<Column> =
-  move_columns + [column("reason", "Why it moves", cell_class: "wrap", has_data: false)]
+  move_columns + [column(Field.reason.name, "Why it moves", cell_class: "wrap", has_data: false)]
 
 // The lessons that would move. If it `has_reasons`, a last column says why each does.
 pub view GatheredTable(
@@ -38,11 +39,12 @@ pub view GatheredTable(
     class="chain-table"
     class.moved-table={not has_reasons}
   >
-    view cell(row, field) {
+    view cell(row, column_name) {
+      field = Field.named(column_name)
       match field {
-        "subject" => <GatheredSubject row={row}/>
-        "period" => move(row)
-        "reason" => <span class="reason">reason(row)</span>
+        :subject => <GatheredSubject row={row}/>
+        :period => move(row)
+        :reason => <span class="reason">reason(row)</span>
         else => "{sheet.cell_text(row, field)}"
       }
     }

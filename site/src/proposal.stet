@@ -27,7 +27,7 @@ pub live previewed: Alternative? = @offered.first_where(it => it.chain.to == @de
 
 pub fn open_alternatives(id: LessonId) {
   @current = :alternatives(id, none)
-  cursor.go_to(id, "period")
+  cursor.go_to(id, :period)
 }
 
 pub fn preview(period: Period) {
@@ -37,7 +37,7 @@ pub fn preview(period: Period) {
 pub fn accept_chain() {
   :alternatives(id, some(period)) = @current else return
   desk.accept_chain(id, period)
-  cursor.go_to(id, "period")
+  cursor.go_to(id, :period)
   close()
 }
 

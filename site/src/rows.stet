@@ -1,6 +1,6 @@
 // A lesson as the table sorts, filters and groups it.
 import fields
-import ./lesson { Lesson, LessonId, Resource }
+import ./lesson { Lesson, LessonId }
 import ./problems { Problem }
 import ./school { Class, Room, Subject, Teacher }
 import ./steps { Step, members_of }
@@ -149,13 +149,4 @@ fn replaced_details(was: Lesson, now: Lesson) -> List<Text> {
   if was.teacher != now.teacher { details.push(was.teacher.label) }
   if was.room != now.room { details.push(was.room.label) }
   details
-}
-
-pub fn Row.resource_in(self, field: Str) -> Resource? {
-  match field {
-    "class" => :class(@class)
-    "teacher" => :teacher(@teacher)
-    "room" => :room(@room)
-    else => none
-  }
 }

@@ -1,17 +1,17 @@
 // How the table is searched, filtered, sorted and grouped.
 import extra/data_table { Query }
-import ./columns { lesson_columns }
+import ./columns { Field, lesson_columns }
 import ./cursor
 import ./lesson { LessonId }
 import ./presses
 import ./rows { Row, Status }
 import ./searching { named_in }
 
-pub table Grouping | label: Str | field: Str {
-  ungrouped        | "None"     | ""
-  teacher          | "Teacher"  | "teacher"
-  class            | "Class"    | "class"
-  room             | "Room"     | "room"
+pub table Grouping | label: Str | field: Field? {
+  ungrouped        | "None"     | none
+  teacher          | "Teacher"  | :teacher
+  class            | "Class"    | :class
+  room             | "Room"     | :room
 }
 
 pub var grouping = Grouping.ungrouped
@@ -27,7 +27,7 @@ pub live table = data_table.table(
   row => "{row.id}",
   lesson_columns,
   @query,
-  default_sort: "period",
+  default_sort: Field.period.name,
   is_paged: false,
   on.query: arrange(value, @grouping),
 )
@@ -43,10 +43,10 @@ pub fn group_by(by: Grouping) { arrange(@query, by) }
 pub fn clear_filters() { @table.show(@table.shown_query.unfiltered()) }
 
 pub fn show_only(status: Status) {
-  @table.show(@table.shown_query.unfiltered().with_filter("statuses", status.name, true))
+  @table.show(@table.shown_query.unfiltered().with_filter(Field.statuses.name, status.name, true))
 }
 
-pub fn cell_text(row: Row, field: Str) -> Text { @table.cell_text(row, field) }
+pub fn cell_text(row: Row, field: Field) -> Text { @table.cell_text(row, field.name) }
 
 // Whether the search or the filters leave the lesson out.
 pub fn hides(id: LessonId) -> Bool { not @table.positions.any(at => @candidates[at].id == id) }

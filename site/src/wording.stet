@@ -1,7 +1,7 @@
 // The sentences that explain chains and problems.
 import ./chain { Chain }
 import ./leftovers { why_left }
-import ./lesson { Lesson, LessonId, Resource, shared_resources }
+import ./lesson { Lesson, LessonId, Resource, all_resources, shared_resources }
 import ./plan { Plan, Stage }
 import ./problems { Problem }
 import ./steps { Repeat, Step, steps_of }
@@ -29,6 +29,11 @@ pub fn resource_name(resource: Resource) -> Text {
     :room(room) => room.label
   }
 }
+
+const resources_by_name = Map.of(all_resources, it => (resource_name(it), it))
+
+// The other way round. No two share a name, and none has a subject's.
+pub fn resource_named(name: Str) -> Resource? { resources_by_name.get(name) }
 
 pub fn step_name(step: Step, lessons: [Lesson]) -> Text {
   first = lessons[step.members[0]]

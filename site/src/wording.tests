@@ -1,5 +1,6 @@
 import ./chain { follow }
 import ./examples { short_chain, taught, with_electives }
+import ./school { Subject }
 import ./week { Day }
 
 test "a story tells a short chain in full, and counts what it leaves out" {
@@ -25,6 +26,12 @@ test "in a block, the elective that's said to free a room is the one that has it
   told = steps_of(follow(lessons, 0, :tue1), lessons)
   expect reason_for_move(4, told, lessons) == "Stays beside Drama"
   expect reason_for_move(5, told, lessons) == "Frees Room 7 for the Year 10 electives"
+}
+
+test "each class, teacher and room is found by its name, and no subject is taken for one" {
+  expect all_resources.size == 12 + 16 + 15
+  for resource in all_resources { expect resource_named(resource_name(resource)) == resource }
+  for subject in Subject.all { expect resource_named(subject.label) is none }
 }
 
 test "a refusal names its culprit" {
