@@ -24,10 +24,6 @@ pub view Cell(row: Row, column_name: Text) {
   }
 }
 
-fn full_name(row: Row) -> Text {
-  "{row.class.label} {row.subject.label} on {row.period.label()}"
-}
-
 view ClassCell(row: Row) {
   <Editable row={row} field={:class}>{row.class.label}</Editable>
   if row.is_elective {
@@ -41,7 +37,7 @@ view PeriodCell(row: Row) {
   <button
     class="plain period-button"
     tabindex="-1"
-    aria-label="Move {full_name(row)}"
+    aria-label="Move {row.name_and_period()}"
     aria-expanded={proposal.lesson_id == row.id}
     on.click={proposal.open_alternatives(row.id)}
   >
@@ -71,7 +67,7 @@ view PinCell(row: Row) {
   <button
     class="plain pin-button"
     tabindex="-1"
-    aria-label="Pin {full_name(row)}"
+    aria-label="Pin {row.name_and_period()}"
     aria-pressed={row.is_pinned}
     on.click={desk.toggle_pin(row.id)}
     on.dblclick={event.stop_propagation()}

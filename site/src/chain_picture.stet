@@ -4,7 +4,7 @@ import ./steps { Step }
 import ./subject_tag { SubjectIcon }
 import ./timetable { Timetable }
 import ./week { Period }
-import ./wording { lesson_name, resource_name }
+import ./wording { resource_name, step_title }
 import ./zigzag { Corner, columns_needed, gap_height, line_between, spots_for }
 
 const least_column_pixels = 56
@@ -60,19 +60,12 @@ view Link(corners: List<Corner>, width: Int, left: F64, label: Text) {
 }
 
 view Node(step: Step, chain: Chain, week: Timetable, left: F64) {
-  first = week.lessons[step.members[0]]
   is_culprit = step.members.any(id => week.obstacle_at(id, chain) is not none)
 
   <div class="node" class.culprit={is_culprit} style.left="{left}%">
     <span class="node-icons">
       for id in step.members { <SubjectIcon subject={week.lessons[id].subject}/> }
     </span>
-    <span class="node-name">
-      if step.members.size == 1 {
-        {lesson_name(first)}
-      } else {
-        "Year {first.class.year} electives"
-      }
-    </span>
+    <span class="node-name">{step_title(step, week.lessons)}</span>
   </div>
 }

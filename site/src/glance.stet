@@ -57,7 +57,7 @@ view Square(period: Period) {
 // Several rows share a square if they're a block of electives, or if they clash.
 view Taught(rows: List<Row>) {
   first = rows.first() else return
-  names = rows.map(row => "{row.class.label} {row.subject.label}").join(", ")
+  names = rows.map(row => row.name()).join(", ")
 
   <button
     class="square taught subject-{first.subject.name}"

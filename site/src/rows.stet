@@ -6,7 +6,7 @@ import ./school { Class, Room, Subject, Teacher }
 import ./steps { Step, members_of }
 import ./timetable { Timetable }
 import ./week { Day, Period }
-import ./wording { complaint }
+import ./wording { complaint, course_name, on_period }
 
 pub table Status | label: Str    | needs_fixing: Bool {
   clash          | "Clash"       | true
@@ -34,6 +34,10 @@ pub data Row {
 }
 
 pub Row is fields.Fields
+
+pub fn Row.name(self) -> Text { course_name(@class, @subject) }
+
+pub fn Row.name_and_period(self) -> Text { on_period(@name(), @period) }
 
 pub fn rows_of(week: Timetable, problems: [Problem], original: Timetable) -> List<Row> {
   require week.lessons.size == original.lessons.size

@@ -54,13 +54,11 @@ view StickyNote() {
 view Flagged(row: Row) {
   live shortest = alternatives_for(desk.week, row.id).first_where(it => not it.is_refused())
 
-  name = "{row.class.label} {row.subject.label}"
-
   <li>
     <button class="plain flagged" on.click={proposal.open_alternatives(row.id)}>
       <SubjectIcon subject={row.subject}/>
       <span class="captioned">
-        <strong>{name}</strong><small>"{row.period.label()} · {row.note}"</small>
+        <strong>{row.name()}</strong><small>"{row.period.label()} · {row.note}"</small>
       </span>
       if @shortest is some(offer) {
         <ChainLength length={offer.length()}/>

@@ -4,15 +4,22 @@ import ./leftovers { why_left }
 import ./lesson { Lesson, LessonId, Resource, all_resources, shared_resources }
 import ./plan { Plan, Stage }
 import ./problems { Problem }
+import ./school { Class, Subject }
 import ./steps { Repeat, Step, steps_of }
 import ./timetable { Obstacle, Timetable }
+import ./week { Period }
 
 pub const elective_note = "An elective, which moves with those beside it"
 pub const your_move = "Your move"
 
-pub fn lesson_name(it: Lesson) -> Text { "{it.class.label} {it.subject.label}" }
+// A lesson, its row and a repeat are all named by these two, as in "7B English on Mon 1".
+pub fn course_name(class: Class, subject: Subject) -> Text { "{class.label} {subject.label}" }
 
-pub fn lesson_and_period(it: Lesson) -> Text { "{lesson_name(it)} on {it.period.label()}" }
+pub fn on_period(name: Str, period: Period) -> Text { "{name} on {period.label()}" }
+
+pub fn lesson_name(it: Lesson) -> Text { course_name(it.class, it.subject) }
+
+pub fn lesson_and_period(it: Lesson) -> Text { on_period(lesson_name(it), it.period) }
 
 pub fn lost_note(it: Lesson, is_folded: Bool) -> Text {
   why = if is_folded { "had gone into a folded group" } else { "had left your search or filter" }
@@ -35,9 +42,15 @@ const resources_by_name = Map.of(all_resources, it => (resource_name(it), it))
 // The other way round. No two share a name, and none has a subject's.
 pub fn resource_named(name: Str) -> Resource? { resources_by_name.get(name) }
 
-pub fn step_name(step: Step, lessons: [Lesson]) -> Text {
+pub fn step_title(step: Step, lessons: [Lesson]) -> Text {
   first = lessons[step.members[0]]
-  if step.members.size == 1 { lesson_name(first) } else { "the Year {first.class.year} electives" }
+  if step.members.size == 1 { lesson_name(first) } else { "Year {first.class.year} electives" }
+}
+
+// The title as it goes in a sentence.
+fn step_name(step: Step, lessons: [Lesson]) -> Text {
+  title = step_title(step, lessons)
+  if step.members.size == 1 { title } else { "the {title}" }
 }
 
 // Tells the chain's first two knock-on moves, and counts the rest.
@@ -134,7 +147,7 @@ pub fn refusal(obstacle: Obstacle, chain: Chain, lessons: [Lesson]) -> Text {
 }
 
 pub fn repeat_warning(repeats: [Repeat]) -> Text {
-  names = repeats.map(it => "{it.class.label} {it.subject.label} ({it.day.short})")
+  names = repeats.map(it => "{course_name(it.class, it.subject)} ({it.day.short})")
   "More than once in a day: {names.join(", ")}."
 }
 

@@ -1,6 +1,5 @@
 import ./chain { follow }
 import ./examples { short_chain, taught, with_electives }
-import ./school { Subject }
 import ./week { Day }
 
 test "a story tells a short chain in full, and counts what it leaves out" {
