@@ -5,7 +5,7 @@ import ./chain_marks { ChainLength, ObstacleIcon, cost_class }
 import ./desk
 import ./lesson { Lesson, LessonId, companions_of }
 import ./proposal
-import ./steps { new_repeats }
+import ./repeats { new_repeats }
 import ./subject_tag { SubjectIcon }
 import ./week { Period }
 import ./week_grid { WeekGrid }

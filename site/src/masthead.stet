@@ -2,8 +2,8 @@
 import browser
 import icons { Icon }
 import widgets/menus
+import ./csv_file { as_csv }
 import ./desk
-import ./spreadsheet { as_csv }
 import ./time_off_dialog { TimeOffDialog }
 
 pub view Masthead() {

@@ -3,7 +3,7 @@
 import ./chain { Chain, follow }
 import ./lesson { Lesson, LessonId }
 import ./problems { flagged_in }
-import ./steps { Repeat, names_every_repeat, repeats_gained }
+import ./repeats { Repeat, names_every_repeat, repeats_gained }
 import ./timetable { Obstacle, Timetable }
 import ./week { Period }
 

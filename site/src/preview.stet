@@ -8,7 +8,7 @@ import ./chain_marks { ObstacleIcon }
 import ./desk
 import ./preview_parts { HiddenCount, RepeatWarning }
 import ./proposal
-import ./steps { new_repeats }
+import ./repeats { new_repeats }
 import ./wording { lesson_count, lesson_name, refusal }
 
 pub view Preview(offer: Alternative) {

@@ -3,9 +3,9 @@ import icons { Icon }
 import extra/data_table { Column, column }
 import ./columns { Field }
 import ./lesson { LessonId }
+import ./repeats { Repeat }
 import ./rows { Row }
 import ./sheet
-import ./steps { Repeat }
 import ./subject_tag { SubjectTag }
 import ./week { Period }
 import ./wording { repeat_warning }

@@ -4,7 +4,7 @@ import ./chain { Chain, follow }
 import ./lesson { Lesson, LessonId }
 import ./plan { Plan, moved_between }
 import ./problems { flagged_in }
-import ./steps { repeats_gained }
+import ./repeats { repeats_gained }
 import ./timetable { Timetable }
 import ./week { Period }
 

@@ -4,8 +4,9 @@ import ./leftovers { why_left }
 import ./lesson { Lesson, LessonId, Resource, all_resources, shared_resources }
 import ./plan { Plan, Stage }
 import ./problems { Problem }
+import ./repeats { Repeat }
 import ./school { Class, Subject }
-import ./steps { Repeat, Step, steps_of }
+import ./steps { Step, steps_of }
 import ./timetable { Obstacle, Timetable }
 import ./week { Period }
 
