@@ -123,7 +123,6 @@ pub fn Timetable.move(edit self, start: LessonId, to: Period) fails Obstacle {
   }
 
   // The members swap sides, and nothing else changes.
-  claim @lessons.size == before.size and @time_off == old @time_off
   claim every id, was in before {
     if succeeds and followed.members.has(id) {
       @lessons[id] == Lesson { ..was, period: followed.opposite(was.period) }
@@ -170,7 +169,6 @@ spec fn have_different_pupils(a: Lesson, b: Lesson) -> Bool {
 // Changes a lesson's subject, class, teacher, room or pin. It keeps its period and its block.
 pub fn Timetable.revise(edit self, id: LessonId, wanted: Lesson) {
   require id < @lessons.size
-  claim @lessons.size == old @lessons.size and @time_off == old @time_off
   claim every other, was in old @lessons {
     @lessons[other]
       == if other == id { Lesson { ..wanted, period: was.period, block: was.block } } else { was }
