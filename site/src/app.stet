@@ -1,3 +1,4 @@
+// The whole page, its shortcuts, and the claims that cover all of its handlers.
 import widgets/dialog
 import widgets/shortcuts { Command }
 import widgets/toasts

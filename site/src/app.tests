@@ -1,9 +1,29 @@
 import test_tabs { css }
-import ./checking { expect_in_reach }
-import ./driving { choose, filter_by, open_and_move_chemistry, open_chemistry, open_page, search }
+import ./checking { expect_in_reach, expect_undone_in }
+import ./driving {
+  choose, filter_by, open_and_move_chemistry, open_chemistry, open_page, plan_a_fix, search,
+}
 import ./reading { lessons_shown }
 
 with test_tabs
+
+test "the example in README.md runs as it's shown" {
+  set_time_limit(120s)
+  tab = open_page()
+  expect tab.is_visible("4 lessons to fix")
+  tab.click(css(".flagged", showing: "11A Chemistry"))
+  expect tab.texts(css(".possible strong"))[0] == "Tue 4"
+  choose(tab, "Tue 4")
+  expect tab.texts(css(".node")) == ["11A Chemistry", "11A French", "11B French", "11B PE"]
+  tab.click("Move 4 lessons")
+  expect tab.is_visible("3 lessons to fix")
+  plan_a_fix(tab)
+  expect tab.is_visible("Fixes 3 lessons in 3 chains, moving 12 lessons")
+  tab.click("Accept plan")
+  search(tab, "okafor friday")
+  expect tab.is_visible("The week fits!") and tab.is_visible("0 of 262 lessons")
+  expect_undone_in(tab, 2)
+}
 
 test "an accepted chain moves just the rows in its preview" {
   tab = open_and_move_chemistry()
